@@ -1,0 +1,101 @@
+// The ground of a fairground, the clutter that floats over it, and where that clutter comes down.
+import ./sea { Level, Sea, Tide, shallows, tide_cycle }
+import ./wave { Swing, wave }
+
+pub const yard_width = 1200
+
+// Every piece of clutter floats with this much of itself under water.
+pub const draft = 44
+
+pub type Across = Int where 0 <= it <= yard_width
+
+pub table Surface | height: Level | is_soft: Bool {
+  bare            | 0             | false
+  crates          | 44            | false
+  straw           | 12            | true
+  canvas          | 34            | true
+}
+
+// Nothing can drift into the side of a crate, since it's afloat above them all before it moves.
+claim every surface: Surface { surface.height + draft < shallows }
+
+pub data Patch { from: Across, to: Across, surface: Surface }
+
+pub type Kind = bed | horse | cymbals | drum | organ | lion | elephant | dumbbell | cannon
+
+pub type Beats = Int where 1 <= it <= 4
+
+// The current swings a thing to each side of `home`, `beats` times in each cycle of the tide.
+pub data Thing { kind: Kind, home: Across, swing: Swing, beats: Beats, phase: Tide }
+
+pub data Spot { x: Int, height: Int }
+
+// Where a thing will land if she breathes out now, and whether it will clatter there.
+pub data Shadow { spot: Spot, is_loud: Bool }
+
+pub data Yard { patches: List<Patch>, things: List<Thing> }
+
+fn Thing.x_at(self, tide: Int) -> Int { @home + wave(tide * @beats + @phase, tide_cycle, @swing) }
+
+pub fn Yard.surface_at(self, x: Int) -> Surface {
+  @patches.first_where(patch => patch.from <= x < patch.to)?.surface else :bare
+}
+
+// A thing lands on whatever is under its middle.
+pub fn Yard.surface_under(self, thing: Thing, tide: Tide) -> Surface {
+  @surface_at(thing.x_at(tide))
+}
+
+// Whether the current has moved a thing that has yet to land. One that's only lifted in the
+// shallows goes back where it was without a sound, so a slip of the finger costs nothing.
+pub fn Yard.is_adrift(self, thing: Thing, sea: Sea) -> Bool {
+  sea.low_water > @surface_under(thing, sea.tide).height + draft
+}
+
+pub fn Yard.shadow(self, thing: Thing, sea: Sea) -> Shadow {
+  claim result.is_loud
+    == (@is_adrift(thing, sea) and @surface_at(result.spot.x) is not :straw | :canvas)
+
+  surface = @surface_under(thing, sea.tide)
+  Shadow {
+    spot: Spot { x: thing.x_at(sea.tide), height: surface.height },
+    is_loud: @is_adrift(thing, sea) and not surface.is_soft,
+  }
+}
+
+// Where the underside of a thing is now.
+pub fn Yard.spot(self, thing: Thing, sea: Sea) -> Spot {
+  // It either rides the one water level or lies exactly on its shadow.
+  spec landing = @shadow(thing, sea).spot
+  claim if sea.level - draft > landing.height {
+    result.height == sea.level - draft
+  } else {
+    result == landing
+  }
+
+  claim result.height >= @surface_at(result.x).height
+
+  x = thing.x_at(sea.tide - sea.lag())
+  Spot { x, height: sea.lift(draft, floor: @surface_at(x).height) }
+}
+
+pub fn Yard.loud_shadows(self, sea: Sea) -> Size {
+  claim if sea.is_dry() { result == 0 }
+
+  @things.count(thing => @shadow(thing, sea).is_loud)
+}
+
+pub fn Yard.lands(self, thing: Thing, before: Sea, after: Sea) -> Bool {
+  @is_adrift(thing, before) and not @is_adrift(thing, after)
+}
+
+// Drains the sea for a tick, and returns how many things came down on something hard.
+pub fn Yard.settle(self, edit sea: Sea) -> Size {
+  claim result == @loud_shadows(old sea) - @loud_shadows(sea)
+
+  before = copy sea
+  sea.drain()
+  @things.count(thing => {
+    @lands(thing, before, sea) and not @surface_at(@spot(thing, sea).x).is_soft
+  })
+}
