@@ -1,0 +1,156 @@
+// One try at one night, a tick at a time.
+import ./night { Heading, Night, Peg, Step, lap, pacing }
+import ./sea { Sea }
+import ./yard { Spot }
+
+pub const clatters_to_wake = 3
+pub const breaths_a_night = 3
+
+// She floats with the water up to her chest, and her raised hand is `reach` above her feet.
+pub const selkie_draft = 76
+pub const reach = 146
+
+// How near her hand has to come to a peg, across and up.
+pub const brush_radius = 28
+
+pub type Grip = tight | loosened(Heading) | free
+pub type Outcome = won | woken | dawn
+
+pub type Play {
+  pub readonly night: Night,
+  pub readonly sea: Sea = Sea(),
+  pub readonly step: Step = 0,
+  // How many more ticks she can hold this breath for.
+  pub readonly air: Size,
+  // A breath is spent once the sea that it stirred has drained away.
+  pub readonly breaths_spent: Int = 0,
+  pub readonly clatters: Int = 0,
+  pub readonly grips: List<Grip>,
+}
+  claim @air <= @night.breath
+  claim @grips.size == @night.pegs.size
+  claim 0 <= @breaths_spent <= breaths_a_night
+  claim if @breaths_spent == breaths_a_night { @sea.is_dry() }
+
+pub fn Play.new(night: Night) -> Play {
+  Play { night, air: night.breath, grips: List.filled(night.pegs.size, Grip.tight) }
+}
+
+pub fn Play.pegs_freed(self) -> Size { @grips.count(grip => grip == :free) }
+pub fn Play.is_skin_free(self) -> Bool { @grips.all(grip => grip == :free) }
+pub fn Play.loud_shadows(self) -> Size { @night.yard.loud_shadows(@sea) }
+pub fn Play.heading(self) -> Heading { pacing(@step).1 }
+
+pub fn Play.hand(self) -> Spot {
+  Spot { x: pacing(@step).0, height: @sea.lift(selkie_draft) + reach }
+}
+
+// This is none while the night goes on.
+pub fn Play.outcome(self) -> Outcome? {
+  claim (result == :woken) == (@clatters >= 3)
+  claim (result == :won)
+    == (@clatters < 3 and @sea.level == 0 and every grip in @grips { grip == :free })
+
+  if @clatters >= clatters_to_wake { return :woken }
+  if not @sea.is_dry() { return none }
+  if @is_skin_free() { return :won }
+  if @breaths_spent == breaths_a_night { return :dawn }
+  none
+}
+
+pub fn Play.can_hold(self) -> Bool { @air > 0 and @outcome() is none }
+
+pub fn Play.tick(edit self, is_pressed: Bool) {
+  spec is_holding = is_pressed and old @can_hold()
+  claim identical(@night, old @night)
+
+  // A held breath raises the sea, uses air and makes no noise. Otherwise the sea drains.
+  claim if is_holding {
+    @sea.level == min(old @sea.level + 2, 400)
+      and @air == old @air - 1
+      and @clatters == old @clatters
+  } else {
+    @sea.level == max(old @sea.level - 3, 0)
+  }
+
+  // Once she lets go, no shadow moves, and each clatter takes the place of a shadow that warned of
+  // it.
+  claim if not is_holding {
+    every thing in @night.yard.things {
+      @night.yard.shadow(thing, @sea).spot == @night.yard.shadow(thing, old @sea).spot
+    }
+  }
+
+  claim if not is_holding {
+    @clatters + @loud_shadows() == old (@clatters + @loud_shadows())
+  }
+
+  // Whatever the player does, there's no noise without a warning, and no peg goes back on the line.
+  claim if old @loud_shadows() == 0 { @clatters == old @clatters }
+  claim every i in 0..@grips.size {
+    if (old @grips)[i] == :free { @grips[i] == :free }
+  }
+
+  if is_pressed and @can_hold() { @hold() } else { @breathe_out() }
+
+  // The button has to come up first, or leaning on it would spend one breath after another.
+  if @sea.is_dry() and not is_pressed { @air = @night.breath }
+
+  if @outcome() is none {
+    @step = (@step + 1) % lap
+    @brush_pegs()
+  }
+}
+
+fn Play.hold(edit self) {
+  proved require @can_hold()
+
+  @air -= 1
+  @sea.rise()
+}
+
+fn Play.breathe_out(edit self) {
+  was_stirred = @sea.is_stirred()
+  @clatters += @night.yard.settle(edit @sea)
+  if was_stirred and @sea.is_dry() { @breaths_spent += 1 }
+}
+
+fn Play.touches(self, peg: Peg) -> Bool {
+  hand = @hand()
+  (hand.x - peg.x).abs() <= brush_radius
+    and (hand.height - @night.peg_height(peg, @step)).abs() <= brush_radius
+}
+
+fn Play.brush_pegs(edit self) {
+  @grips = List.filled_by(@grips.size, i => {
+    peg = @night.pegs[i]
+    if @touches(peg) { brushed(@grips[i], peg, @heading()) } else { @grips[i] }
+  })
+}
+
+fn brushed(grip: Grip, peg: Peg, heading: Heading) -> Grip {
+  match grip {
+    :tight if peg.is_stubborn => :loosened(heading)
+    :loosened(way) if way == heading => grip
+    else => :free
+  }
+}
+
+// How things stand once she has let go and the whole sea has drained.
+pub fn Play.drained(self) -> Play {
+  claim result.sea.is_dry()
+  claim result.clatters == @clatters + @loud_shadows()
+  claim every thing in @night.yard.things {
+    @night.yard.spot(thing, result.sea) == @night.yard.shadow(thing, @sea).spot
+  }
+
+  var play = self
+  while not play.sea.is_dry() {
+    invariant play.clatters + play.loud_shadows() == @clatters + @loud_shadows()
+    invariant play.sea.tide == @sea.tide
+
+    play.tick(false)
+  }
+
+  play
+}

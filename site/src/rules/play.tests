@@ -1,0 +1,107 @@
+import ./yard { Patch, Thing, Yard }
+
+// At the crest her hand is 470 high. If she holds from the start, she's there from tick 200, and
+// comes back past x = 400 at tick 350.
+const high_peg = Peg { x: 400, height: 470 }
+
+// A night with three drums, the first `padded` of which are always over straw.
+fn night_with(padded: Int, pegs: List<Peg> = [high_peg]) -> Night {
+  drums = [200, 600, 1000].map(x => Thing { kind: :drum, home: x, swing: 90, beats: 1, phase: 0 })
+  straw = Patch { from: 0, to: 400 * padded, surface: :straw }
+  Night { yard: Yard { patches: [straw], things: drums }, pegs, breath: 1200 }
+}
+
+fn Play.press_for(edit self, ticks: Int) {
+  for _ in 0..ticks { @tick(true) }
+}
+
+fn Play.breathe(edit self, ticks: Int) {
+  @press_for(ticks)
+  self = @drained()
+}
+
+test "walking under a peg doesn't free it, and a lap later the night is as it began" {
+  var play = Play(night_with(3))
+  for _ in 0..lap { play.tick(false) }
+  expect play == Play(night_with(3))
+}
+
+test "a peg comes free as her hand reaches it, and the night is won when the yard is dry" {
+  var play = Play(night_with(3))
+  play.press_for(335)
+  expect play.pegs_freed() == 0
+  play.press_for(1)
+  expect play.pegs_freed() == 1 and play.outcome() is none
+  expect play.drained().outcome() == :won
+}
+
+test "she floats clean over a peg that hangs low" {
+  var play = Play(night_with(3, pegs: [Peg { x: 400, height: 441 }, Peg { x: 500, height: 442 }]))
+  play.press_for(600)
+  expect play.grips == [:tight, :free]
+}
+
+test "a stubborn peg needs a brush from each side" {
+  var play = Play(night_with(3, pegs: [Peg { ..high_peg, is_stubborn: true }]))
+  play.press_for(900)
+  expect play.grips == [:loosened(:right)]
+  play.press_for(100)
+  expect play.grips == [:free]
+}
+
+test "he sleeps through two clatters, and three wake him even if the skin is free" {
+  (padded, outcome) = each((1, Outcome.won), (0, Outcome.woken))
+  var play = Play(night_with(padded))
+  play.breathe(400)
+  expect play.clatters == 3 - padded and play.outcome() == outcome
+}
+
+test "clatters add up from one breath to the next" {
+  var play = Play(night_with(2))
+  for count in 1..=3 {
+    expect play.outcome() is none
+    play.breathe(60)
+    expect play.clatters == count
+  }
+
+  expect play.outcome() == :woken
+}
+
+test "when her air runs out the sea drains, and she can't breathe in until the button is up" {
+  var play = Play(night_with(3, pegs: [Peg { x: 400, height: 600 }]))
+  play.press_for(1200)
+  expect play.sea.level == 400 and play.air == 0
+  play.press_for(500)
+  expect play.sea.is_dry() and play.air == 0 and play.breaths_spent == 1
+  play.tick(false)
+  expect play.air == 1200
+}
+
+test "letting go while she's afloat saves air, but gives none back" {
+  var play = Play(night_with(3))
+  play.press_for(100)
+  for _ in 0..20 { play.tick(false) }
+  play.press_for(10)
+  expect (play.air, play.sea.level, play.breaths_spent) == (1090, 160, 0)
+}
+
+test "taps spend no breath, and dawn comes after the third real one" {
+  var play = Play(night_with(3))
+  for _ in 0..5 { play.breathe(50) }
+  expect play.breaths_spent == 0
+  for _ in 0..3 { play.breathe(51) }
+  expect play.outcome() == :dawn
+}
+
+type Ticks = Int where 0 <= it <= 400
+
+test "once a night is over, nothing changes how it ended" (presses: List<(Ticks, Ticks)>) {
+  var play = Play(night_with(each(0, 2, 3)))
+  for (down, up) in presses[..min(presses.size, 6)] {
+    for tick in 0..down + up {
+      outcome = play.outcome()
+      play.tick(tick < down)
+      expect outcome is none or play.outcome() == outcome
+    }
+  }
+}
