@@ -1,0 +1,38 @@
+import ./sea { Sea, tide_cycle }
+
+// The lengths of the spells in which every shadow is on something soft, or else of those between.
+// The two that the ends of the search cut short are left out.
+fn spells(yard: Yard, is_quiet: Bool) -> List<Int> {
+  quiet = List.filled_by(2 * tide_cycle, tide => {
+    yard.things.all(thing => yard.surface_under(thing, tide % tide_cycle).is_soft)
+  })
+
+  var lengths = List<Int>(), began = 0
+  for tide in 1..quiet.size {
+    if quiet[tide] == quiet[began] { continue }
+    if began > 0 and quiet[began] == is_quiet { lengths.push(tide - began) }
+    began = tide
+  }
+
+  lengths
+}
+
+test "a quiet moment lasts at least 0.7 seconds, and the next is never 3.6 seconds away" {
+  yard = each(Fairground.all).night().yard
+  expect spells(yard, true).min() is some(shortest) and shortest >= 42
+  expect spells(yard, false).max() is some(longest) and longest < 216
+}
+
+test "a night begins with everything on something soft, and with one showman" {
+  yard = each(Fairground.all).night().yard
+  expect yard.things.all(thing => yard.surface_at(yard.spot(thing, Sea()).x).is_soft)
+  expect yard.things.count(thing => thing.kind == :bed) == 1
+}
+
+test "patches and pegs run from left to right, and nothing drifts off the poster" {
+  night = each(Fairground.all).night()
+  patches = night.yard.patches
+  for i in 1..patches.size { expect patches[i - 1].to <= patches[i].from }
+  for i in 1..night.pegs.size { expect night.pegs[i - 1].x < night.pegs[i].x }
+  for thing in night.yard.things { expect 85 + thing.swing <= thing.home <= 1115 - thing.swing }
+}

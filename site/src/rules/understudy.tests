@@ -1,0 +1,21 @@
+test "the understudy wins each night in one breath, without a sound" {
+  play = rehearsed(each(Fairground.all))
+  expect play.outcome() == :won
+  expect (play.breaths_spent, play.clatters) == (1, 0)
+}
+
+// This player comes down at a quiet moment once she's short of air.
+test "a careful player whose hand is a fifth of a second late wins, whenever she begins" {
+  var play = Play(each(Fairground.all).night())
+  for _ in 0..each(0, 130, 290, 410, 560, 700, 830) { play.tick(false) }
+
+  var on_the_way = List.filled(12, false)
+  for _ in 0..patience {
+    if play.outcome() is not none { break }
+    is_done = play.is_skin_free() or play.air < 4 * ticks_a_second
+    on_the_way.push(if is_done { play.loud_shadows() > 0 } else { wants_to_rise(play) })
+    play.tick(on_the_way.remove(0))
+  }
+
+  expect play.outcome() == :won
+}
