@@ -1,0 +1,62 @@
+// Puts the whole poster together, once for each frame.
+import browser
+import ../rules/show { Show }
+import ../rules/tour { Fairground }
+import ./ground { print_ground }
+import ./press { Inking, Press, picture_box, poster_height, poster_width, press_for }
+import ./sky { print_frame, print_sheet, print_sky }
+import ./water
+
+// Whatever stays still through a night is printed once, on plates that each frame copies.
+pub type Poster {
+  pub readonly fairground: Fairground,
+  pub readonly pixels_across: Int,
+  press: Press,
+  dry_plate: HTMLCanvasElement,
+  drowned_plate: HTMLCanvasElement,
+}
+
+pub fn Poster.new(canvas: HTMLCanvasElement, fairground: Fairground, pixels_across: Int) -> Poster {
+  Poster {
+    fairground,
+    pixels_across,
+    press: press_for(canvas, pixels_across),
+    dry_plate: plate(pixels_across, :dry, press => print_scenery(press, fairground)),
+    drowned_plate: plate(pixels_across, :drowned, press => print_scenery(press, fairground)),
+  }
+}
+
+fn plate(pixels_across: Int, inking: Inking, print: fn(Press)) -> HTMLCanvasElement {
+  canvas = document.create_element("canvas")
+  print(press_for(canvas, pixels_across).inked(inking))
+  canvas
+}
+
+fn print_scenery(press: Press, fairground: Fairground) {
+  print_sheet(press)
+  press.inside(picture_box(), () => {
+    print_sky(press)
+    print_ground(press, fairground.night().yard, is_boarded: fairground == :pier)
+  })
+}
+
+fn Poster.stamp(self, image: HTMLCanvasElement) {
+  @press.pen.draw_image(image, 0, 0, poster_width, poster_height)
+}
+
+pub fn Poster.print(self, show: Show) {
+  @stamp(@dry_plate)
+  @press.inside(picture_box(), () => @print_yard(show))
+  print_frame(@press)
+}
+
+fn Poster.print_yard(self, show: Show) {
+  surface = water.surface_y(show.play.sea.level)
+  line = water.waterline(surface, show.time())
+  @press.inside(water.below(line), () => {
+    @stamp(@drowned_plate)
+    water.print_depths(@press, surface, show.time())
+  })
+
+  water.print_surface(@press, line)
+}

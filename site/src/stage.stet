@@ -1,0 +1,59 @@
+// The page's state, and the loop that moves it on and prints it.
+import browser
+import ./art/poster { Poster }
+import ./art/press { poster_height, poster_width }
+import ./rules/sea { ticks_a_second }
+import ./rules/show { Show }
+
+const tick_ms = 1000.0 / F64(ticks_a_second)
+
+// After a stall the game loses time, and doesn't rush through moments that nobody saw.
+const longest_frame_ms = 110.0
+
+// The space bar, the mouse and every finger are all the same button.
+pub type Holder = space_bar | pointer(Int)
+
+pub var show = Show.night(:horse_fair)
+var holders = Set<Holder>()
+
+pub fn press(holder: Holder) {
+  @holders.add(holder)
+  @show.press()
+}
+
+pub fn release(holder: Holder) {
+  @holders.swap_remove(holder)
+  if @holders.is_empty() { @show.release() }
+}
+
+pub fn run(canvas: HTMLCanvasElement) {
+  var poster = Poster(canvas, @show.fairground, pixels_across())
+  var last_frame = await Window.next_frame()
+
+  // Starting half a tick ahead keeps a 60 Hz screen at one tick a frame, though its timing wobbles.
+  var owed_ms = tick_ms / 2.0
+  loop {
+    if (poster.fairground, poster.pixels_across) != (@show.fairground, pixels_across()) {
+      poster = Poster(canvas, @show.fairground, pixels_across())
+    }
+
+    poster.print(@show)
+    now = await Window.next_frame()
+    owed_ms += min(now - last_frame, longest_frame_ms)
+    last_frame = now
+    while owed_ms >= tick_ms {
+      owed_ms -= tick_ms
+      tick()
+    }
+  }
+}
+
+fn tick() { @show.tick() }
+
+// Enough pixels for the largest poster that fits the window. It goes up in steps, so that resizing
+// the window seldom makes new plates.
+fn pixels_across() -> Int {
+  (width, height) = Window.size()
+  across = min(F64(width), F64(height) * poster_width / poster_height) * window.device_pixel_ratio
+  (across / 240.0).ceil().to_int_clamped(2, 9) * 240
+}
