@@ -25,3 +25,22 @@ test "the poster turns green below the waterline while the button is held" {
   wait(2s)
   expect not is_drowned(tab, 600.0)
 }
+
+const alarm = TestColor { r: 255, g: 59, b: 36, a: 255 }
+
+// After 2.9 seconds the current has run for 124 ticks. By hand, that puts the horse's landing at
+// x = 359 and the cymbals' at 718, both on cobbles, and the bed's at 841, on cobbles too.
+test "a shadow is drawn where each thing will land, in red if that's hard" {
+  tab = open_tab("/")
+  tab.set_frame_rate(10)
+  tab.key_down("space")
+  wait(2900ms)
+  tab.key_up("space")
+  for _ in 0..2 {
+    for x in [359.0, 718.0, 841.0] {
+      expect [ink_at(tab, x - 20.0, 700.0), ink_at(tab, x + 20.0, 700.0)] == [alarm, alarm]
+    }
+
+    wait(500ms)
+  }
+}

@@ -2,8 +2,10 @@
 import browser
 import ../rules/show { Show }
 import ../rules/tour { Fairground }
+import ./clutter { print_clutter, print_shadows }
 import ./ground { print_ground }
 import ./press { Inking, Press, picture_box, poster_height, poster_width, press_for }
+import ./selkie { print_selkie }
 import ./sky { print_frame, print_sheet, print_sky }
 import ./water
 
@@ -58,5 +60,14 @@ fn Poster.print_yard(self, show: Show) {
     water.print_depths(@press, surface, show.time())
   })
 
+  print_shadows(@press, show.play)
+  @press.inside(water.above(line), () => print_cast(@press, show))
+  @press.inside(water.below(line), () => print_cast(@press.inked(:drowned), show))
+
   water.print_surface(@press, line)
+}
+
+fn print_cast(press: Press, show: Show) {
+  print_clutter(press, show.play, show.time())
+  print_selkie(press, show.play, show.is_holding(), show.time())
 }

@@ -18,6 +18,8 @@ fn seconds(ticks: Int) -> F64 { F64(ticks) / F64(ticks_a_second) }
 
 pub fn Show.time(self) -> F64 { seconds(@age) }
 
+pub fn Show.is_holding(self) -> Bool { @is_pressed and @play.can_hold() }
+
 pub fn Show.press(edit self) { @is_pressed = true }
 
 pub fn Show.release(edit self) { @is_pressed = false }
