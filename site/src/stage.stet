@@ -48,7 +48,7 @@ pub fn run(canvas: HTMLCanvasElement) {
   }
 }
 
-fn tick() { @show.tick() }
+fn tick() { _ = @show.tick() }
 
 // Enough pixels for the largest poster that fits the window. It goes up in steps, so that resizing
 // the window seldom makes new plates.

@@ -50,7 +50,7 @@ pub fn print_shadows(press: Press, play: Play) {
   for thing in yard.things {
     shadow = yard.shadow(thing, play.sea)
     if yard.is_adrift(thing, play.sea) {
-      press.dots(if shadow.is_loud { :alarm } else { :gold }, 3.5, 11.0, way_down(play, thing))
+      press.dots(if shadow.is_loud { :alarm } else { :paper }, 3.5, 11.0, way_down(play, thing))
     }
 
     press.at(F64(shadow.spot.x), y_of(shadow.spot.height), () => print_shadow(press, shadow))
@@ -81,6 +81,6 @@ fn print_shadow(press: Press, shadow: Shadow) {
     press.at(0.0, -12.0, () => press.letter(:foam, 36.0, "!"))
   } else {
     press.faded(0.8, () => press.fill(:black, oval(0.0, 0.0, 38.0, 10.0)))
-    press.fill(:gold, "M0 -6L7 0L0 6L-7 0Z")
+    press.fill(:foam, "M0 -6L7 0L0 6L-7 0Z")
   }
 }

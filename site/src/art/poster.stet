@@ -7,6 +7,8 @@ import ./ground { print_ground }
 import ./press { Inking, Press, picture_box, poster_height, poster_width, press_for }
 import ./selkie { print_selkie }
 import ./sky { print_frame, print_sheet, print_sky }
+import ./skin { print_skin }
+import ./washing { print_line, print_pegs, print_poles }
 import ./water
 
 // Whatever stays still through a night is printed once, on plates that each frame copies.
@@ -38,6 +40,7 @@ fn print_scenery(press: Press, fairground: Fairground) {
   print_sheet(press)
   press.inside(picture_box(), () => {
     print_sky(press)
+    print_poles(press)
     print_ground(press, fairground.night().yard, is_boarded: fairground == :pier)
   })
 }
@@ -60,14 +63,17 @@ fn Poster.print_yard(self, show: Show) {
     water.print_depths(@press, surface, show.time())
   })
 
-  print_shadows(@press, show.play)
+  print_shadows(@press.inked(:drowned), show.play)
   @press.inside(water.above(line), () => print_cast(@press, show))
   @press.inside(water.below(line), () => print_cast(@press.inked(:drowned), show))
 
   water.print_surface(@press, line)
+  print_pegs(@press, show)
 }
 
 fn print_cast(press: Press, show: Show) {
+  print_line(press, show.play, show.time())
   print_clutter(press, show.play, show.time())
+  print_skin(press, show)
   print_selkie(press, show.play, show.is_holding(), show.time())
 }

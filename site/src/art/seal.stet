@@ -1,0 +1,127 @@
+// A seal, drawn over a row of ribs so that it can be anything from a stretched pelt to a plump
+// animal.
+import ./press { Ink, Point, Press, circle, ease, mix, oval, path_through, scatter }
+
+pub const rib_count = 60
+
+// A slice through the body. `life` goes from 0, for dry hide, to 1, for swimming.
+pub data Rib { x: F64, top: F64, bottom: F64, life: F64 }
+
+// `gaze` is where the face points, from -1 to 1 each way, and `waking` goes from 0 to 1.
+pub data Face { gaze: Point, waking: F64 }
+
+fn Rib.y_at(self, depth: F64) -> F64 { mix(@top, @bottom, depth) }
+
+// How far along the body a rib is, from 0 at the tail to 1 at the neck.
+pub fn along(index: Int) -> F64 { F64(index) / F64(rib_count - 1) }
+
+// A whole seal swimming on the spot. `facing` goes from -1, for left, to 1, for right.
+pub fn swimming_ribs(middle: Point, facing: F64, time: F64) -> List<Rib> {
+  List.filled_by(rib_count, i => {
+    part = along(i)
+    girth = 8.0 + 38.0 * ease(part, -0.1, 0.6) - 17.0 * ease(part, 0.65, 1.0)
+    stroke = 12.0 * (1.15 - part) * (time * 3.2 + part * 4.0).sin()
+    y = middle.y + stroke - 10.0 * (part * 4.0).sin() - 30.0 * ease(part, 0.7, 1.1)
+    Rib {
+      x: middle.x + facing * (part - 0.6) * 220.0,
+      top: y - girth,
+      bottom: y + girth,
+      life: 1.0,
+    }
+  })
+}
+
+pub fn print_seal(press: Press, ribs: [Rib], facing: F64, face: Face, time: F64) {
+  (tail, shoulder, neck) = (ribs[0], ribs[rib_count * 3 / 4], ribs[rib_count - 1])
+  press.at(tail.x, tail.y_at(0.5), across: facing, () => {
+    beat = tail.life * (1.25 + 0.3 * (time * 3.2).cos())
+    for spread in [-0.05, 0.6] {
+      press.at(4.0, 0.0, turn: spread + beat, () => flipper(press, tail.life))
+    }
+  })
+
+  body(press, ribs)
+  press.at(shoulder.x, shoulder.y_at(0.75), across: facing, () => {
+    press.at(
+      0.0,
+      0.0,
+      turn: shoulder.life * (0.8 + 0.4 * (time * 3.2).sin()),
+      () => flipper(press, shoulder.life),
+    )
+  })
+
+  press.at(neck.x, neck.y_at(0.5), () => head(press, face, time))
+}
+
+// Dull grey that turns to silver as life comes into it.
+fn hide(press: Press, life: F64, path: Str) {
+  press.shape(:slate, path)
+  press.faded(life, () => press.shape(:silver, path))
+}
+
+fn flipper(press: Press, life: F64) {
+  hide(press, life, "M-8 0Q-17 26 -14 46L-6 41L0 48L5 40L13 43Q16 22 8 0")
+  press.line(:black, 1.2, "M-6 41L-5 24M5 40L4 24")
+}
+
+fn edge(ribs: [Rib], depth: F64) -> List<Point> {
+  ribs.map(rib => Point { x: rib.x, y: rib.y_at(depth) })
+}
+
+fn band(ribs: [Rib], from: F64, to: F64) -> Text {
+  path_through(edge(ribs, from) + edge(ribs, to).reversed()) + "Z"
+}
+
+fn body(press: Press, ribs: [Rib]) {
+  press.fill(:slate, band(ribs, 0.0, 1.0))
+
+  // The silver wells up from the belly.
+  sheen = ribs.map(rib => Point { x: rib.x, y: rib.y_at(1.0 - 0.84 * ease(rib.life, 0.0, 0.8)) })
+  press.fill(:silver, path_through(sheen + edge(ribs, 1.0).reversed()))
+  for i in 2..rib_count - 2 {
+    rib = ribs[i]
+    size = (0.02 + 0.03 * scatter(i, 2)) * (rib.bottom - rib.top)
+    ink = if i % 3 == 0 { Ink.paper } else if rib.life > 0.5 { Ink.slate } else { Ink.black }
+    press.fill(
+      ink,
+      oval(rib.x, rib.y_at(0.2 + 0.55 * scatter(i, 1)), size * mix(2.4, 1.2, rib.life), size),
+    )
+  }
+
+  press.line(:black, 2.4, band(ribs, 0.0, 1.0))
+}
+
+fn head(press: Press, face: Face, time: F64) {
+  tilt = mix(0.7, 0.35 * face.gaze.x * face.gaze.y, face.waking)
+  press.at(
+    0.0,
+    0.0,
+    turn: tilt,
+    size: mix(0.85, 1.08, face.waking),
+    up: mix(0.8, 1.0, face.waking),
+    () => {
+      hide(press, face.waking, oval(0.0, 0.0, 35.0, 31.0))
+      press.at(13.0 * face.gaze.x, 8.0 * face.gaze.y, () => {
+        blink = ease(time.floor_mod(4.3), 0.0, 0.25)
+        for side in [-1.0, 1.0] {
+          x = side * (14.0 - 3.0 * face.gaze.x.abs())
+          press.at(x, -6.0, () => eye(press, face.waking * blink))
+        }
+
+        press.at(5.0 * face.gaze.x, 9.0, () => muzzle(press))
+      })
+    },
+  )
+}
+
+fn eye(press: Press, openness: F64) {
+  press.fill(:black, oval(0.0, 0.0, 7.0, 1.2 + 7.0 * openness))
+  press.fill(:foam, circle(-2.2, -3.0, 2.5 * openness) + circle(2.5, 3.0, 1.1 * openness))
+}
+
+fn muzzle(press: Press) {
+  press.fill(:paper, oval(0.0, 3.0, 15.0, 10.0))
+  press.shape(:black, "M-4 -3h8l-4 5Z")
+  press.line(:black, 1.6, "M-9 7Q-1 11 0 2Q1 11 9 7")
+  press.line(:black, 0.9, "M-10 1L-30 -2M-11 4L-30 8M10 1L30 -2M11 4L30 8")
+}

@@ -1,0 +1,56 @@
+// The skin on the line. It swims wherever its pegs are out, and when the last goes it draws itself
+// together and turns to look at her.
+import ../rules/show { Show }
+import ./press { Point, Press, ease, mix, scatter, y_of }
+import ./seal { Face, Rib, along, print_seal, rib_count, swimming_ribs }
+import ./washing { peg_points, y_along }
+
+pub fn print_skin(press: Press, show: Show) {
+  free_for = show.since(:skin_freed) else 0.0
+  gathered = ease(free_for, 0.1, 1.2)
+  turned = ease(free_for, 0.8, 1.6)
+
+  hand = show.play.hand()
+  her = Point { x: F64(hand.x), y: y_of(hand.height) + 44.0 }
+  middle = Point { x: mix(600.0, her.x, 0.25), y: 280.0 }
+  facing = mix(1.0, 2.0 * ease(her.x, 500.0, 700.0) - 1.0, turned)
+
+  stretched = stretched_ribs(show)
+  whole = swimming_ribs(middle, facing, show.time())
+  ribs = List.filled_by(rib_count, i => between(stretched[i], whole[i], gathered))
+
+  neck = ribs[rib_count - 1]
+  angle = (her.y - neck.top).atan2(her.x - neck.x)
+  gaze = Point { x: mix(1.0, angle.cos(), turned), y: mix(0.0, angle.sin(), turned) }
+  print_seal(press, ribs, facing, Face { gaze, waking: turned }, show.time())
+}
+
+fn between(from: Rib, to: Rib, part: F64) -> Rib {
+  Rib {
+    x: mix(from.x, to.x, part),
+    top: mix(from.top, to.top, part),
+    bottom: mix(from.bottom, to.bottom, part),
+    life: mix(from.life, to.life, part),
+  }
+}
+
+fn stretched_ribs(show: Show) -> List<Rib> {
+  pegs = peg_points(show.play)
+
+  // A graph of how alive the skin is along its length.
+  lives = List.filled_by(pegs.size, i => {
+    Point { x: pegs[i].x, y: ease(show.since(:freed(i)) else 0.0, 0.0, 0.8) }
+  })
+
+  List.filled_by(rib_count, i => {
+    part = along(i)
+    x = mix(pegs[0].x - 24.0, pegs[pegs.size - 1].x + 50.0, part)
+    life = y_along(lives, x)
+    slack = ease(pegs.map(peg => (peg.x - x).abs()).min() else 0.0, -30.0, 80.0)
+    ripple = life * 13.0 * (show.time() * 4.5 + x / 42.0).sin()
+    width = 16.0 + 44.0 * ease(part, -0.05, 0.45) - 26.0 * ease(part, 0.75, 1.0)
+    line = y_along(pegs, x) + ripple
+    rags = 7.0 * scatter(i, 5) * (1.0 - life)
+    Rib { x, top: line + mix(22.0 * slack, 20.0, life), bottom: line + 20.0 + width + rags, life }
+  })
+}

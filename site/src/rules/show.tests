@@ -1,0 +1,29 @@
+import ./yard { Shadow, Spot }
+
+fn Show.wait(edit self, ticks: Int) -> List<Cue> {
+  var cues = List<Cue>()
+  for _ in 0..ticks { cues.append(@tick()) }
+  cues
+}
+
+fn on_cobbles(x: Int) -> Shadow { Shadow { spot: Spot { x, height: 0 }, is_loud: true } }
+
+test "each peg is cued as it's freed, and the skin with the last" {
+  var show = Show.night(:horse_fair)
+  show.press()
+  expect show.wait(570) == [:freed(0), :freed(1)]
+  expect show.wait(61) == [:freed(2), :skin_freed]
+  expect show.since(:skin_freed) == 1.0
+  expect show.wait(449) == [:gasped]
+}
+
+test "each landing is cued once, and then the end of the night" {
+  var show = Show.night(:horse_fair)
+  show.press()
+  expect show.wait(174) == []
+  show.release()
+  expect show.wait(300) == [
+    :landed(:horse, on_cobbles(359)), :landed(:cymbals, on_cobbles(718)),
+    :landed(:bed, on_cobbles(841)), :ended(:woken),
+  ]
+}
