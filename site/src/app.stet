@@ -1,6 +1,8 @@
 // The Sea She Holds In. This file has the page's layout, and hears the one button.
 import browser
+import ./bills { PastedBill }
 import ./stage
+import ./tallies { Tallies }
 
 view Page() {
   <main
@@ -28,6 +30,10 @@ view Page() {
           aria-label="A circus poster, in which a selkie paces under her pegged-up skin"
           on.mount={await stage.run(element)}
         ></canvas>
+        <div class="foot"><Tallies play={stage.show.play}/></div>
+        <div class="notices" class.low={stage.show.act == :title} role="status">
+          if stage.show.bill() is some(bill) { <PastedBill bill={bill} show={stage.show}/> }
+        </div>
       </div>
     </div>
   </main>

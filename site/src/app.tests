@@ -1,6 +1,37 @@
-import test_tabs { BrowserTab, TestColor, css, open_tab, wait }
+import test_tabs { BrowserTab, TestColor, becomes_true, css, open_tab, wait }
 
 with test_tabs
+
+// The page moves six ticks a frame at this rate, and tests take a sixth of the time.
+fn open_game() -> BrowserTab {
+  tab = open_tab("/")
+  tab.set_frame_rate(10)
+  wait(200ms)
+  tab
+}
+
+fn open_night() -> BrowserTab {
+  tab = open_game()
+  tab.press("space")
+  tab
+}
+
+fn hold(tab: BrowserTab, time: Duration) {
+  tab.key_down("space")
+  wait(time)
+  tab.key_up("space")
+}
+
+// Holds, and then waits for the sea to drain and for any bill to go up.
+fn breathe(tab: BrowserTab, time: Duration) {
+  hold(tab, time)
+  wait(3600ms)
+}
+
+fn text_of(tab: BrowserTab, selector: Str) -> Text { tab.texts(css(selector)).join(" / ") }
+fn air(tab: BrowserTab) -> Text? { tab.attribute(css(".air"), "aria-valuenow") }
+fn pegs(tab: BrowserTab) -> Int { tab.count(css("[aria-label^=Pegs] .filled")) }
+fn clatters(tab: BrowserTab) -> Int { tab.count(css("[aria-label^=Clatters] .filled")) }
 
 // The color at a place that's given in the poster's own units.
 fn ink_at(tab: BrowserTab, x: F64, y: F64) -> TestColor {
@@ -14,8 +45,7 @@ fn is_drowned(tab: BrowserTab, y: F64) -> Bool {
 }
 
 test "the poster turns green below the waterline while the button is held" {
-  tab = open_tab("/")
-  tab.set_frame_rate(10)
+  tab = open_night()
   tab.key_down("space")
   wait(2s)
 
@@ -31,8 +61,7 @@ const alarm = TestColor { r: 255, g: 59, b: 36, a: 255 }
 // After 2.9 seconds the current has run for 124 ticks. By hand, that puts the horse's landing at
 // x = 359 and the cymbals' at 718, both on cobbles, and the bed's at 841, on cobbles too.
 test "a shadow is drawn where each thing will land, in red if that's hard" {
-  tab = open_tab("/")
-  tab.set_frame_rate(10)
+  tab = open_night()
   tab.key_down("space")
   wait(2900ms)
   tab.key_up("space")
@@ -43,4 +72,74 @@ test "a shadow is drawn where each thing will land, in red if that's hard" {
 
     wait(500ms)
   }
+}
+
+test "the first night is won by doing what the poster says" {
+  tab = open_night()
+  expect text_of(tab, "h2") == "The Horse Fair"
+  expect text_of(tab, ".prompter p") == "The circus sleeps / Hold to raise the sea."
+  tab.key_down("space")
+  wait(9s)
+  expect (pegs(tab), air(tab), text_of(tab, "h2")) == (2, "50", "")
+  expect becomes_true(5s, () => text_of(tab, ".advice") == "Now. Breathe out.")
+  tab.key_up("space")
+  wait(3600ms)
+  expect (pegs(tab), clatters(tab)) == (3, 0)
+  expect text_of(tab, ".kicker, h2") == "1 breath · 0 clatters / It Knows Her"
+  tab.press("space")
+  expect text_of(tab, "h2") == "Market Square"
+}
+
+test "three breaths that reach no peg bring the dawn, and the night can be tried again" {
+  tab = open_night()
+  for breath in 1..=3 {
+    expect text_of(tab, ".breath") == "Breath {breath} of 3"
+    breathe(tab, 1s)
+  }
+
+  expect text_of(tab, ".kicker, h2") == "3 breaths · 0 clatters / Cock-Crow"
+  tab.press("space")
+  expect text_of(tab, ".breath, h2") == "Breath 1 of 3 / The Horse Fair"
+}
+
+test "a key that's held on from the title doesn't start the night" {
+  tab = open_game()
+  tab.key_down("space")
+  tab.key_repeat("space")
+  wait(1s)
+  expect (text_of(tab, "h2"), air(tab)) == ("The Horse Fair", "100")
+}
+
+test "the mouse holds her breath too, and she lets go only when everything is up" {
+  tab = open_night()
+  tab.point_at(css("canvas"), 100.0, 100.0)
+  tab.pointer_down()
+  hold(tab, 900ms)
+  wait(900ms)
+  tab.pointer_up()
+  wait(500ms)
+  expect air(tab) == "90"
+}
+
+test "a touch that the browser cancels lets go" {
+  tab = open_night()
+  tab.finger_down(css("canvas"), 100.0, 100.0)
+  wait(900ms)
+  expect air(tab) == "95"
+  tab.cancel_touch()
+  wait(1s)
+  expect text_of(tab, ".breath") == "Breath 2 of 3"
+}
+
+test "leaving the page in the middle of a breath drops nothing" {
+  tab = open_night()
+  tab.key_down("space")
+  wait(2700ms)
+  tab.hide()
+  tab.show()
+  tab.key_up("space")
+  wait(3s)
+  expect (text_of(tab, "h2"), air(tab), clatters(tab)) == ("Interval", "85", 0)
+  hold(tab, 900ms)
+  expect (text_of(tab, "h2"), air(tab)) == ("", "80")
 }

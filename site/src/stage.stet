@@ -13,7 +13,7 @@ const longest_frame_ms = 110.0
 // The space bar, the mouse and every finger are all the same button.
 pub type Holder = space_bar | pointer(Int)
 
-pub var show = Show.night(:horse_fair)
+pub var show = Show.title(:horse_fair)
 var holders = Set<Holder>()
 
 pub fn press(holder: Holder) {
@@ -24,6 +24,15 @@ pub fn press(holder: Holder) {
 pub fn release(holder: Holder) {
   @holders.swap_remove(holder)
   if @holders.is_empty() { @show.release() }
+}
+
+// A key that's let go in another window is never reported.
+task notice_absence {
+  loop {
+    await Window.wait_for(["blur", "visibilitychange"])
+    @holders = Set<Holder>()
+    @show.interrupt()
+  }
 }
 
 pub fn run(canvas: HTMLCanvasElement) {

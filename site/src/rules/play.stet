@@ -1,6 +1,6 @@
 // One try at one night, a tick at a time.
 import ./night { Heading, Night, Peg, Step, lap, pacing }
-import ./sea { Sea }
+import ./sea { Sea, ticks_a_second }
 import ./yard { Spot }
 
 pub const clatters_to_wake = 3
@@ -57,6 +57,14 @@ pub fn Play.outcome(self) -> Outcome? {
   if @breaths_spent == breaths_a_night { return :dawn }
   none
 }
+
+// The breath that she's on, or the one that the night ended on.
+pub fn Play.breath_number(self) -> Int {
+  if @outcome() is none or @sea.is_stirred() { @breaths_spent + 1 } else { @breaths_spent }
+}
+
+// The warning comes early enough for a quiet moment to come round in every fairground.
+pub fn Play.is_short_of_air(self) -> Bool { @air < 4 * ticks_a_second }
 
 pub fn Play.can_hold(self) -> Bool { @air > 0 and @outcome() is none }
 

@@ -1,20 +1,37 @@
 // The whole game, as a value: which night is on, and what the one button does just now.
 import ./cue { Cue, cues_between }
-import ./play { Play }
+import ./play { Outcome, Play }
 import ./sea { ticks_a_second }
 import ./tour { Fairground }
 
+// The button does nothing for this many seconds after a night ends, so that someone who's still
+// tapping sees how it ended.
+const curtain = 1.2
+
+pub type Act = title | waiting | playing | paused
+
+// The notice that's pasted over the poster.
+pub type Bill = title | opening | paused | result(Outcome)
+
 pub type Show {
+  pub readonly act: Act,
   pub readonly fairground: Fairground,
   pub readonly play: Play,
-  pub readonly is_pressed: Bool = false,
+  is_pressed: Bool = false,
   age: Int = 0,
   // Each cue of the night so far, with the age at which it came.
   history: List<(Cue, Int)> = [],
 }
 
 pub fn Show.night(fairground: Fairground) -> Show {
-  Show { fairground, play: Play(fairground.night()) }
+  Show { act: :waiting, fairground, play: Play(fairground.night()) }
+}
+
+// The title is a tableau of the coming night, stopped with the sea most of the way in.
+pub fn Show.title(fairground: Fairground) -> Show {
+  var play = Play(fairground.night())
+  for tick in 0..380 { play.tick(tick >= 230) }
+  Show { act: :title, fairground, play }
 }
 
 fn seconds(ticks: Int) -> F64 { F64(ticks) / F64(ticks_a_second) }
@@ -30,14 +47,48 @@ pub fn Show.since(self, cue: Cue) -> F64? {
   @past().last_where(past => past.0 == cue).map(past => past.1)
 }
 
-pub fn Show.is_holding(self) -> Bool { @is_pressed and @play.can_hold() }
+pub fn Show.is_holding(self) -> Bool { @act == :title or (@is_pressed and @play.can_hold()) }
 
-pub fn Show.press(edit self) { @is_pressed = true }
+pub fn Show.bill(self) -> Bill? {
+  match @act {
+    :title => :title
+    :waiting => :opening
+    :paused => :paused
+    :playing => {
+      outcome = try @play.outcome()
+      if try @since(:ended(outcome)) >= curtain { :result(outcome) } else { none }
+    }
+  }
+}
+
+// A press that turns to a new night isn't also its first breath.
+pub fn Show.press(edit self) {
+  match @bill() {
+    some(:title | :result(:woken | :dawn)) => self = Show.night(@fairground)
+    some(:result(:won)) => self = @sequel()
+    some(:opening | :paused) | none => {
+      @act = :playing
+      @is_pressed = true
+    }
+  }
+}
+
+fn Show.sequel(self) -> Show {
+  @fairground.next().map(Show.night) else Show.title(:horse_fair)
+}
 
 pub fn Show.release(edit self) { @is_pressed = false }
 
+// When the player is called away, the sea waits for them and drops nothing.
+pub fn Show.interrupt(edit self) {
+  @is_pressed = false
+  if @act == :playing and @play.outcome() is none and not @play.sea.is_dry() { @act = :paused }
+}
+
 pub fn Show.tick(edit self) -> List<Cue> {
   @age += 1
+  if @act is :title | :paused { return [] }
+
   before = copy @play
   @play.tick(@is_pressed)
   cues = cues_between(before, @play)

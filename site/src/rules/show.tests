@@ -27,3 +27,17 @@ test "each landing is cued once, and then the end of the night" {
     :landed(:bed, on_cobbles(841)), :ended(:woken),
   ]
 }
+
+test "a press just after the night ends doesn't skip its bill" {
+  var show = Show.night(:horse_fair)
+  while show.play.outcome() is none {
+    if show.play.sea.is_dry() { show.press() }
+    if show.play.sea.is_stirred() { show.release() }
+    _ = show.tick()
+  }
+
+  show.press()
+  expect show.bill() is none
+  _ = show.wait(72)
+  expect show.bill() == :result(:dawn)
+}

@@ -12,7 +12,7 @@ test "a careful player whose hand is a fifth of a second late wins, whenever she
   var on_the_way = List.filled(12, false)
   for _ in 0..patience {
     if play.outcome() is not none { break }
-    is_done = play.is_skin_free() or play.air < 4 * ticks_a_second
+    is_done = play.is_skin_free() or play.is_short_of_air()
     on_the_way.push(if is_done { play.loud_shadows() > 0 } else { wants_to_rise(play) })
     play.tick(on_the_way.remove(0))
   }

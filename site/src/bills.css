@@ -1,0 +1,37 @@
+.bill {
+  padding: 0.75em 1.4em 0.85em;
+  text-align: center;
+  background: radial-gradient(ellipse, #faeecd 55%, #e9d2a0);
+  outline: 0.2em double var(--red);
+  outline-offset: -0.45em;
+  box-shadow: 0 0.2em 0.6em #0009;
+  rotate: -0.8deg;
+  animation: paste 0.3s ease-out;
+}
+
+p { margin: 0; text-wrap: balance; }
+
+h2 {
+  margin: 0 0 0.1em;
+  font: 900 1.65em / 1.15 var(--font-heading);
+  color: var(--red);
+}
+
+.kicker, .prompt {
+  font: 900 0.7em / 1.4 var(--font-heading);
+  letter-spacing: 0.12em;
+  text-transform: uppercase;
+}
+
+.prompt {
+  width: fit-content;
+  margin: 0.55em auto 0;
+  padding: 0.25em 1.8em;
+  color: var(--paper);
+  background: var(--green);
+  clip-path: polygon(0 0, 100% 0, calc(100% - 0.8em) 50%, 100% 100%, 0 100%, 0.8em 50%);
+}
+
+@keyframes paste { from { opacity: 0; scale: 1.06; } }
+
+@media (prefers-reduced-motion: reduce) { .bill { animation: none; } }

@@ -1,0 +1,55 @@
+// The notices that are pasted across the poster between breaths.
+import ./rules/play { Outcome }
+import ./rules/show { Bill, Show }
+import ./words { story }
+
+pub view PastedBill(bill: Bill, show: Show) {
+  tale = story(show.fairground)
+
+  match bill {
+    :title => <Notice
+      kicker="Six nights only"
+      heading="The Living Seal-Woman!"
+      prompt="Press Space, click or touch to begin"
+    >
+      "He has pegged her skin out of reach. He doesn’t know what comes in when she holds her breath."
+    </Notice>
+    :opening => <Notice
+      kicker="Night {Int(show.fairground) + 1} · {tale.distance}"
+      heading={tale.name}
+      prompt="Hold to hold her breath"
+    >
+      {tale.lesson}
+    </Notice>
+    :paused => <Notice kicker="Paused" heading="Interval" prompt="Hold to go on">
+      "The sea is waiting where you left it."
+    </Notice>
+    :result(outcome) => <Result outcome={outcome} show={show}/>
+  }
+}
+
+view Result(outcome: Outcome, show: Show) {
+  breaths = show.play.breath_number().with_noun("breath", "breaths")
+  score = "{breaths} · {show.play.clatters.with_noun("clatter", "clatters")}"
+
+  match outcome {
+    :won => <Notice kicker={score} heading="It Knows Her" prompt="Press to go on">
+      {story(show.fairground).afterward}
+    </Notice>
+    :woken => <Notice kicker={score} heading="The Showman Wakes!" prompt="Press to try again">
+      "A spiked red shadow means a clatter. If you let go too soon, hold again before anything lands."
+    </Notice>
+    :dawn => <Notice kicker={score} heading="Cock-Crow" prompt="Press to try again">
+      "Her three breaths are spent. Rise as she walks toward the pegs, and none of her air is wasted."
+    </Notice>
+  }
+}
+
+view Notice(kicker: Str, heading: Str, prompt: Str, children: view()) {
+  <section class="bill">
+    <p class="kicker">{kicker}</p>
+    <h2>{heading}</h2>
+    <p>children()</p>
+    <p class="prompt">{prompt}</p>
+  </section>
+}

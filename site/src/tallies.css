@@ -1,0 +1,33 @@
+.tallies {
+  display: grid;
+  grid-template: "breath prompter counts" / 13em 1fr 13em;
+  align-items: center;
+  gap: 0.5em 1em;
+}
+
+p {
+  margin: 0;
+  font: 900 0.8em / 1.6 var(--font-heading);
+  letter-spacing: 0.08em;
+  text-transform: uppercase;
+}
+
+.breath { grid-area: breath; }
+.air { height: 1.1em; padding: 0.12em; border: 0.12em solid; border-radius: 1em; }
+.air div { height: 100%; border-radius: 1em; background: var(--green); transition: width 0.2s linear; }
+.air.short div { background: var(--red); }
+
+.prompter { grid-area: prompter; text-align: center; }
+.forecast { font-size: 1.45em; line-height: 1.15; color: var(--green); }
+.forecast.loud { color: var(--red); }
+.advice { min-height: 1.3em; font: italic 1.1em / 1.3 var(--font-sans); letter-spacing: 0; text-transform: none; }
+
+.counts { grid-area: counts; }
+.count { --pip: var(--green); display: flex; justify-content: end; align-items: center; gap: 0.3em; }
+.count:last-child { --pip: var(--red); }
+.pip { flex: none; width: 1.05em; height: 1.05em; border: 0.14em solid; border-radius: 50%; }
+.pip.filled { background: var(--pip); }
+
+@container (aspect-ratio < 0.85) {
+  .tallies { grid-template: "prompter prompter" "breath counts" / 1fr auto; }
+}

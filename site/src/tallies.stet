@@ -1,0 +1,41 @@
+// The foot of the poster, which has her breath, the forecast, and the counts of pegs and clatters.
+import ./rules/play { Play, breaths_a_night, clatters_to_wake }
+import ./words
+
+pub view Tallies(play: Play) {
+  percent = (100 * play.air).ceil_div(play.night.breath)
+
+  <div class="tallies">
+    <div class="breath">
+      <p>"Breath {play.breath_number()} of {breaths_a_night}"</p>
+      <div
+        class="air"
+        class.short={play.is_short_of_air()}
+        role="progressbar"
+        aria-label="Air"
+        aria-valuenow={percent}
+      >
+        <div style.width="{percent}%"></div>
+      </div>
+    </div>
+    <div class="prompter">
+      <p class="forecast" class.loud={play.loud_shadows() > 0}>{words.forecast(play)}</p>
+      <p class="advice">{words.advice(play)}</p>
+    </div>
+    <div class="counts">
+      <Count label="Pegs" count={play.pegs_freed()} total={play.grips.size}/>
+      <Count
+        label="Clatters"
+        count={min(play.clatters, clatters_to_wake)}
+        total={clatters_to_wake}
+      />
+    </div>
+  </div>
+}
+
+view Count(label: Str, count: Int, total: Int) {
+  <p class="count" role="img" aria-label="{label}: {count} of {total}">
+    {label}
+    for i in 0..total { <span class="pip" class.filled={i < count}></span> }
+  </p>
+}

@@ -1,0 +1,76 @@
+// The story, and the prompts along the foot of the poster.
+import ./rules/play { Play }
+import ./rules/tour { Fairground }
+
+pub data Story { name: Text, distance: Text, lesson: Text, afterward: Text }
+
+pub fn story(fairground: Fairground) -> Story {
+  match fairground {
+    :horse_fair => Story {
+      name: "The Horse Fair",
+      distance: "Sixty miles from the sea",
+      lesson: "Float up and brush every peg loose. Let go when each shadow lies on straw. Three clatters wake him, and she has three breaths before dawn.",
+      afterward: "But a seal can’t walk sixty miles. It points its nose to the west. She pegs it up again, and turns the signpost round.",
+    }
+    :market => Story {
+      name: "Market Square",
+      distance: "Forty miles from the sea",
+      lesson: "The line sags here. Let go for a moment to dip, and hold again to rise. Canvas is as quiet as straw.",
+      afterward: "The town wakes to find limpets on the church clock. The circus is asked to move on, and she knows a road.",
+    }
+    :menagerie => Story {
+      name: "The Menagerie",
+      distance: "Twenty-five miles from the sea",
+      lesson: "He has bought iron pegs. Brush each one going, and again coming back. Mind the crates.",
+      afterward: "The elephant has dreamed of whales. In the morning she will pull the wagons only one way.",
+    }
+    :steam_fair => Story {
+      name: "The Steam Fair",
+      distance: "Twelve miles from the sea",
+      lesson: "He has strung the line like a switchback, and the coal smoke shortens her breath. Wait for the right step to set off.",
+      afterward: "The organ plays nothing but shanties now. Nobody inland will pay to hear them, so he packs for the coast.",
+    }
+    :moor => Story {
+      name: "Gallows Moor",
+      distance: "Three miles from the sea",
+      lesson: "A salt wind heaves the line up and down. Make for where each peg is going to be.",
+      afterward: "They can both hear it, just over the hill. One more night, she says, and the skin holds still for the pegs.",
+    }
+    :pier => Story {
+      name: "The End of the Pier",
+      distance: "Nine feet above the sea",
+      lesson: "Wind, iron, bare boards and everything he owns. The quiet moments are short, but they always come round.",
+      afterward: "This time she doesn’t peg it back.",
+    }
+  }
+}
+
+// What would happen if she let go now.
+pub fn forecast(play: Play) -> Text {
+  match (play.outcome(), play.loud_shadows()) {
+    (some(:won), _) => "The skin is free"
+    (some(:woken), _) => "He is awake"
+    (some(:dawn), _) => "The night is over"
+    (none, 0) => if play.sea.is_dry() { "The circus sleeps" } else { "All will land softly" }
+    (none, loud) => "{loud} will clatter"
+  }
+}
+
+pub fn advice(play: Play) -> Str {
+  if play.outcome() is not none { return "" }
+  if play.sea.is_dry() {
+    return if play.air == 0 { "Let go, so she can breathe in." } else { "Hold to raise the sea." }
+  }
+
+  if play.air == 0 { return "She’s out of breath!" }
+  is_quiet = play.loud_shadows() == 0
+  if play.is_skin_free() {
+    return if is_quiet { "Now. Breathe out." } else { "Hold on…" }
+  }
+
+  if play.is_short_of_air() {
+    return if is_quiet { "Her breath is going. Let go now." } else { "Her breath is going…" }
+  }
+
+  "Brush the pegs loose."
+}
