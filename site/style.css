@@ -63,7 +63,7 @@ canvas {
 /* A bill covers neither the skin nor the ground. The title's sits lower, under what's afloat. */
 .notices { position: absolute; inset: auto 21% 31.5%; }
 .notices.low { bottom: 21.5%; }
-.foot { position: absolute; inset: 89.6% 7% auto; }
+.foot { position: absolute; inset: 89.4% 8.5% auto; }
 
 /* In a tall window the words move off the picture, onto slips of their own below it. */
 @container (aspect-ratio < 0.85) {

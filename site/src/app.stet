@@ -2,7 +2,7 @@
 import browser
 import ./bills { PastedBill }
 import ./stage
-import ./tallies { Tallies }
+import ./tallies { Billing, Tallies }
 
 view Page() {
   <main
@@ -30,7 +30,9 @@ view Page() {
           aria-label="A circus poster, in which a selkie paces under her pegged-up skin"
           on.mount={await stage.run(element)}
         ></canvas>
-        <div class="foot"><Tallies play={stage.show.play}/></div>
+        <div class="foot">
+          if stage.show.act == :title { <Billing/> } else { <Tallies play={stage.show.play}/> }
+        </div>
         <div class="notices" class.low={stage.show.act == :title} role="status">
           if stage.show.bill() is some(bill) { <PastedBill bill={bill} show={stage.show}/> }
         </div>

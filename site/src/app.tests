@@ -1,11 +1,13 @@
-import test_tabs { BrowserTab, TestColor, becomes_true, css, open_tab, wait }
+import test_tabs { BrowserTab, TestColor, becomes_true, css, open_blank_tab, wait }
 
 with test_tabs
 
-// The page moves six ticks a frame at this rate, and tests take a sixth of the time.
+// A small window, and six ticks to a frame, keep the tests quick.
 fn open_game() -> BrowserTab {
-  tab = open_tab("/")
+  tab = open_blank_tab()
+  tab.resize(700, 560)
   tab.set_frame_rate(10)
+  tab.visit("/")
   wait(200ms)
   tab
 }
@@ -59,19 +61,33 @@ test "the poster turns green below the waterline while the button is held" {
 const alarm = TestColor { r: 255, g: 59, b: 36, a: 255 }
 
 // After 2.9 seconds the current has run for 124 ticks. By hand, that puts the horse's landing at
-// x = 359 and the cymbals' at 718, both on cobbles, and the bed's at 841, on cobbles too.
+// x = 359 and the cymbals' at 718, both on cobbles, and the bed's at 1059, on straw.
 test "a shadow is drawn where each thing will land, in red if that's hard" {
   tab = open_night()
   tab.key_down("space")
   wait(2900ms)
   tab.key_up("space")
   for _ in 0..2 {
-    for x in [359.0, 718.0, 841.0] {
+    for x in [359.0, 718.0] {
       expect [ink_at(tab, x - 20.0, 700.0), ink_at(tab, x + 20.0, 700.0)] == [alarm, alarm]
     }
 
+    expect ink_at(tab, 1029.0, 688.0).g < 90 and ink_at(tab, 1089.0, 688.0).g < 90
+    expect ink_at(tab, 1014.0, 688.0).g > 150 and ink_at(tab, 1104.0, 688.0).g > 150
     wait(500ms)
   }
+}
+
+test "the forecast comes true, and the third clatter wakes him" {
+  tab = open_night()
+  hold(tab, 2900ms)
+  expect (text_of(tab, ".forecast"), clatters(tab)) == ("2 will clatter", 0)
+  wait(2s)
+  expect (text_of(tab, ".forecast"), clatters(tab)) == ("The circus sleeps", 2)
+  breathe(tab, 1s)
+  expect text_of(tab, ".kicker, h2") == "2 breaths · 4 clatters / The Showman Wakes!"
+  tab.press("space")
+  expect (text_of(tab, "h2"), clatters(tab)) == ("The Horse Fair", 0)
 }
 
 test "the first night is won by doing what the poster says" {

@@ -17,7 +17,7 @@ pub view PastedBill(bill: Bill, show: Show) {
     :opening => <Notice
       kicker="Night {Int(show.fairground) + 1} · {tale.distance}"
       heading={tale.name}
-      prompt="Hold to hold her breath"
+      prompt="Press and hold to flood the yard"
     >
       {tale.lesson}
     </Notice>

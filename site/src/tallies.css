@@ -1,6 +1,6 @@
 .tallies {
   display: grid;
-  grid-template: "breath prompter counts" / 13em 1fr 13em;
+  grid-template: "breath prompter counts" / 11.5em 1fr 11.5em;
   align-items: center;
   gap: 0.5em 1em;
 }

@@ -33,6 +33,16 @@ pub view Tallies(play: Play) {
   </div>
 }
 
+// This takes the tallies' place on the title.
+pub view Billing() {
+  <div class="prompter">
+    <p class="forecast">"Phantom tides! Floating horses! One button!"</p>
+    <p class="advice">
+      "Hold to flood the yard. Let go to drain it. Kindly do not wake the showman."
+    </p>
+  </div>
+}
+
 view Count(label: Str, count: Int, total: Int) {
   <p class="count" role="img" aria-label="{label}: {count} of {total}">
     {label}

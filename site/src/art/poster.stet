@@ -8,8 +8,10 @@ import ./press { Inking, Press, picture_box, poster_height, poster_width, press_
 import ./selkie { print_selkie }
 import ./sky { print_frame, print_sheet, print_sky }
 import ./skin { print_skin }
+import ./skyline { print_skyline }
 import ./washing { print_line, print_pegs, print_poles }
 import ./water
+import ./wear { print_stains, print_wear, trim }
 
 // Whatever stays still through a night is printed once, on plates that each frame copies.
 pub type Poster {
@@ -18,6 +20,7 @@ pub type Poster {
   press: Press,
   dry_plate: HTMLCanvasElement,
   drowned_plate: HTMLCanvasElement,
+  wear_plate: HTMLCanvasElement,
 }
 
 pub fn Poster.new(canvas: HTMLCanvasElement, fairground: Fairground, pixels_across: Int) -> Poster {
@@ -27,6 +30,10 @@ pub fn Poster.new(canvas: HTMLCanvasElement, fairground: Fairground, pixels_acro
     press: press_for(canvas, pixels_across),
     dry_plate: plate(pixels_across, :dry, press => print_scenery(press, fairground)),
     drowned_plate: plate(pixels_across, :drowned, press => print_scenery(press, fairground)),
+    wear_plate: plate(pixels_across, :dry, press => {
+      print_frame(press)
+      print_wear(press)
+    }),
   }
 }
 
@@ -38,8 +45,10 @@ fn plate(pixels_across: Int, inking: Inking, print: fn(Press)) -> HTMLCanvasElem
 
 fn print_scenery(press: Press, fairground: Fairground) {
   print_sheet(press)
+  print_stains(press)
   press.inside(picture_box(), () => {
     print_sky(press)
+    print_skyline(press, fairground)
     print_poles(press)
     print_ground(press, fairground.night().yard, is_boarded: fairground == :pier)
   })
@@ -52,7 +61,8 @@ fn Poster.stamp(self, image: HTMLCanvasElement) {
 pub fn Poster.print(self, show: Show) {
   @stamp(@dry_plate)
   @press.inside(picture_box(), () => @print_yard(show))
-  print_frame(@press)
+  @stamp(@wear_plate)
+  trim(@press)
 }
 
 fn Poster.print_yard(self, show: Show) {
@@ -63,7 +73,6 @@ fn Poster.print_yard(self, show: Show) {
     water.print_depths(@press, surface, show.time())
   })
 
-  print_shadows(@press.inked(:drowned), show.play)
   @press.inside(water.above(line), () => print_cast(@press, show))
   @press.inside(water.below(line), () => print_cast(@press.inked(:drowned), show))
 
@@ -72,6 +81,7 @@ fn Poster.print_yard(self, show: Show) {
 }
 
 fn print_cast(press: Press, show: Show) {
+  print_shadows(press, show.play)
   print_line(press, show.play, show.time())
   print_clutter(press, show.play, show.time())
   print_skin(press, show)

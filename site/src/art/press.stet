@@ -29,8 +29,7 @@ pub table Ink | dry: Str  | drowned: Str {
   alarm       | "#ff3b24" | "#ff3b24"
 }
 
-// A flat inking prints a whole picture in one ink, as for a shadow.
-pub type Inking = dry | drowned | flat(Ink)
+pub type Inking = dry | drowned
 
 pub data Point { x: F64, y: F64 }
 pub data Press { pen: CanvasRenderingContext2D, inking: Inking = :dry }
@@ -72,7 +71,6 @@ fn Press.color(self, ink: Ink) -> Str {
   match @inking {
     :dry => ink.dry
     :drowned => ink.drowned
-    :flat(only) => only.dry
   }
 }
 

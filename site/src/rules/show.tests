@@ -17,14 +17,15 @@ test "each peg is cued as it's freed, and the skin with the last" {
   expect show.wait(449) == [:gasped]
 }
 
-test "each landing is cued once, and then the end of the night" {
+test "each landing is cued once, the highest first" {
   var show = Show.night(:horse_fair)
   show.press()
   expect show.wait(174) == []
   show.release()
   expect show.wait(300) == [
-    :landed(:horse, on_cobbles(359)), :landed(:cymbals, on_cobbles(718)),
-    :landed(:bed, on_cobbles(841)), :ended(:woken),
+    :landed(:bed, Shadow { spot: Spot { x: 1059, height: 12 }, is_loud: false }),
+    :landed(:horse, on_cobbles(359)),
+    :landed(:cymbals, on_cobbles(718)),
   ]
 }
 

@@ -34,7 +34,7 @@ const horse_fair = Night {
     things: [
       Thing { kind: :horse, home: 260, swing: 100, beats: 2, phase: 640 },
       Thing { kind: :cymbals, home: 590, swing: 130, beats: 1, phase: 40 },
-      Thing { kind: :bed, home: 940, swing: 100, beats: 2, phase: 280 },
+      Thing { kind: :bed, home: 960, swing: 100, beats: 1, phase: 50 },
     ],
   },
 }

@@ -36,3 +36,10 @@ test "patches and pegs run from left to right, and nothing drifts off the poster
   for i in 1..night.pegs.size { expect night.pegs[i - 1].x < night.pegs[i].x }
   for thing in night.yard.things { expect 85 + thing.swing <= thing.home <= 1115 - thing.swing }
 }
+
+test "on the first night, no one mistake can wake him" {
+  yard = horse_fair.yard
+  for tide in 0..tide_cycle {
+    expect yard.things.count(thing => not yard.surface_under(thing, tide).is_soft) < 3
+  }
+}
