@@ -10,7 +10,6 @@
   --green: #126157;
   --font-sans: "Iowan Old Style", Georgia, "Liberation Serif", serif;
   --font-heading: "Rockwell Extra Bold", Rockwell, Clarendon, "DejaVu Serif", Georgia, serif;
-  --bar-height: 3.25rem;
 }
 
 /* The poster is pasted to a tarred fence. */
@@ -70,4 +69,8 @@ canvas {
   .poster { font-size: clamp(11px, 1.8cqh, 3.8cqw); }
   .foot { position: static; margin: 0.4em 0.6em; padding: 0.7em 1em; background: var(--paper); }
   .notices { position: static; height: 12em; margin: 0.9em 0.6em 0; }
+}
+
+@media (height < 30rem) and (orientation: landscape) {
+  main { grid-template: minmax(0, 1fr) / minmax(0, 1fr) auto; }
 }

@@ -3,6 +3,7 @@ import browser
 import ./bills { PastedBill }
 import ./stage
 import ./tallies { Billing, Tallies }
+import ./tickets { Tickets }
 
 view Page() {
   <main
@@ -31,12 +32,17 @@ view Page() {
           on.mount={await stage.run(element)}
         ></canvas>
         <div class="foot">
-          if stage.show.act == :title { <Billing/> } else { <Tallies play={stage.show.play}/> }
+          if stage.show.act == :title {
+            <Billing/>
+          } else {
+            <Tallies play={stage.show.play} is_rehearsal={stage.show.act == :rehearsal}/>
+          }
         </div>
         <div class="notices" class.low={stage.show.act == :title} role="status">
           if stage.show.bill() is some(bill) { <PastedBill bill={bill} show={stage.show}/> }
         </div>
       </div>
     </div>
+    <Tickets/>
   </main>
 }

@@ -101,7 +101,13 @@ test "the first night is won by doing what the poster says" {
   tab.key_up("space")
   wait(3600ms)
   expect (pegs(tab), clatters(tab)) == (3, 0)
-  expect text_of(tab, ".kicker, h2") == "1 breath · 0 clatters / It Knows Her"
+  expect text_of(tab, ".kicker, h2") == "★★★ 1 breath · 0 clatters / It Knows Her"
+  tab.press("space")
+  expect text_of(tab, "h2") == "Market Square"
+
+  // The win outlasts a reload.
+  tab.reload()
+  expect text_of(tab, ".ticket:enabled span") == "★★★ / ☆☆☆"
   tab.press("space")
   expect text_of(tab, "h2") == "Market Square"
 }
@@ -158,4 +164,37 @@ test "leaving the page in the middle of a breath drops nothing" {
   expect (text_of(tab, "h2"), air(tab), clatters(tab)) == ("Interval", "85", 0)
   hold(tab, 900ms)
   expect (text_of(tab, "h2"), air(tab)) == ("", "80")
+}
+
+test "a worse win doesn't take stars away, and Space works again after a ticket is clicked" {
+  tab = open_game()
+  tab.store(:local, "progress", `{"best":{"horse_fair":3}}`)
+  tab.click("Night 1, 3 of 3 stars")
+  breathe(tab, 10s)
+  expect text_of(tab, ".kicker") == "★★☆ 1 breath · 2 clatters"
+  expect text_of(tab, ".ticket:enabled span") == "★★★ / ☆☆☆"
+}
+
+test "saved progress that makes no sense starts the tour afresh" {
+  tab = open_game()
+  tab.store(:local, "progress", `{"best":{"horse_fair":7}}`)
+  tab.reload()
+  expect text_of(tab, ".ticket:enabled span") == "☆☆☆"
+}
+
+test "the understudy shows how it's done, and earns the player nothing" {
+  tab = open_game()
+  tab.click("Show me how")
+  expect becomes_true(16s, () => tab.is_visible("It Can Be Done"))
+  expect (pegs(tab), clatters(tab), text_of(tab, ".ticket:enabled span")) == (3, 0, "☆☆☆")
+  tab.press("space")
+  expect (text_of(tab, "h2"), pegs(tab)) == ("The Horse Fair", 0)
+}
+
+test "cutting the understudy short starts the night afresh" {
+  tab = open_game()
+  tab.press_in("Show me how", "space")
+  expect becomes_true(7s, () => pegs(tab) == 1)
+  tab.press("space")
+  expect (text_of(tab, "h2"), pegs(tab), air(tab)) == ("The Horse Fair", 0, "100")
 }

@@ -1,7 +1,8 @@
 // The notices that are pasted across the poster between breaths.
 import ./rules/play { Outcome }
+import ./rules/progress { stars_for }
 import ./rules/show { Bill, Show }
-import ./words { story }
+import ./words { star_row, story }
 
 pub view PastedBill(bill: Bill, show: Show) {
   tale = story(show.fairground)
@@ -24,6 +25,13 @@ pub view PastedBill(bill: Bill, show: Show) {
     :paused => <Notice kicker="Paused" heading="Interval" prompt="Hold to go on">
       "The sea is waiting where you left it."
     </Notice>
+    :rehearsed => <Notice
+      kicker="That was the understudy"
+      heading="It Can Be Done"
+      prompt="Press to take your turn"
+    >
+      "There’s a star for freeing the skin, one for silence, and one for doing it in a single breath."
+    </Notice>
     :result(outcome) => <Result outcome={outcome} show={show}/>
   }
 }
@@ -33,7 +41,11 @@ view Result(outcome: Outcome, show: Show) {
   score = "{breaths} · {show.play.clatters.with_noun("clatter", "clatters")}"
 
   match outcome {
-    :won => <Notice kicker={score} heading="It Knows Her" prompt="Press to go on">
+    :won => <Notice
+      kicker="{star_row(stars_for(show.play))} {score}"
+      heading="It Knows Her"
+      prompt="Press to go on"
+    >
       {story(show.fairground).afterward}
     </Notice>
     :woken => <Notice kicker={score} heading="The Showman Wakes!" prompt="Press to try again">

@@ -1,7 +1,9 @@
 // The page's state, and the loop that moves it on and prints it.
 import browser
+import storage
 import ./art/poster { Poster }
 import ./art/press { poster_height, poster_width }
+import ./rules/progress { Progress, stars_for }
 import ./rules/sea { ticks_a_second }
 import ./rules/show { Show }
 
@@ -13,8 +15,13 @@ const longest_frame_ms = 110.0
 // The space bar, the mouse and every finger are all the same button.
 pub type Holder = space_bar | pointer(Int)
 
-pub var show = Show.title(:horse_fair)
+live saved = storage.slot("progress", Progress())
+pub live progress = @saved.value
+
+pub var show = Show.title(@progress.frontier() else :horse_fair)
 var holders = Set<Holder>()
+
+pub fn put_on(take next: Show) { @show = next }
 
 pub fn press(holder: Holder) {
   @holders.add(holder)
@@ -57,7 +64,16 @@ pub fn run(canvas: HTMLCanvasElement) {
   }
 }
 
-fn tick() { _ = @show.tick() }
+fn tick() {
+  for cue in @show.tick() {
+    if cue == :ended(:won) and @show.act == :playing { record_win() }
+  }
+}
+
+fn record_win() {
+  (fairground, stars) = (@show.fairground, stars_for(@show.play))
+  @saved.change(it => it.record(fairground, stars))
+}
 
 // Enough pixels for the largest poster that fits the window. It goes up in steps, so that resizing
 // the window seldom makes new plates.

@@ -2,7 +2,7 @@
 import ./rules/play { Play, breaths_a_night, clatters_to_wake }
 import ./words
 
-pub view Tallies(play: Play) {
+pub view Tallies(play: Play, is_rehearsal: Bool) {
   percent = (100 * play.air).ceil_div(play.night.breath)
 
   <div class="tallies">
@@ -20,7 +20,13 @@ pub view Tallies(play: Play) {
     </div>
     <div class="prompter">
       <p class="forecast" class.loud={play.loud_shadows() > 0}>{words.forecast(play)}</p>
-      <p class="advice">{words.advice(play)}</p>
+      <p class="advice">
+        if is_rehearsal {
+          "The understudy is on. Press to take your turn."
+        } else {
+          {words.advice(play)}
+        }
+      </p>
     </div>
     <div class="counts">
       <Count label="Pegs" count={play.pegs_freed()} total={play.grips.size}/>

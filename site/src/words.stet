@@ -1,5 +1,6 @@
 // The story, and the prompts along the foot of the poster.
 import ./rules/play { Play }
+import ./rules/progress { Stars, most_stars }
 import ./rules/tour { Fairground }
 
 pub data Story { name: Text, distance: Text, lesson: Text, afterward: Text }
@@ -44,6 +45,8 @@ pub fn story(fairground: Fairground) -> Story {
     }
   }
 }
+
+pub fn star_row(stars: Stars) -> Text { "★".repeat(stars) + "☆".repeat(most_stars - stars) }
 
 // What would happen if she let go now.
 pub fn forecast(play: Play) -> Text {

@@ -3,21 +3,23 @@ import ./cue { Cue, cues_between }
 import ./play { Outcome, Play }
 import ./sea { ticks_a_second }
 import ./tour { Fairground }
+import ./understudy { Understudy }
 
 // The button does nothing for this many seconds after a night ends, so that someone who's still
 // tapping sees how it ended.
 const curtain = 1.2
 
-pub type Act = title | waiting | playing | paused
+pub type Act = title | waiting | playing | paused | rehearsal
 
 // The notice that's pasted over the poster.
-pub type Bill = title | opening | paused | result(Outcome)
+pub type Bill = title | opening | paused | result(Outcome) | rehearsed
 
 pub type Show {
   pub readonly act: Act,
   pub readonly fairground: Fairground,
   pub readonly play: Play,
   is_pressed: Bool = false,
+  understudy: Understudy = Understudy(),
   age: Int = 0,
   // Each cue of the night so far, with the age at which it came.
   history: List<(Cue, Int)> = [],
@@ -25,6 +27,11 @@ pub type Show {
 
 pub fn Show.night(fairground: Fairground) -> Show {
   Show { act: :waiting, fairground, play: Play(fairground.night()) }
+}
+
+// The understudy plays the night while the player watches.
+pub fn Show.rehearsal(fairground: Fairground) -> Show {
+  Show { ..Show.night(fairground), act: :rehearsal }
 }
 
 // The title is a tableau of the coming night, stopped with the sea most of the way in.
@@ -54,17 +61,21 @@ pub fn Show.bill(self) -> Bill? {
     :title => :title
     :waiting => :opening
     :paused => :paused
-    :playing => {
-      outcome = try @play.outcome()
-      if try @since(:ended(outcome)) >= curtain { :result(outcome) } else { none }
-    }
+    :playing => :result(try @outcome_after_curtain())
+    :rehearsal => @outcome_after_curtain().map(_ => Bill.rehearsed)
   }
+}
+
+fn Show.outcome_after_curtain(self) -> Outcome? {
+  outcome = try @play.outcome()
+  if try @since(:ended(outcome)) >= curtain { outcome } else { none }
 }
 
 // A press that turns to a new night isn't also its first breath.
 pub fn Show.press(edit self) {
   match @bill() {
-    some(:title | :result(:woken | :dawn)) => self = Show.night(@fairground)
+    none if @act == :rehearsal => self = Show.night(@fairground)
+    some(:title | :rehearsed | :result(:woken | :dawn)) => self = Show.night(@fairground)
     some(:result(:won)) => self = @sequel()
     some(:opening | :paused) | none => {
       @act = :playing
@@ -81,13 +92,14 @@ pub fn Show.release(edit self) { @is_pressed = false }
 
 // When the player is called away, the sea waits for them and drops nothing.
 pub fn Show.interrupt(edit self) {
-  @is_pressed = false
+  @release()
   if @act == :playing and @play.outcome() is none and not @play.sea.is_dry() { @act = :paused }
 }
 
 pub fn Show.tick(edit self) -> List<Cue> {
   @age += 1
   if @act is :title | :paused { return [] }
+  if @act == :rehearsal { @is_pressed = @understudy.presses(@play) }
 
   before = copy @play
   @play.tick(@is_pressed)

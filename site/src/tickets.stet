@@ -1,0 +1,38 @@
+// The row under the poster, with a ticket for each night. The game can be played without it.
+import icons { Icon }
+import ./rules/progress { most_stars }
+import ./rules/show { Show }
+import ./rules/tour { Fairground }
+import ./stage
+import ./words { star_row, story }
+
+pub view Tickets() {
+  // Space presses whichever of these has the focus, and then goes back to being her breath.
+  <nav aria-label="Nights" on.keydown={event.stop_propagation()} on.click={Window.focus("wall")}>
+    <div>
+      for fairground in Fairground.all { <Ticket fairground={fairground}/> }
+    </div>
+    <div>
+      <button class="plain tool" on.click={stage.put_on(Show.rehearsal(stage.show.fairground))}>
+        <Icon name={icons.eye}/>"Show me how"
+      </button>
+    </div>
+  </nav>
+}
+
+view Ticket(fairground: Fairground) {
+  number = Int(fairground) + 1
+  stars = stage.progress.stars(fairground)
+
+  <button
+    class="plain ticket"
+    title={story(fairground).name}
+    aria-label="Night {number}, {stars} of {most_stars} stars"
+    aria-current={fairground == stage.show.fairground}
+    disabled={not stage.progress.is_open(fairground)}
+    on.click={stage.put_on(Show.night(fairground))}
+  >
+    <b>{number}</b>
+    <span>{star_row(stars)}</span>
+  </button>
+}
