@@ -60,7 +60,7 @@ canvas {
 }
 
 /* A bill covers neither the skin nor the ground. The title's sits lower, under what's afloat. */
-.notices { position: absolute; inset: auto 21% 31.5%; }
+.notices { position: absolute; inset: auto 21% 30%; }
 .notices.low { bottom: 21.5%; }
 .foot { position: absolute; inset: 89.4% 8.5% auto; }
 

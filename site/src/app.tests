@@ -198,3 +198,19 @@ test "cutting the understudy short starts the night afresh" {
   tab.press("space")
   expect (text_of(tab, "h2"), pegs(tab), air(tab)) == ("The Horse Fair", 0, "100")
 }
+
+// The pegs of the first night are at x = 330, 600 and 870.
+test "a peg is drawn until it's brushed, and only that end of the skin comes alive" {
+  tab = open_night()
+  heads = [(330.0, 210.0), (600.0, 224.0), (870.0, 210.0)]
+  expect heads.map(((x, y)) => ink_at(tab, x, y).g > 150) == [true, true, true]
+  expect [390.0, 720.0].map(x => is_silver(tab, x)) == [false, false]
+  breathe(tab, 5500ms)
+  expect heads.map(((x, y)) => ink_at(tab, x, y).g > 150) == [false, true, true]
+  expect [390.0, 720.0].map(x => is_silver(tab, x)) == [true, false]
+}
+
+// Only living skin has this much blue in it.
+fn is_silver(tab: BrowserTab, x: F64) -> Bool {
+  [255.0, 265.0, 275.0, 285.0].any(y => ink_at(tab, x, y).b > 188)
+}

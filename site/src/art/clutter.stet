@@ -26,6 +26,7 @@ pub fn print_kind(press: Press, kind: Kind, clatters: Int, time: F64) {
   match kind {
     :bed => props.bed(press, clatters, time)
     :horse => press.at(0.0, 0.0, up: breathing, () => animals.horse(press))
+    :foal => press.at(0.0, 0.0, size: 0.66, up: breathing, () => animals.horse(press))
     :lion => press.at(0.0, 0.0, up: breathing, () => animals.lion(press))
     :elephant => press.at(0.0, 0.0, up: breathing, () => animals.elephant(press))
     :cymbals => props.cymbals(press)

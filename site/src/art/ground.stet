@@ -75,8 +75,8 @@ fn canvas(press: Press, width: F64, height: F64) {
 }
 
 fn crate(press: Press, width: F64, height: F64) {
-  press.shape(:crimson, box(0.0, -10.0, width, 20.0))
-  press.shape(:wine, box(0.0, 10.0, width, height))
-  press.limb(:crimson, 5.0, "M6 16L{width - 6.0} {height + 4.0}M6 {height + 4.0}L{width - 6.0} 16")
+  press.shape(:red, box(0.0, -10.0, width, 20.0))
+  press.shape(:crimson, box(0.0, 10.0, width, height))
+  press.limb(:red, 5.0, "M6 16L{width - 6.0} {height + 4.0}M6 {height + 4.0}L{width - 6.0} 16")
   press.line(:black, 1.2, "M0 -3h{width}M0 4h{width}")
 }

@@ -3,6 +3,7 @@ import browser
 import ../rules/show { Show }
 import ../rules/tour { Fairground }
 import ./clutter { print_clutter, print_shadows }
+import ./flourishes { print_air_ring, print_flourishes }
 import ./ground { print_ground }
 import ./press { Inking, Press, picture_box, poster_height, poster_width, press_for }
 import ./selkie { print_selkie }
@@ -78,6 +79,7 @@ fn Poster.print_yard(self, show: Show) {
 
   water.print_surface(@press, line)
   print_pegs(@press, show)
+  print_flourishes(@press, show)
 }
 
 fn print_cast(press: Press, show: Show) {
@@ -85,5 +87,6 @@ fn print_cast(press: Press, show: Show) {
   print_line(press, show.play, show.time())
   print_clutter(press, show.play, show.time())
   print_skin(press, show)
+  print_air_ring(press, show.play)
   print_selkie(press, show.play, show.is_holding(), show.time())
 }

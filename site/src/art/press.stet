@@ -148,6 +148,14 @@ pub fn Press.at(
   @pen.restore()
 }
 
+// Prints with level lines tilted by `slope`, and upright ones by `lean`.
+pub fn Press.sheared(self, slope: F64, lean: F64, print: fn()) {
+  @pen.save()
+  @pen.transform(1, slope, lean, 1, 0, 0)
+  print()
+  @pen.restore()
+}
+
 pub fn Press.faded(self, strength: F64, print: fn()) {
   if strength <= 0.0 { return }
   @pen.save()

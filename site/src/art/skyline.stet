@@ -63,7 +63,7 @@ fn pier(press: Press) {
     }
   }
 
-  press.faded(0.16, () => press.fill(:gold, "M1020 -292L300 -360V-250Z"))
+  press.faded(0.16, () => press.fill(:gold, "M1020 -292L0 -380V-240Z"))
   press.fill(:maroon, "M900 -148Q1000 -186 1200 -176V-148Z")
   press.at(1020.0, -160.0, size: 0.52, () => striped_tower(press))
   press.at(210.0, 0.0, size: 0.8, across: 0.6, () => tent(press))

@@ -2,12 +2,11 @@
 import ../rules/play { Grip, Play }
 import ../rules/show { Show }
 import ./ground { horizon }
-import ./press {
-  Ink, Point, Press, circle, ease, mix, path_through, picture_top, scatter, star_path, y_of,
-}
+import ./press { Ink, Point, Press, circle, ease, mix, path_through, scatter, star_path, y_of }
 
 const left_pole = Point { x: 58.0, y: 168.0 }
 const right_pole = Point { x: 1142.0, y: 168.0 }
+const moons_chin = Point { x: 600.0, y: 215.0 }
 
 const tights: List<(F64, Ink)> = [
   (104.0, :gold), (166.0, :paper), (1036.0, :gold), (1098.0, :paper),
@@ -40,19 +39,30 @@ pub fn print_poles(press: Press) {
 }
 
 pub fn print_line(press: Press, play: Play, time: F64) {
+  print_hitches(press, play)
   line = [left_pole] + peg_points(play) + [right_pole]
-  for i in 1..line.size - 1 {
-    is_hitched_up = line[i].y < y_along([line[i - 1], line[i + 1]], line[i].x) - 25.0
-    if is_hitched_up {
-      press.line(:ochre, 1.5, "M{line[i].x} {line[i].y}V{picture_top}")
-    }
-  }
-
   press.limb(:gold, 1.6, path_through(line))
   gale = F64(play.night.wind) / 100.0
   for (x, ink) in tights {
-    flutter = (0.05 + gale / 2.0) * (time * (1.3 + 6.0 * gale) + x).sin() - gale
-    press.at(x, y_along(line, x), turn: flutter, () => spangled_tights(press, ink, time + x))
+    y = y_along(line, x)
+    flutter = (0.05 + gale / 2.0) * (time * (1.3 + 6.0 * gale) + x).sin() + gale
+    press.at(x, y, () => {
+      press.sheared(
+        y_along(line, x + 1.0) - y,
+        flutter,
+        () => spangled_tights(press, ink, time + x),
+      )
+    })
+  }
+}
+
+// Where the line humps up in still air, he has hitched it to the moon.
+fn print_hitches(press: Press, play: Play) {
+  (pegs, points) = (play.night.pegs, peg_points(play))
+  for i in 1..pegs.size - 1 {
+    if 2 * pegs[i].height > pegs[i - 1].height + pegs[i + 1].height {
+      press.limb(:gold, 1.0, path_through([points[i], moons_chin]))
+    }
   }
 }
 

@@ -6,6 +6,7 @@ fn Show.wait(edit self, ticks: Int) -> List<Cue> {
   cues
 }
 
+fn on_straw(x: Int) -> Shadow { Shadow { spot: Spot { x, height: 12 }, is_loud: false } }
 fn on_cobbles(x: Int) -> Shadow { Shadow { spot: Spot { x, height: 0 }, is_loud: true } }
 
 test "each peg is cued as it's freed, and the skin with the last" {
@@ -23,7 +24,8 @@ test "each landing is cued once, the highest first" {
   expect show.wait(174) == []
   show.release()
   expect show.wait(300) == [
-    :landed(:bed, Shadow { spot: Spot { x: 1059, height: 12 }, is_loud: false }),
+    :landed(:foal, on_straw(178)),
+    :landed(:bed, on_straw(1059)),
     :landed(:horse, on_cobbles(359)),
     :landed(:cymbals, on_cobbles(718)),
   ]

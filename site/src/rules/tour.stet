@@ -33,6 +33,7 @@ const horse_fair = Night {
     patches: [straw(90, 310), straw(440, 700), straw(880, 1130)],
     things: [
       Thing { kind: :horse, home: 260, swing: 100, beats: 2, phase: 640 },
+      Thing { kind: :foal, home: 140, swing: 40, beats: 2, phase: 620 },
       Thing { kind: :cymbals, home: 590, swing: 130, beats: 1, phase: 40 },
       Thing { kind: :bed, home: 960, swing: 100, beats: 1, phase: 50 },
     ],

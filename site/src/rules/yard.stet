@@ -21,7 +21,7 @@ claim every surface: Surface { surface.height + draft < shallows }
 
 pub data Patch { from: Across, to: Across, surface: Surface }
 
-pub type Kind = bed | horse | cymbals | drum | organ | lion | elephant | dumbbell | cannon
+pub type Kind = bed | horse | foal | cymbals | drum | organ | lion | elephant | dumbbell | cannon
 
 pub type Beats = Int where 1 <= it <= 4
 
