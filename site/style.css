@@ -59,15 +59,16 @@ canvas {
   aspect-ratio: 1200 / 850;
 }
 
-/* A bill covers neither the skin nor the ground. The title's sits lower, under what's afloat. */
+/* A bill covers neither the skin nor the ground. The first and last sit lower, under what's afloat. */
 .notices { position: absolute; inset: auto 21% 30%; }
-.notices.low { bottom: 21.5%; }
+.notices.low { bottom: 15%; }
 .foot { position: absolute; inset: 89.4% 8.5% auto; }
+.foot.gone { visibility: hidden; }
 
 /* In a tall window the words move off the picture, onto slips of their own below it. */
 @container (aspect-ratio < 0.85) {
   .poster { font-size: clamp(11px, 1.8cqh, 3.8cqw); }
-  .foot { position: static; margin: 0.4em 0.6em; padding: 0.7em 1em; background: var(--paper); }
+  .foot { position: relative; inset: 0; margin: -8% 0.6em 0; padding: 0.7em 1em; background: var(--paper); }
   .notices { position: static; height: 12em; margin: 0.9em 0.6em 0; }
 }
 

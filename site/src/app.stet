@@ -31,14 +31,18 @@ view Page() {
           aria-label="A circus poster, in which a selkie paces under her pegged-up skin"
           on.mount={await stage.run(element)}
         ></canvas>
-        <div class="foot">
+        <div class="foot" class.gone={stage.show.act == :finale}>
           if stage.show.act == :title {
             <Billing/>
           } else {
             <Tallies play={stage.show.play} is_rehearsal={stage.show.act == :rehearsal}/>
           }
         </div>
-        <div class="notices" class.low={stage.show.act == :title} role="status">
+        <div
+          class="notices"
+          class.low={stage.show.bill() is some(:title | :farewell)}
+          role="status"
+        >
           if stage.show.bill() is some(bill) { <PastedBill bill={bill} show={stage.show}/> }
         </div>
       </div>

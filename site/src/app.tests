@@ -1,12 +1,15 @@
 import test_tabs { BrowserTab, TestColor, becomes_true, css, open_blank_tab, wait }
+import ./rules/play { Play }
+import ./rules/tour { Fairground }
+import ./rules/understudy { Understudy }
 
 with test_tabs
 
-// A small window, and six ticks to a frame, keep the tests quick.
-fn open_game() -> BrowserTab {
+// A small window, and few frames, keep the tests quick.
+fn open_game(frame_rate: Int = 10) -> BrowserTab {
   tab = open_blank_tab()
   tab.resize(700, 560)
-  tab.set_frame_rate(10)
+  tab.set_frame_rate(frame_rate)
   tab.visit("/")
   wait(200ms)
   tab
@@ -213,4 +216,41 @@ test "a peg is drawn until it's brushed, and only that end of the skin comes ali
 // Only living skin has this much blue in it.
 fn is_silver(tab: BrowserTab, x: F64) -> Bool {
   [255.0, 265.0, 275.0, 285.0].any(y => ink_at(tab, x, y).b > 188)
+}
+
+// Makes the understudy's presses on the space bar. She only changes her mind between these frames.
+fn win(tab: BrowserTab, fairground: Fairground) {
+  var play = Play(fairground.night()), player = Understudy(), is_down = false
+  while play.outcome() is none {
+    if player.presses(play) != is_down {
+      is_down = not is_down
+      if is_down { tab.key_down("space") } else { tab.key_up("space") }
+    }
+
+    for _ in 0..10 { play.tick(is_down) }
+    wait(1s / 6)
+  }
+}
+
+test "winning on the pier leads to the last flood, and the poster peels off the open sea" {
+  set_time_limit(120s)
+  tab = open_game(frame_rate: 12)
+  tab.store(
+    :local,
+    "progress",
+    `{"best":{"horse_fair":1,"market":1,"menagerie":1,"steam_fair":1,"moor":1}}`,
+  )
+  tab.click("Night 6, 0 of 3 stars")
+  win(tab, :pier)
+  wait(1500ms)
+  expect text_of(tab, ".kicker") == "★★★ 1 breath · 0 clatters"
+  tab.press("space")
+  expect text_of(tab, "h2") == "High Water"
+  hold(tab, 5500ms)
+  expect is_drowned(tab, 100.0)
+  wait(6s)
+  expect text_of(tab, "h2") == "She Breathes Out"
+
+  // The night sky is where the paper's margin was.
+  expect ink_at(tab, 45.0, 100.0).g < 40
 }

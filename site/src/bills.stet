@@ -32,6 +32,16 @@ pub view PastedBill(bill: Bill, show: Show) {
     >
       "There’s a star for freeing the skin, one for silence, and one for doing it in a single breath."
     </Notice>
+    :last_breath => <Notice
+      kicker="No miles from the sea"
+      heading="High Water"
+      prompt="Hold, and keep holding"
+    >
+      "Six nights she has let it in a little, and put it all back. There is a great deal more of it."
+    </Notice>
+    :farewell => <Notice kicker="The end" heading="She Breathes Out" prompt="Press to begin again">
+      "And the sea stays. He will wake somewhere off Norway, with nothing to show."
+    </Notice>
     :result(outcome) => <Result outcome={outcome} show={show}/>
   }
 }

@@ -19,7 +19,9 @@ pub view Tallies(play: Play, is_rehearsal: Bool) {
       </div>
     </div>
     <div class="prompter">
-      <p class="forecast" class.loud={play.loud_shadows() > 0}>{words.forecast(play)}</p>
+      <p class="forecast" class.loud={play.loud_shadows() > 0 or play.outcome() == :woken}>
+        {words.forecast(play)}
+      </p>
       <p class="advice">
         if is_rehearsal {
           "The understudy is on. Press to take your turn."

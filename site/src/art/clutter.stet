@@ -14,9 +14,7 @@ pub fn print_clutter(press: Press, play: Play, time: F64) {
     rock = 0.09 * afloat * (time * 1.4 + F64(thing.home)).sin()
     press.at(F64(spot.x), y_of(spot.height), turn: rock, () => {
       print_kind(press, thing.kind, play.clatters, time)
-      if thing.kind == :bed and play.clatters < clatters_to_wake {
-        press.at(-22.0, -84.0, () => snores(press, time))
-      }
+      if thing.kind == :bed and play.clatters < clatters_to_wake { snores(press, time) }
     })
   }
 }
@@ -41,7 +39,12 @@ pub fn snores(press: Press, time: F64) {
   for i in 0..3 {
     age = (time * 0.3 + F64(i) / 3.0).floor_mod(1.0)
     press.faded(4.0 * age * (1.0 - age), () => {
-      press.at(30.0 * age, -54.0 * age, size: 0.5 + age, () => press.letter(:paper, 20.0, "z"))
+      press.at(
+        30.0 * age - 22.0,
+        -84.0 - 54.0 * age,
+        size: 0.5 + age,
+        () => press.letter(:paper, 20.0, "z"),
+      )
     })
   }
 }

@@ -3,8 +3,10 @@ import browser
 import ../rules/show { Show }
 import ../rules/tour { Fairground }
 import ./clutter { print_clutter, print_shadows }
+import ./finale { flood_y, print_last_cast }
 import ./flourishes { print_air_ring, print_flourishes }
 import ./ground { print_ground }
+import ./open_sea { print_peeling }
 import ./press { Inking, Press, picture_box, poster_height, poster_width, press_for }
 import ./selkie { print_selkie }
 import ./sky { print_frame, print_sheet, print_sky }
@@ -61,25 +63,47 @@ fn Poster.stamp(self, image: HTMLCanvasElement) {
 
 pub fn Poster.print(self, show: Show) {
   @stamp(@dry_plate)
-  @press.inside(picture_box(), () => @print_yard(show))
-  @stamp(@wear_plate)
+  if show.act == :finale {
+    @print_finale(show)
+  } else {
+    @press.inside(picture_box(), () => @print_yard(show))
+    @stamp(@wear_plate)
+  }
+
   trim(@press)
 }
 
 fn Poster.print_yard(self, show: Show) {
-  surface = water.surface_y(show.play.sea.level)
-  line = water.waterline(surface, show.time())
-  @press.inside(water.below(line), () => {
-    @stamp(@drowned_plate)
-    water.print_depths(@press, surface, show.time())
-  })
-
-  @press.inside(water.above(line), () => print_cast(@press, show))
-  @press.inside(water.below(line), () => print_cast(@press.inked(:drowned), show))
-
-  water.print_surface(@press, line)
+  @print_flooded(
+    water.surface_y(show.play.sea.level),
+    show.time(),
+    press => print_cast(press, show),
+  )
   print_pegs(@press, show)
   print_flourishes(@press, show)
+}
+
+fn Poster.print_finale(self, show: Show) {
+  @print_flooded(max(flood_y(show.flood()), -40.0), show.time(), press => {
+    print_frame(press)
+    if press.inking == :dry { @stamp(@wear_plate) }
+    print_last_cast(press, show)
+  })
+
+  if show.since_overflow() is some(age) { print_peeling(@press, age, show.time()) }
+}
+
+// Brings the sea up to `surface`, and prints some figures in the inks of each side of it.
+fn Poster.print_flooded(self, surface: F64, time: F64, print_figures: fn(Press)) {
+  line = water.waterline(surface, time)
+  @press.inside(water.above(line), () => print_figures(@press))
+  @press.inside(water.below(line), () => {
+    @stamp(@drowned_plate)
+    water.print_depths(@press, surface, time)
+    print_figures(@press.inked(:drowned))
+  })
+
+  water.print_surface(@press, line)
 }
 
 fn print_cast(press: Press, show: Show) {

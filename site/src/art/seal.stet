@@ -31,6 +31,17 @@ pub fn swimming_ribs(middle: Point, facing: F64, time: F64) -> List<Rib> {
   })
 }
 
+pub fn print_swimmer(press: Press, facing: F64, time: F64) {
+  ribs = swimming_ribs(Point { x: 0.0, y: 0.0 }, facing, time)
+  print_seal(
+    press,
+    ribs,
+    facing,
+    Face { gaze: Point { x: 0.6 * facing, y: 0.1 }, waking: 1.0 },
+    time,
+  )
+}
+
 pub fn print_seal(press: Press, ribs: [Rib], facing: F64, face: Face, time: F64) {
   (tail, shoulder, neck) = (ribs[0], ribs[rib_count * 3 / 4], ribs[rib_count - 1])
   press.at(tail.x, tail.y_at(0.5), across: facing, () => {

@@ -31,6 +31,11 @@ pub fn print_sky(press: Press) {
   }
 
   halftone(press)
+  print_stars(press)
+  press.at(600.0, moon_y, () => print_moon(press))
+}
+
+pub fn print_stars(press: Press) {
   for i in 0..34 {
     x = (F64(i) + scatter(i, 1)) * poster_width / 34.0
     size = 3.0 + 5.0 * scatter(i, 3)
@@ -40,8 +45,6 @@ pub fn print_sky(press: Press) {
       () => press.fill(:gold, star_path(4, size, size * 0.33)),
     )
   }
-
-  press.at(600.0, moon_y, () => print_moon(press))
 }
 
 // The night darkens toward the top in printer's dots.

@@ -101,7 +101,7 @@ fn gripping_peg(press: Press, is_iron: Bool, grip: Grip, time: F64) {
   // The arrow shows which way she has to be going to finish the job.
   way = if heading == :right { 1.0 } else { -1.0 }
   press.at(0.0, 0.0, turn: way * 0.55 + 0.1 * (time * 9.0).sin(), () => peg(press, is_iron))
-  press.at(0.0, -42.0, across: -way, () => press.shape(:foam, "M-13 -4H2V-10L14 0L2 10V4H-13Z"))
+  press.at(0.0, 42.0, across: -way, () => press.shape(:foam, "M-13 -4H2V-10L14 0L2 10V4H-13Z"))
 }
 
 fn flying_peg(press: Press, is_iron: Bool, age: F64) {

@@ -30,7 +30,7 @@ pub fn print_depths(press: Press, top: F64, time: F64) {
   press.faded(0.05, () => {
     for i in 0..6 {
       x = 130.0 + F64(i) * 200.0 + 30.0 * (time * 0.4 + F64(i) * 2.0).sin()
-      press.fill(:foam, "M{x} {top - 10.0}h44l-50 620h-130Z")
+      press.fill(:foam, "M{x} {top - 10.0}h44l-70 920h-170Z")
     }
   })
 

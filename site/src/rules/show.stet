@@ -9,10 +9,14 @@ import ./understudy { Understudy }
 // tapping sees how it ended.
 const curtain = 1.2
 
-pub type Act = title | waiting | playing | paused | rehearsal
+// After this many ticks, the last flood is over the top of the poster and will never drain.
+const overflow = 5 * ticks_a_second
+const farewell = overflow + 6 * ticks_a_second
+
+pub type Act = title | waiting | playing | paused | rehearsal | finale
 
 // The notice that's pasted over the poster.
-pub type Bill = title | opening | paused | result(Outcome) | rehearsed
+pub type Bill = title | opening | paused | result(Outcome) | rehearsed | last_breath | farewell
 
 pub type Show {
   pub readonly act: Act,
@@ -21,6 +25,7 @@ pub type Show {
   is_pressed: Bool = false,
   understudy: Understudy = Understudy(),
   age: Int = 0,
+  flood_ticks: Int = 0,
   // Each cue of the night so far, with the age at which it came.
   history: List<(Cue, Int)> = [],
 }
@@ -45,6 +50,13 @@ fn seconds(ticks: Int) -> F64 { F64(ticks) / F64(ticks_a_second) }
 
 pub fn Show.time(self) -> F64 { seconds(@age) }
 
+// How many seconds the last flood has been coming in.
+pub fn Show.flood(self) -> F64 { seconds(@flood_ticks) }
+
+pub fn Show.since_overflow(self) -> F64? {
+  if @flood_ticks >= overflow { seconds(@flood_ticks - overflow) } else { none }
+}
+
 // Each cue of the night so far, with how many seconds ago it came.
 pub fn Show.past(self) -> List<(Cue, F64)> {
   @history.map(((cue, at)) => (cue, seconds(@age - at)))
@@ -63,6 +75,9 @@ pub fn Show.bill(self) -> Bill? {
     :paused => :paused
     :playing => :result(try @outcome_after_curtain())
     :rehearsal => @outcome_after_curtain().map(_ => Bill.rehearsed)
+    :finale if @flood_ticks == 0 => :last_breath
+    :finale if @flood_ticks >= farewell => :farewell
+    :finale => none
   }
 }
 
@@ -77,15 +92,17 @@ pub fn Show.press(edit self) {
     none if @act == :rehearsal => self = Show.night(@fairground)
     some(:title | :rehearsed | :result(:woken | :dawn)) => self = Show.night(@fairground)
     some(:result(:won)) => self = @sequel()
-    some(:opening | :paused) | none => {
+    some(:farewell) => self = Show.title(:horse_fair)
+    some(:opening | :paused) => {
       @act = :playing
       @is_pressed = true
     }
+    some(:last_breath) | none => @is_pressed = true
   }
 }
 
 fn Show.sequel(self) -> Show {
-  @fairground.next().map(Show.night) else Show.title(:horse_fair)
+  @fairground.next().map(Show.night) else Show { ..Show.night(@fairground), act: :finale }
 }
 
 pub fn Show.release(edit self) { @is_pressed = false }
@@ -98,11 +115,22 @@ pub fn Show.interrupt(edit self) {
 
 pub fn Show.tick(edit self) -> List<Cue> {
   @age += 1
-  if @act is :title | :paused { return [] }
-  if @act == :rehearsal { @is_pressed = @understudy.presses(@play) }
+  match @act {
+    :title | :paused => []
+    :waiting | :playing => @tick_night(@is_pressed)
+    :rehearsal => @tick_night(@understudy.presses(@play))
+    :finale => {
+      is_rising = @is_pressed or @flood_ticks >= overflow
+      @flood_ticks = if is_rising { @flood_ticks + 1 } else { max(@flood_ticks - 2, 0) }
+      []
+    }
+  }
+}
 
+fn Show.tick_night(edit self, is_pressed: Bool) -> List<Cue> {
   before = copy @play
-  @play.tick(@is_pressed)
+  @is_pressed = is_pressed
+  @play.tick(is_pressed)
   cues = cues_between(before, @play)
   for cue in cues { @history.push((cue, @age)) }
   cues

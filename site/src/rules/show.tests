@@ -44,3 +44,37 @@ test "a press just after the night ends doesn't skip its bill" {
   _ = show.wait(72)
   expect show.bill() == :result(:dawn)
 }
+
+// Plays a night through the button, as the understudy would, and presses on past its bill.
+fn Show.win(edit self) {
+  var player = Understudy()
+  while @play.outcome() is none {
+    if player.presses(@play) { @press() } else { @release() }
+    _ = @tick()
+  }
+
+  _ = @wait(72)
+  expect @bill() == :result(:won)
+  @press()
+}
+
+test "the one button goes through all six nights and the ending, and back to the title" {
+  var show = Show.title(:horse_fair)
+  show.press()
+  for fairground in Fairground.all {
+    expect (show.fairground, show.bill()) == (fairground, :opening)
+    show.win()
+  }
+
+  // Letting go of the last breath too soon only starts it again.
+  for (held, bill) in [(299, Bill.last_breath), (300, Bill.farewell)] {
+    show.press()
+    _ = show.wait(held)
+    show.release()
+    _ = show.wait(360)
+    expect show.bill() == bill
+  }
+
+  show.press()
+  expect (show.fairground, show.bill()) == (:horse_fair, :title)
+}
