@@ -254,3 +254,26 @@ test "winning on the pier leads to the last flood, and the poster peels off the 
   // The night sky is where the paper's margin was.
   expect ink_at(tab, 45.0, 100.0).g < 40
 }
+
+test "turning the sound off is remembered, and isn't a press of the game's button" {
+  tab = open_game()
+  tab.click("Sound is on")
+  expect text_of(tab, "h2") == "The Living Seal-Woman!"
+  tab.press("space")
+  expect text_of(tab, "h2") == "The Horse Fair"
+  tab.reload()
+  expect tab.is_visible("Sound is off")
+}
+
+test "the poster, its bill and the tickets fit a phone either way up, and a tablet" {
+  (width, height) = each((320, 568), (390, 780), (780, 360), (768, 1024))
+  tab = open_night()
+  tab.resize(width, height)
+  wait(500ms)
+  expect not tab.overflows_horizontally(css("html"))
+  for part in tab.bounding_boxes(css("canvas, .bill, button")) {
+    expect part.y >= 0.0 and part.y + part.height <= F64(height)
+  }
+
+  expect not tab.bounding_box(css(".bill")).overlaps(tab.bounding_box(css("nav")))
+}

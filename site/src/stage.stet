@@ -3,9 +3,11 @@ import browser
 import storage
 import ./art/poster { Poster }
 import ./art/press { poster_height, poster_width }
+import ./band
 import ./rules/progress { Progress, stars_for }
 import ./rules/sea { ticks_a_second }
 import ./rules/show { Show }
+import ./synth
 
 const tick_ms = 1000.0 / F64(ticks_a_second)
 
@@ -18,17 +20,25 @@ pub type Holder = space_bar | pointer(Int)
 live saved = storage.slot("progress", Progress())
 pub live progress = @saved.value
 
+live muting = storage.slot("muted", false)
+pub live is_muted = @muting.value
+
 pub var show = Show.title(@progress.frontier() else :horse_fair)
 var holders = Set<Holder>()
 
 pub fn put_on(take next: Show) { @show = next }
 
+pub fn toggle_sound() { @muting.set(not @is_muted) }
+
 pub fn press(holder: Holder) {
+  synth.switch_on()
   @holders.add(holder)
   @show.press()
 }
 
 pub fn release(holder: Holder) {
+  // A touch screen only allows sound once the finger lifts.
+  synth.switch_on()
   @holders.swap_remove(holder)
   if @holders.is_empty() { @show.release() }
 }
@@ -39,6 +49,9 @@ task notice_absence {
     await Window.wait_for(["blur", "visibilitychange"])
     @holders = Set<Holder>()
     @show.interrupt()
+
+    // A hidden tab gets no more frames in which to turn the surf down.
+    synth.set_levels(0.0, 0.0)
   }
 }
 
@@ -54,6 +67,7 @@ pub fn run(canvas: HTMLCanvasElement) {
     }
 
     poster.print(@show)
+    synth.set_levels(if @is_muted { 0.0 } else { 0.8 }, band.surf_volume(@show))
     now = await Window.next_frame()
     owed_ms += min(now - last_frame, longest_frame_ms)
     last_frame = now
@@ -65,9 +79,13 @@ pub fn run(canvas: HTMLCanvasElement) {
 }
 
 fn tick() {
+  before = @show
   for cue in @show.tick() {
+    band.play_cue(cue, @show.play)
     if cue == :ended(:won) and @show.act == :playing { record_win() }
   }
+
+  band.play_music_box(before, @show)
 }
 
 fn record_win() {

@@ -4,17 +4,27 @@ import ./rules/progress { most_stars }
 import ./rules/show { Show }
 import ./rules/tour { Fairground }
 import ./stage
+import ./synth
 import ./words { star_row, story }
+
+fn return_to_game() {
+  synth.switch_on()
+  Window.focus("wall")
+}
 
 pub view Tickets() {
   // Space presses whichever of these has the focus, and then goes back to being her breath.
-  <nav aria-label="Nights" on.keydown={event.stop_propagation()} on.click={Window.focus("wall")}>
+  <nav aria-label="Nights" on.keydown={event.stop_propagation()} on.click={return_to_game()}>
     <div>
       for fairground in Fairground.all { <Ticket fairground={fairground}/> }
     </div>
     <div>
       <button class="plain tool" on.click={stage.put_on(Show.rehearsal(stage.show.fairground))}>
         <Icon name={icons.eye}/>"Show me how"
+      </button>
+      <button class="plain tool" on.click={stage.toggle_sound()}>
+        <Icon name={if stage.is_muted { icons.volume_x } else { icons.volume_2 }}/>
+        if stage.is_muted { "Sound is off" } else { "Sound is on" }
       </button>
     </div>
   </nav>

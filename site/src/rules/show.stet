@@ -25,7 +25,7 @@ pub type Show {
   is_pressed: Bool = false,
   understudy: Understudy = Understudy(),
   age: Int = 0,
-  flood_ticks: Int = 0,
+  pub readonly flood_ticks: Int = 0,
   // Each cue of the night so far, with the age at which it came.
   history: List<(Cue, Int)> = [],
 }
