@@ -5,7 +5,14 @@ import ./press { Point, Press, ease, mix, scatter, y_of }
 import ./seal { Face, Rib, along, print_seal, rib_count, swimming_ribs }
 import ./washing { peg_points, y_along }
 
+data Skin { ribs: List<Rib>, facing: F64, face: Face }
+
 pub fn print_skin(press: Press, show: Show) {
+  skin = skin_in(show)
+  print_seal(press, skin.ribs, skin.facing, skin.face, show.time())
+}
+
+fn skin_in(show: Show) -> Skin {
   free_for = show.since(:skin_freed) else 0.0
   gathered = ease(free_for, 0.1, 1.2)
   turned = ease(free_for, 0.8, 1.6)
@@ -22,7 +29,7 @@ pub fn print_skin(press: Press, show: Show) {
   neck = ribs[rib_count - 1]
   angle = (her.y - neck.top).atan2(her.x - neck.x)
   gaze = Point { x: mix(1.0, angle.cos(), turned), y: mix(0.0, angle.sin(), turned) }
-  print_seal(press, ribs, facing, Face { gaze, waking: turned }, show.time())
+  Skin { ribs, facing, face: Face { gaze, waking: turned } }
 }
 
 fn between(from: Rib, to: Rib, part: F64) -> Rib {

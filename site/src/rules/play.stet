@@ -42,6 +42,8 @@ pub fn Play.loud_shadows(self) -> Size { @night.yard.loud_shadows(@sea) }
 pub fn Play.heading(self) -> Heading { pacing(@step).1 }
 
 pub fn Play.hand(self) -> Spot {
+  claim if @sea.level >= selkie_draft { result.height - @sea.level == reach - selkie_draft }
+
   Spot { x: pacing(@step).0, height: @sea.lift(selkie_draft) + reach }
 }
 
@@ -98,6 +100,10 @@ pub fn Play.tick(edit self, is_pressed: Bool) {
   claim every i in 0..@grips.size {
     if (old @grips)[i] == :free { @grips[i] == :free }
   }
+
+  // A peg only shifts if her hand is at it, and she only gets air back with the yard dry.
+  claim every i, peg in @night.pegs { @grips[i] == (old @grips)[i] or @touches(peg) }
+  claim @air <= old @air or @sea.is_dry()
 
   if is_pressed and @can_hold() { @hold() } else { @breathe_out() }
 

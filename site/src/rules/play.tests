@@ -93,6 +93,17 @@ test "taps spend no breath, and dawn comes after the third real one" {
   expect play.outcome() == :dawn
 }
 
+test "letting go too soon can be put right by holding again before anything lands" {
+  drum = Thing { kind: :drum, home: 200, swing: 90, beats: 1, phase: 0 }
+  yard = Yard { patches: [Patch { from: 0, to: 210, surface: :straw }], things: [drum] }
+  var play = Play(Night { ..night_with(3), yard })
+  play.press_for(230)
+  for _ in 0..100 { play.tick(false) }
+  expect play.loud_shadows() == 1
+  play.press_for(200)
+  expect play.drained().clatters == 0
+}
+
 type Ticks = Int where 0 <= it <= 400
 
 test "once a night is over, nothing changes how it ended" (presses: List<(Ticks, Ticks)>) {
