@@ -39,12 +39,9 @@ pub fn snores(press: Press, time: F64) {
   for i in 0..3 {
     age = (time * 0.3 + F64(i) / 3.0).floor_mod(1.0)
     press.faded(4.0 * age * (1.0 - age), () => {
-      press.at(
-        30.0 * age - 22.0,
-        -84.0 - 54.0 * age,
-        size: 0.5 + age,
-        () => press.letter(:paper, 20.0, "z"),
-      )
+      press.at(30.0 * age - 22.0, -84.0 - 54.0 * age, size: 0.5 + age, () => {
+        press.letter(:paper, 20.0, "z")
+      })
     })
   }
 }

@@ -17,11 +17,10 @@ pub fn flood_y(flood: F64) -> F64 { poster_height + 20.0 - 185.0 * flood }
 
 pub fn print_last_cast(press: Press, show: Show) {
   (play, flood) = (show.play, show.flood())
-  press.at(
-    600.0,
-    796.0,
-    () => press.letter(:red, 42.0, "POSITIVELY HER LAST APPEARANCE", widest: 940.0),
-  )
+  press.at(600.0, 796.0, () => {
+    press.letter(:red, 42.0, "POSITIVELY HER LAST APPEARANCE", widest: 940.0)
+  })
+
   print_line(press, play, show.time())
   for thing in play.night.yard.things {
     spot = play.night.yard.spot(thing, play.sea)
@@ -37,13 +36,9 @@ pub fn print_last_cast(press: Press, show: Show) {
 fn print_flash(press: Press, flood: F64) {
   flash =
     ease(flood, meeting_time - 0.35, meeting_time) - ease(flood, meeting_time, meeting_time + 0.7)
-  press.at(
-    meeting.x,
-    meeting.y,
-    turn: flood,
-    size: flash,
-    () => press.fill(:foam, star_path(14, 240.0, 110.0)),
-  )
+  press.at(meeting.x, meeting.y, turn: flood, size: flash, () => {
+    press.fill(:foam, star_path(14, 240.0, 110.0))
+  })
 }
 
 fn print_her(press: Press, flood: F64, time: F64) {
@@ -56,11 +51,7 @@ fn print_circling_skin(press: Press, flood: F64, time: F64) {
   closing = min(flood / meeting_time, 1.0).pow(1.4)
   angle = tau * closing
   radius = 1.0 - closing.powi(4)
-  press.at(
-    meeting.x + 300.0 * radius * angle.sin(),
-    meeting.y - 100.0 * radius * angle.cos(),
-    () => {
-      print_swimmer(press, (3.0 * angle.cos()).clamp(-1.0, 1.0), time)
-    },
-  )
+  x = meeting.x + 300.0 * radius * angle.sin()
+  y = meeting.y - 100.0 * radius * angle.cos()
+  press.at(x, y, () => print_swimmer(press, (3.0 * angle.cos()).clamp(-1.0, 1.0), time))
 }

@@ -29,10 +29,9 @@ pub fn print_air_ring(press: Press, play: Play) {
   arc = "M0 -62A62 62 0 {is_large} 1 {62.0 * angle.sin()} {-62.0 * angle.cos()}"
   press.at(F64(hand.x), y_of(hand.height) + 70.0, () => {
     press.faded(0.5 * strength, () => press.fill(:black, circle(0.0, 0.0, 66.0)))
-    press.faded(
-      strength,
-      () => press.line(if play.is_short_of_air() { :alarm } else { :foam }, 4.0, arc),
-    )
+    press.faded(strength, () => {
+      press.line(if play.is_short_of_air() { :alarm } else { :foam }, 4.0, arc)
+    })
   })
 }
 

@@ -81,12 +81,8 @@ fn kelp(press: Press, index: Int, time: F64) {
   ink = if index % 2 == 0 { Ink.black } else { Ink.red }
   press.line(ink, 4.0, path_through(stem))
   for i, joint in stem {
-    press.at(
-      joint.x,
-      joint.y,
-      turn: if i % 2 == 0 { 0.7 } else { -0.7 },
-      () => press.fill(ink, oval(0.0, -19.0, 6.0, 20.0)),
-    )
+    turn = if i % 2 == 0 { 0.7 } else { -0.7 }
+    press.at(joint.x, joint.y, turn: turn, () => press.fill(ink, oval(0.0, -19.0, 6.0, 20.0)))
   }
 }
 
@@ -97,11 +93,8 @@ fn print_kin(press: Press, age: F64, time: F64) {
     (880.0, 380.0, 0.72), (990.0, 500.0, 0.55), (270.0, 370.0, 0.6), (380.0, 500.0, 0.42),
   ] {
     facing = if x < meeting.x { 1.0 } else { -1.0 }
-    press.at(
-      x - facing * away,
-      y + 10.0 * (time + x).sin(),
-      size: size,
-      () => print_swimmer(press, facing, time + x),
-    )
+    press.at(x - facing * away, y + 10.0 * (time + x).sin(), size: size, () => {
+      print_swimmer(press, facing, time + x)
+    })
   }
 }

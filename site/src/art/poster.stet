@@ -74,11 +74,8 @@ pub fn Poster.print(self, show: Show) {
 }
 
 fn Poster.print_yard(self, show: Show) {
-  @print_flooded(
-    water.surface_y(show.play.sea.level),
-    show.time(),
-    press => print_cast(press, show),
-  )
+  surface = water.surface_y(show.play.sea.level)
+  @print_flooded(surface, show.time(), press => print_cast(press, show))
   print_pegs(@press, show)
   print_flourishes(@press, show)
 }

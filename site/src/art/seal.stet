@@ -33,13 +33,8 @@ pub fn swimming_ribs(middle: Point, facing: F64, time: F64) -> List<Rib> {
 
 pub fn print_swimmer(press: Press, facing: F64, time: F64) {
   ribs = swimming_ribs(Point { x: 0.0, y: 0.0 }, facing, time)
-  print_seal(
-    press,
-    ribs,
-    facing,
-    Face { gaze: Point { x: 0.6 * facing, y: 0.1 }, waking: 1.0 },
-    time,
-  )
+  face = Face { gaze: Point { x: 0.6 * facing, y: 0.1 }, waking: 1.0 }
+  print_seal(press, ribs, facing, face, time)
 }
 
 pub fn print_seal(press: Press, ribs: [Rib], facing: F64, face: Face, time: F64) {
@@ -53,12 +48,9 @@ pub fn print_seal(press: Press, ribs: [Rib], facing: F64, face: Face, time: F64)
 
   body(press, ribs)
   press.at(shoulder.x, shoulder.y_at(0.75), across: facing, () => {
-    press.at(
-      0.0,
-      0.0,
-      turn: shoulder.life * (0.8 + 0.4 * (time * 3.2).sin()),
-      () => flipper(press, shoulder.life),
-    )
+    press.at(0.0, 0.0, turn: shoulder.life * (0.8 + 0.4 * (time * 3.2).sin()), () => {
+      flipper(press, shoulder.life)
+    })
   })
 
   press.at(neck.x, neck.y_at(0.5), () => head(press, face, time))
@@ -93,10 +85,8 @@ fn body(press: Press, ribs: [Rib]) {
     rib = ribs[i]
     size = (0.02 + 0.03 * scatter(i, 2)) * (rib.bottom - rib.top)
     ink = if i % 3 == 0 { Ink.paper } else if rib.life > 0.5 { Ink.slate } else { Ink.black }
-    press.fill(
-      ink,
-      oval(rib.x, rib.y_at(0.2 + 0.55 * scatter(i, 1)), size * mix(2.4, 1.2, rib.life), size),
-    )
+    y = rib.y_at(0.2 + 0.55 * scatter(i, 1))
+    press.fill(ink, oval(rib.x, y, size * mix(2.4, 1.2, rib.life), size))
   }
 
   press.line(:black, 2.4, band(ribs, 0.0, 1.0))
@@ -104,25 +94,16 @@ fn body(press: Press, ribs: [Rib]) {
 
 fn head(press: Press, face: Face, time: F64) {
   tilt = mix(0.7, 0.35 * face.gaze.x * face.gaze.y, face.waking)
-  press.at(
-    0.0,
-    0.0,
-    turn: tilt,
-    size: mix(0.85, 1.08, face.waking),
-    up: mix(0.8, 1.0, face.waking),
-    () => {
-      hide(press, face.waking, oval(0.0, 0.0, 35.0, 31.0))
-      press.at(13.0 * face.gaze.x, 8.0 * face.gaze.y, () => {
-        blink = ease(time.floor_mod(4.3), 0.0, 0.25)
-        for side in [-1.0, 1.0] {
-          x = side * (14.0 - 3.0 * face.gaze.x.abs())
-          press.at(x, -6.0, () => eye(press, face.waking * blink))
-        }
-
-        press.at(5.0 * face.gaze.x, 9.0, () => muzzle(press))
-      })
-    },
-  )
+  fullness = mix(0.8, 1.0, face.waking)
+  blink = ease(time.floor_mod(4.3), 0.0, 0.25)
+  press.at(0.0, 0.0, turn: tilt, size: 1.08 * fullness, up: fullness, () => {
+    hide(press, face.waking, oval(0.0, 0.0, 35.0, 31.0))
+    press.at(13.0 * face.gaze.x, 8.0 * face.gaze.y, () => {
+      apart = 14.0 - 3.0 * face.gaze.x.abs()
+      for x in [-apart, apart] { press.at(x, -6.0, () => eye(press, face.waking * blink)) }
+      press.at(5.0 * face.gaze.x, 9.0, () => muzzle(press))
+    })
+  })
 }
 
 fn eye(press: Press, openness: F64) {

@@ -51,16 +51,7 @@ fn dress(press: Press, pose: Pose) {
   trail = 12.0 * pose.afloat + 2.5 * (pose.time * 4.0).sin()
   hem = "{19.0 - trail} -27Q{-4.0 - trail} -18 {-27.0 - trail} -29"
   press.shape(:silver, "M-11 -89H0Q9 -78 3 -66Q12 -52 {hem}Q-20 -52 -11 -66Z")
-  press.at(
-    1.0,
-    -6.0,
-    () => press.dots(
-      :slate,
-      3.5,
-      7.0,
-      "M{15.0 - trail} -27Q{-4.0 - trail} -19 {-23.0 - trail} -28",
-    ),
-  )
+  press.dots(:slate, 3.5, 7.0, "M{16.0 - trail} -33q-19 8 -38 -1")
   press.limb(:red, 3.0, "M-11 -66H3")
 }
 

@@ -22,12 +22,9 @@ pub fn print_frame(press: Press) {
 pub fn print_sky(press: Press) {
   press.fill(:wine, picture_box())
   for i in 0..26 {
-    press.at(
-      600.0,
-      moon_y,
-      turn: tau * F64(i) / 26.0,
-      () => press.fill(:crimson, "M0 0L-60 1000H60Z"),
-    )
+    press.at(600.0, moon_y, turn: tau * F64(i) / 26.0, () => {
+      press.fill(:crimson, "M0 0L-60 1000H60Z")
+    })
   }
 
   halftone(press)
@@ -39,11 +36,9 @@ pub fn print_stars(press: Press) {
   for i in 0..34 {
     x = (F64(i) + scatter(i, 1)) * poster_width / 34.0
     size = 3.0 + 5.0 * scatter(i, 3)
-    press.at(
-      x,
-      126.0 + 290.0 * scatter(i, 2).powi(2),
-      () => press.fill(:gold, star_path(4, size, size * 0.33)),
-    )
+    press.at(x, 126.0 + 290.0 * scatter(i, 2).powi(2), () => {
+      press.fill(:gold, star_path(4, size, size * 0.33))
+    })
   }
 }
 

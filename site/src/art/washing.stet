@@ -47,11 +47,9 @@ pub fn print_line(press: Press, play: Play, time: F64) {
     y = y_along(line, x)
     flutter = (0.05 + gale / 2.0) * (time * (1.3 + 6.0 * gale) + x).sin() + gale
     press.at(x, y, () => {
-      press.sheared(
-        y_along(line, x + 1.0) - y,
-        flutter,
-        () => spangled_tights(press, ink, time + x),
-      )
+      press.sheared(y_along(line, x + 1.0) - y, flutter, () => {
+        spangled_tights(press, ink, time + x)
+      })
     })
   }
 }

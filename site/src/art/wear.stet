@@ -47,12 +47,8 @@ pub fn print_stains(press: Press) {
     }
 
     for i in 0..50 {
-      press.at(
-        poster_width * scatter(i, 7),
-        poster_height * scatter(i, 8),
-        size: 0.5 + 2.0 * scatter(i, 9),
-        () => press.fill(:ochre, blot(i)),
-      )
+      (x, y) = (poster_width * scatter(i, 7), poster_height * scatter(i, 8))
+      press.at(x, y, size: 0.5 + 2.0 * scatter(i, 9), () => press.fill(:ochre, blot(i)))
     }
   })
 }
@@ -64,10 +60,9 @@ fn flecks(press: Press) {
       poster_height * scatter(i, 12),
       0.4 + 1.3 * scatter(i, 13).powi(5),
     )
-    press.faded(
-      0.34 * scatter(i, 14),
-      () => press.fill(if i % 4 == 0 { :black } else { :paper }, speck),
-    )
+    press.faded(0.34 * scatter(i, 14), () => {
+      press.fill(if i % 4 == 0 { :black } else { :paper }, speck)
+    })
   }
 }
 
@@ -98,10 +93,10 @@ fn blot(salt: Int) -> Text {
 // A strip of the printed face that has torn inward from the margin, and rolled up.
 fn scuff(press: Press) {
   press.fill(:paper, "M-50 0l13 9l3 8l15 5l6 11l14 4l9 12l12 5L48 40l-7 -9l1 -10l-8 -8l-1 -13Z")
-  press.faded(
-    0.2,
-    () => press.fill(:ochre, "M-34 4l9 10l12 4l7 11l13 4l16 17L40 38l-6 -7l-1 -9l-7 -7l-3 -10Z"),
-  )
+  press.faded(0.2, () => {
+    press.fill(:ochre, "M-34 4l9 10l12 4l7 11l13 4l16 17L40 38l-6 -7l-1 -9l-7 -7l-3 -10Z")
+  })
+
   curl(press, "M18 55L49 37Q60 44 56 53L28 68Q17 66 18 55Z")
 }
 

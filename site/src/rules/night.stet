@@ -14,10 +14,11 @@ pub const lap = 2 * (right_turn - left_turn) / pace
 const gust = lap / 3
 
 pub type Step = Int where 0 <= it < lap
+pub type Height = Int where 0 <= it <= 600
 pub type Heading = left | right
 
 // A stubborn peg has to be brushed from both sides.
-pub data Peg { x: Across, height: Int, is_stubborn: Bool = false }
+pub data Peg { x: Across, height: Height, is_stubborn: Bool = false }
 
 // `breath` is how many ticks she can hold each breath for, and `wind` is how far the line heaves.
 pub data Night { yard: Yard, pegs: List<Peg>, breath: Size, wind: Swing = 0 }

@@ -130,6 +130,8 @@ fn Play.breathe_out(edit self) {
 }
 
 fn Play.touches(self, peg: Peg) -> Bool {
+  claim never panics
+
   hand = @hand()
   (hand.x - peg.x).abs() <= brush_radius
     and (hand.height - @night.peg_height(peg, @step)).abs() <= brush_radius

@@ -1,6 +1,6 @@
 // The six fairgrounds between the horse fair and the sea. understudy.stet proves that each can be
 // won, so a change here that makes one unfair fails `stet prove`.
-import ./night { Night, Peg }
+import ./night { Height, Night, Peg }
 import ./sea { ticks_a_second }
 import ./yard { Across, Patch, Thing, Yard }
 
@@ -22,8 +22,8 @@ pub fn Fairground.night(self) -> Night {
 fn straw(from: Across, to: Across) -> Patch { Patch { from, to, surface: :straw } }
 fn canvas(from: Across, to: Across) -> Patch { Patch { from, to, surface: :canvas } }
 fn crates(from: Across, to: Across) -> Patch { Patch { from, to, surface: :crates } }
-fn peg(x: Across, height: Int) -> Peg { Peg { x, height } }
-fn iron_peg(x: Across, height: Int) -> Peg { Peg { x, height, is_stubborn: true } }
+fn peg(x: Across, height: Height) -> Peg { Peg { x, height } }
+fn iron_peg(x: Across, height: Height) -> Peg { Peg { x, height, is_stubborn: true } }
 
 // Every peg is in reach from the crest, so all that there is to learn is when to let go.
 const horse_fair = Night {
