@@ -9,7 +9,7 @@
   --black: #24101a;
   --green: #126157;
   --font-sans: "Iowan Old Style", Georgia, "Liberation Serif", serif;
-  --font-heading: "Rockwell Extra Bold", Rockwell, Clarendon, "DejaVu Serif", Georgia, serif;
+  --font-heading: Rockwell, Clarendon, "DejaVu Serif", Georgia, serif;
 }
 
 /* The poster is pasted to a tarred fence. */

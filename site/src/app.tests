@@ -277,3 +277,13 @@ test "the poster, its bill and the tickets fit a phone either way up, and a tabl
 
   expect not tab.bounding_box(css(".bill")).overlaps(tab.bounding_box(css("nav")))
 }
+
+test "the words along the foot stay on the paper" {
+  tab = open_game()
+  paper = tab.bounding_box(css("canvas"))
+  for _ in 0..3 {
+    foot = tab.bounding_box(css(".foot"))
+    expect foot.y + foot.height < paper.y + paper.height
+    hold(tab, 500ms)
+  }
+}

@@ -44,7 +44,7 @@ pub view Tallies(play: Play, is_rehearsal: Bool) {
 // This takes the tallies' place on the title.
 pub view Billing() {
   <div class="prompter">
-    <p class="forecast">"Phantom tides! Floating horses! One button!"</p>
+    <p class="forecast">"Phantom tides! Floating horses!"</p>
     <p class="advice">
       "Hold to flood the yard. Let go to drain it. Kindly do not wake the showman."
     </p>

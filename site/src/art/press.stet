@@ -12,7 +12,7 @@ pub const picture_top = 112.0
 pub const picture_bottom = 742.0
 pub const ground_y = 700.0
 
-const wood_type = `"Rockwell Extra Bold", Rockwell, Clarendon, "DejaVu Serif", Georgia, serif`
+const wood_type = `Rockwell, Clarendon, "DejaVu Serif", Georgia, serif`
 
 pub table Ink | dry: Str  | drowned: Str {
   paper       | "#f3e2b8" | "#bfe6c4"
