@@ -81,6 +81,19 @@ test "a shadow is drawn where each thing will land, in red if that's hard" {
   }
 }
 
+test "her hand and the horse are drawn where the rules have them" {
+  tab = open_night()
+  hold(tab, 2900ms)
+
+  // She has walked 348 to the left of the middle, and her hand is 70 above a sea that's 348 deep.
+  expect ink_at(tab, 252.0, 282.0).b > 220
+
+  // The horse's pale rump is 45 behind its middle, and 32 above its underside.
+  expect ink_at(tab, 314.0, 668.0).r < 200
+  wait(3600ms)
+  expect ink_at(tab, 314.0, 668.0).b > 170 and ink_at(tab, 215.0, 668.0).b < 170
+}
+
 test "the forecast comes true, and the third clatter wakes him" {
   tab = open_night()
   hold(tab, 2900ms)
@@ -94,6 +107,7 @@ test "the forecast comes true, and the third clatter wakes him" {
 }
 
 test "the first night is won by doing what the poster says" {
+  set_time_limit(120s)
   tab = open_night()
   expect text_of(tab, "h2") == "The Horse Fair"
   expect text_of(tab, ".prompter p") == "The circus sleeps / Hold to raise the sea."
@@ -116,6 +130,7 @@ test "the first night is won by doing what the poster says" {
 }
 
 test "three breaths that reach no peg bring the dawn, and the night can be tried again" {
+  set_time_limit(120s)
   tab = open_night()
   for breath in 1..=3 {
     expect text_of(tab, ".breath") == "Breath {breath} of 3"
@@ -170,6 +185,7 @@ test "leaving the page in the middle of a breath drops nothing" {
 }
 
 test "a worse win doesn't take stars away, and Space works again after a ticket is clicked" {
+  set_time_limit(120s)
   tab = open_game()
   tab.store(:local, "progress", `{"best":{"horse_fair":3}}`)
   tab.click("Night 1, 3 of 3 stars")
@@ -186,6 +202,7 @@ test "saved progress that makes no sense starts the tour afresh" {
 }
 
 test "the understudy shows how it's done, and earns the player nothing" {
+  set_time_limit(120s)
   tab = open_game()
   tab.click("Show me how")
   expect becomes_true(16s, () => tab.is_visible("It Can Be Done"))

@@ -1,0 +1,27 @@
+fn first_night_after(breaths: [Int]) -> Play {
+  var play = Play(Fairground.horse_fair.night())
+  for ticks in breaths {
+    for _ in 0..ticks { play.tick(true) }
+    play = play.drained()
+  }
+
+  play
+}
+
+test "a clatter costs a star, and so does a second breath" {
+  expect stars_for(first_night_after([660])) == 3
+  expect stars_for(first_night_after([600])) == 2
+  expect stars_for(first_night_after([60, 660])) == 2
+  expect stars_for(first_night_after([60, 580])) == 1
+  expect stars_for(first_night_after([60])) == 0
+}
+
+test "each win opens the next night, and after the last they all stay open" {
+  var progress = Progress()
+  for won, fairground in Fairground.all {
+    expect Fairground.all.count(other => progress.is_open(other)) == won + 1
+    progress.record(fairground, 1)
+  }
+
+  expect Fairground.all.all(fairground => progress.is_open(fairground))
+}
