@@ -13,7 +13,7 @@ It's written in Stet, whose pages are experimental, and has only been tried in C
 
 ## Where the brief was silent
 
-- She has three breaths a night, of 11 to 18 seconds each, and then dawn comes. A breath ends when the yard is dry again, so she can dip and rise within one.
+- She has three breaths a night, of 12 to 18 seconds each, and then dawn comes. A breath ends when the yard is dry again, so she can dip and rise within one.
 - Things only drift once the sea is out of the shallows, which takes most of a second. A shorter press from dry ground spends no breath and makes no noise.
 - A thing lands on whatever is under its middle, which its shadow marks.
 - Iron pegs need a brush from each side, and on the last two nights the wind moves the line.
@@ -34,7 +34,7 @@ These are **proved** of a night's rules, in site/src/rules:
 
 These are only **tested:**
 
-- Which patch of ground is at a given place, how near her hand has to come, iron pegs, and the counting of breaths and stars.
+- Which patch of ground is at a given place, when a thing counts as adrift, how near her hand has to come, iron pegs, and the counting of breaths and stars.
 - That the nights are fair to a person. While she holds her breath, each quiet moment lasts at least 0.7 seconds, and the next is less than 3.6 seconds away. A simulated player whose hand is a fifth of a second late wins every night from seven different starts.
 - What the page shows. Tests read back the tallies and the bills, and on the first night, pixels of the waterline, the shadows, the pegs, the skin, her hand and the horse.
 - That more of the skin swims with each peg, and that it turns to her at the last.
