@@ -72,6 +72,7 @@ pub fn Play.can_hold(self) -> Bool { @air > 0 and @outcome() is none }
 
 pub fn Play.tick(edit self, is_pressed: Bool) {
   spec is_holding = is_pressed and old @can_hold()
+  spec yard = old @night.yard
   claim identical(@night, old @night)
 
   // A held breath raises the sea, uses air and makes no noise. Otherwise the sea drains.
@@ -86,13 +87,32 @@ pub fn Play.tick(edit self, is_pressed: Bool) {
   // Once she lets go, no shadow moves, and each clatter takes the place of a shadow that warned of
   // it.
   claim if not is_holding {
-    every thing in @night.yard.things {
-      @night.yard.shadow(thing, @sea).spot == @night.yard.shadow(thing, old @sea).spot
+    every thing in yard.things {
+      yard.shadow(thing, @sea).spot == yard.shadow(thing, old @sea).spot
     }
   }
 
   claim if not is_holding {
     @clatters + @loud_shadows() == old (@clatters + @loud_shadows())
+  }
+
+  // A thing is adrift from when the sea leaves the shallows until it touches the ground.
+  claim every thing in yard.things {
+    yard.is_adrift(thing, @sea)
+      == (yard.is_off_the_ground(thing, @sea)
+        and (@sea.level > 100 or yard.is_adrift(thing, old @sea)))
+  }
+
+  // A clatter comes on the very tick that a thing touches down on a red shadow.
+  claim @clatters - old @clatters == yard.things.count(thing => {
+    yard.shadow(thing, old @sea).is_loud
+      and yard.is_off_the_ground(thing, old @sea)
+      and not yard.is_off_the_ground(thing, @sea)
+  })
+
+  // Only what's adrift moves sideways, so nothing can get to hard ground unheard.
+  claim every thing in yard.things {
+    yard.is_adrift(thing, @sea) or yard.spot(thing, @sea).x == yard.spot(thing, old @sea).x
   }
 
   // Whatever the player does, there's no noise without a warning, and no peg goes back on the line.
@@ -154,6 +174,7 @@ fn brushed(grip: Grip, peg: Peg, heading: Heading) -> Grip {
 
 // How things stand once she has let go and the whole sea has drained.
 pub fn Play.drained(self) -> Play {
+  claim terminates
   claim result.sea.is_dry()
   claim result.clatters == @clatters + @loud_shadows()
   claim every thing in @night.yard.things {

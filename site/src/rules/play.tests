@@ -1,3 +1,4 @@
+import ./tour { Fairground }
 import ./yard { Patch, Thing, Yard }
 
 // At the crest her hand is 470 high. If she holds from the start, she's there from tick 200, and
@@ -54,6 +55,17 @@ test "he sleeps through two clatters, and three wake him even if the skin is fre
   var play = Play(night_with(padded))
   play.breathe(400)
   expect play.clatters == 3 - padded and play.outcome() == outcome
+}
+
+// The sea is 348 deep after 174 ticks. It takes 102 more to fall below the horse's draft of 44.
+test "the clatter comes just as the horse touches the cobbles" {
+  var play = Play(Fairground.horse_fair.night())
+  yard = Fairground.horse_fair.night().yard
+  play.press_for(174)
+  for _ in 0..101 { play.tick(false) }
+  expect (yard.spot(yard.things[0], play.sea), play.clatters) == (Spot { x: 359, height: 1 }, 0)
+  play.tick(false)
+  expect (yard.spot(yard.things[0], play.sea), play.clatters) == (Spot { x: 359, height: 0 }, 2)
 }
 
 test "clatters add up from one breath to the next" {

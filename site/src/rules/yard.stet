@@ -38,6 +38,13 @@ pub data Yard { patches: List<Patch>, things: List<Thing> }
 fn Thing.x_at(self, tide: Int) -> Int { @home + wave(tide * @beats + @phase, tide_cycle, @swing) }
 
 pub fn Yard.surface_at(self, x: Int) -> Surface {
+  // Where patches overlap, this may be any of them. None do in a real fairground.
+  claim if any patch in @patches { patch.from <= x < patch.to } {
+    any patch in @patches { patch.from <= x < patch.to and result == patch.surface }
+  } else {
+    result == :bare
+  }
+
   @patches.first_where(patch => patch.from <= x < patch.to)?.surface else :bare
 }
 
@@ -53,6 +60,7 @@ pub fn Yard.is_adrift(self, thing: Thing, sea: Sea) -> Bool {
 }
 
 pub fn Yard.shadow(self, thing: Thing, sea: Sea) -> Shadow {
+  claim result.spot.height == @surface_at(result.spot.x).height
   claim result.is_loud
     == (@is_adrift(thing, sea) and @surface_at(result.spot.x) is not :straw | :canvas)
 
@@ -77,6 +85,13 @@ pub fn Yard.spot(self, thing: Thing, sea: Sea) -> Spot {
 
   x = thing.x_at(sea.tide - sea.lag())
   Spot { x, height: sea.lift(draft, floor: @surface_at(x).height) }
+}
+
+// Whether there's water between a thing and the ground. This goes only by where the thing is, so
+// that claims can hold `is_adrift` to what the player sees.
+pub spec fn Yard.is_off_the_ground(self, thing: Thing, sea: Sea) -> Bool {
+  spot = @spot(thing, sea)
+  spot.height > @surface_at(spot.x).height
 }
 
 pub fn Yard.loud_shadows(self, sea: Sea) -> Size {
