@@ -35,7 +35,16 @@ pub fn pacing(step: Step) -> (Int, Heading) {
   }
 }
 
+// She never jumps past a peg, and she goes the way that she faces.
+pub proof fn paces_evenly(step: Step, next: Step) {
+  require next == (step + 1) % lap
+
+  claim pacing(next).0 - pacing(step).0 == if pacing(step).1 == :right { 2 } else { -2 }
+}
+
 pub fn Night.peg_height(self, peg: Peg, step: Step) -> Int {
+  claim (result - peg.height).abs() <= @wind
+
   peg.height + wave(step - peg.x / 3, gust, @wind)
 }
 

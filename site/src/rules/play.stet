@@ -33,6 +33,10 @@ pub type Play {
   claim if @breaths_spent == breaths_a_night { @sea.is_dry() }
 
 pub fn Play.new(night: Night) -> Play {
+  claim result.sea.level == 0 and result.air == night.breath
+  claim result.clatters == 0 and result.breaths_spent == 0
+  claim every grip in result.grips { grip == :tight }
+
   Play { night, air: night.breath, grips: List.filled(night.pegs.size, Grip.tight) }
 }
 
@@ -52,6 +56,8 @@ pub fn Play.outcome(self) -> Outcome? {
   claim (result == :woken) == (@clatters >= 3)
   claim (result == :won)
     == (@clatters < 3 and @sea.level == 0 and every grip in @grips { grip == :free })
+  claim (result == :dawn)
+    == (@clatters < 3 and @breaths_spent == 3 and any grip in @grips { grip != :free })
 
   if @clatters >= clatters_to_wake { return :woken }
   if not @sea.is_dry() { return none }
@@ -71,7 +77,7 @@ pub fn Play.is_short_of_air(self) -> Bool { @air < 4 * ticks_a_second }
 pub fn Play.can_hold(self) -> Bool { @air > 0 and @outcome() is none }
 
 pub fn Play.tick(edit self, is_pressed: Bool) {
-  spec is_holding = is_pressed and old @can_hold()
+  spec is_holding = is_pressed and old @air > 0 and old @outcome() is none
   spec yard = old @night.yard
   claim identical(@night, old @night)
 
@@ -121,9 +127,26 @@ pub fn Play.tick(edit self, is_pressed: Bool) {
     if (old @grips)[i] == :free { @grips[i] == :free }
   }
 
-  // A peg only shifts if her hand is at it, and she only gets air back with the yard dry.
+  // A peg only shifts if her hand is at it, and then it's always brushed.
   claim every i, peg in @night.pegs { @grips[i] == (old @grips)[i] or @touches(peg) }
+  claim if @outcome() is none {
+    every i, peg in @night.pegs {
+      if @touches(peg) { @grips[i] == brushed((old @grips)[i], peg, @heading()) }
+    }
+  }
+
+  // She only gets air back with the yard dry, and then she gets all of it once the button is up.
   claim @air <= old @air or @sea.is_dry()
+  claim if @sea.level == 0 and not is_pressed { @air == @night.breath }
+
+  // A breath counts from when the sea leaves the shallows, and is spent when the yard is dry again.
+  claim @sea.is_stirred() == (@sea.level > 100 or (old @sea.is_stirred() and @sea.level > 0))
+  claim @breaths_spent - old @breaths_spent
+    == if old @sea.is_stirred() and @sea.level == 0 { 1 } else { 0 }
+
+  // She paces on whatever the button does, until the night ends. Nothing then changes how it ended.
+  claim if @outcome() is none { @step == (old @step + 1) % lap }
+  claim if old @outcome() is not none { @outcome() == old @outcome() and @step == old @step }
 
   if is_pressed and @can_hold() { @hold() } else { @breathe_out() }
 
@@ -151,6 +174,9 @@ fn Play.breathe_out(edit self) {
 
 fn Play.touches(self, peg: Peg) -> Bool {
   claim never panics
+  claim result
+    == (-28 <= pacing(@step).0 - peg.x <= 28
+      and -28 <= @hand().height - @night.peg_height(peg, @step) <= 28)
 
   hand = @hand()
   (hand.x - peg.x).abs() <= brush_radius
@@ -165,6 +191,12 @@ fn Play.brush_pegs(edit self) {
 }
 
 fn brushed(grip: Grip, peg: Peg, heading: Heading) -> Grip {
+  claim if not peg.is_stubborn and grip == :tight { result == :free }
+  claim if peg.is_stubborn and grip == :tight { result == :loosened(heading) }
+  claim if grip is :loosened(first) {
+    result == if heading == first { grip } else { Grip.free }
+  }
+
   match grip {
     :tight if peg.is_stubborn => :loosened(heading)
     :loosened(way) if way == heading => grip

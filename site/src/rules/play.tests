@@ -42,6 +42,14 @@ test "she floats clean over a peg that hangs low" {
   expect play.grips == [:tight, :free]
 }
 
+// She passes x = 400 from tick 336 to 364, when the wind has pulled the line down by 36 or more.
+test "the wind carries one peg out of her reach, and another into it" {
+  var play =
+    Play(Night { ..night_with(3, pegs: [high_peg, Peg { x: 400, height: 520 }]), wind: 40 })
+  play.press_for(400)
+  expect play.grips == [:tight, :free]
+}
+
 test "a stubborn peg needs a brush from each side" {
   var play = Play(night_with(3, pegs: [Peg { ..high_peg, is_stubborn: true }]))
   play.press_for(900)

@@ -10,6 +10,8 @@ pub type Stars = Int where 0 <= it <= most_stars
 // There's a star for winning, one for silence, and one for needing only one breath.
 pub fn stars_for(play: Play) -> Stars {
   claim (result > 0) == (play.outcome() == :won)
+  claim (result == 3) == (result > 0 and play.clatters == 0 and play.breaths_spent == 1)
+  claim (result == 1) == (result > 0 and play.clatters != 0 and play.breaths_spent != 1)
 
   if play.outcome() != :won { return 0 }
   1 + (if play.clatters == 0 { 1 } else { 0 }) + (if play.breaths_spent == 1 { 1 } else { 0 })
@@ -25,6 +27,7 @@ pub fn Progress.stars(self, fairground: Fairground) -> Stars { @best.get(fairgro
 pub fn Progress.record(edit self, fairground: Fairground, stars: Stars) {
   claim @stars(fairground) == max(stars, old @stars(fairground))
   claim every other: Fairground { @stars(other) >= (old self).stars(other) }
+  claim every other: Fairground { other == fairground or @stars(other) == (old self).stars(other) }
 
   @best[fairground.name] = max(stars, @stars(fairground))
 }
@@ -35,6 +38,8 @@ pub fn Progress.frontier(self) -> Fairground? {
 }
 
 pub fn Progress.is_open(self, fairground: Fairground) -> Bool {
+  claim result == every earlier: Fairground { if Int(earlier) < Int(fairground) { @stars(earlier) > 0 } }
+
   frontier = @frontier() else return true
   Int(fairground) <= Int(frontier)
 }

@@ -37,6 +37,7 @@ pub fn Sea.is_stirred(self) -> Bool { @low_water > 0 }
 
 pub fn Sea.rise(edit self) {
   claim @level > old @level or @level == crest
+  claim (@tide != old @tide) == (@level > shallows)
 
   @level = min(@level + rise_speed, crest)
   if @level > shallows {

@@ -95,7 +95,7 @@ pub spec fn Yard.is_off_the_ground(self, thing: Thing, sea: Sea) -> Bool {
 }
 
 pub fn Yard.loud_shadows(self, sea: Sea) -> Size {
-  claim if sea.is_dry() { result == 0 }
+  claim if sea.is_dry() or not sea.is_stirred() { result == 0 }
 
   @things.count(thing => @shadow(thing, sea).is_loud)
 }
