@@ -159,6 +159,13 @@ pub fn Play.tick(edit self, is_pressed: Bool) {
   }
 }
 
+// How things stand a tick later. This is for claims, which can't call `tick` since it edits.
+pub fn Play.ticked(self, is_pressed: Bool) -> Play {
+  var play = self
+  play.tick(is_pressed)
+  play
+}
+
 fn Play.hold(edit self) {
   proved require @can_hold()
 

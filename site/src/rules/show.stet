@@ -29,13 +29,28 @@ pub type Show {
   // Each cue of the night so far, with the age at which it came.
   history: List<(Cue, Int)> = [],
 }
+  // The ground is printed from the fairground, and everything else from the play.
+  claim identical(@play.night, @fairground.night())
+  // She can wait for the right step for as long as she likes, and it costs her nothing.
+  claim if @act == :waiting {
+    not @is_pressed
+      and @play.sea.level == 0
+      and @play.air == @play.night.breath
+      and @play.clatters == 0
+      and @play.breaths_spent == 0
+  }
 
 pub fn Show.night(fairground: Fairground) -> Show {
+  claim result.act == :waiting and result.fairground == fairground
+  claim identical(result.play, Play(fairground.night()))
+
   Show { act: :waiting, fairground, play: Play(fairground.night()) }
 }
 
 // The understudy plays the night while the player watches.
 pub fn Show.rehearsal(fairground: Fairground) -> Show {
+  claim result.act == :rehearsal and result.fairground == fairground
+
   Show { ..Show.night(fairground), act: :rehearsal }
 }
 
@@ -69,6 +84,8 @@ pub fn Show.since(self, cue: Cue) -> F64? {
 pub fn Show.is_holding(self) -> Bool { @act == :title or (@is_pressed and @play.can_hold()) }
 
 pub fn Show.bill(self) -> Bill? {
+  claim if result is some(:result(outcome)) { @act == :playing and @play.outcome() == outcome }
+
   match @act {
     :title => :title
     :waiting => :opening
@@ -88,6 +105,32 @@ fn Show.outcome_after_curtain(self) -> Outcome? {
 
 // A press that turns to a new night isn't also its first breath.
 pub fn Show.press(edit self) {
+  spec was = old self
+
+  // While the player's night goes on, a press holds her breath and loses nothing.
+  claim if was.act is :waiting | :playing | :paused and was.play.outcome() is none {
+    identical(self, Show { ..was, act: :playing, is_pressed: true })
+  }
+
+  // A win leads to the next night, or from the pier to the ending. A loss leads to another try.
+  claim if was.bill() == :result(:won) {
+    if was.fairground == :pier {
+      @act == :finale
+    } else {
+      Int(@fairground) == Int(was.fairground) + 1 and identical(self, Show.night(@fairground))
+    }
+  }
+
+  claim if was.bill() is some(:result(:woken | :dawn)) {
+    identical(self, Show.night(was.fairground))
+  }
+
+  // The player can't take over the understudy's night, or get any further without a win.
+  claim if was.act == :rehearsal { identical(self, Show.night(was.fairground)) }
+  claim if was.act != :finale and (@fairground != was.fairground or @act == :finale) {
+    was.act == :playing and was.play.outcome() == :won
+  }
+
   match @bill() {
     none if @act == :rehearsal => self = Show.night(@fairground)
     some(:title | :rehearsed | :result(:woken | :dawn)) => self = Show.night(@fairground)
@@ -105,15 +148,33 @@ fn Show.sequel(self) -> Show {
   @fairground.next().map(Show.night) else Show { ..Show.night(@fairground), act: :finale }
 }
 
-pub fn Show.release(edit self) { @is_pressed = false }
+pub fn Show.release(edit self) {
+  claim identical(self, Show { ..old self, is_pressed: false })
+
+  @is_pressed = false
+}
 
 // When the player is called away, the sea waits for them and drops nothing.
 pub fn Show.interrupt(edit self) {
+  spec is_in_a_breath = old (@act == :playing and @play.sea.level > 0 and @play.clatters < 3)
+  claim @act == if is_in_a_breath { Act.paused } else { old @act }
+  claim identical(self, Show { ..old self, act: @act, is_pressed: false })
+
   @release()
   if @act == :playing and @play.outcome() is none and not @play.sea.is_dry() { @act = :paused }
 }
 
 pub fn Show.tick(edit self) -> List<Cue> {
+  claim @act == old @act and @fairground == old @fairground
+  claim @is_pressed == old @is_pressed or @act == :rehearsal
+
+  // A night moves on by just one `Play.tick`, so all that's claimed there holds of the game.
+  claim if @act is :waiting | :playing | :rehearsal {
+    identical(@play, (old @play).ticked(@is_pressed)) and result == cues_between(old @play, @play)
+  } else {
+    identical(@play, old @play) and result.is_empty()
+  }
+
   @age += 1
   match @act {
     :title | :paused => []
@@ -128,6 +189,8 @@ pub fn Show.tick(edit self) -> List<Cue> {
 }
 
 fn Show.tick_night(edit self, is_pressed: Bool) -> List<Cue> {
+  proved require @act == :rehearsal or is_pressed == @is_pressed
+
   before = copy @play
   @is_pressed = is_pressed
   @play.tick(is_pressed)
