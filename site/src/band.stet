@@ -1,5 +1,5 @@
 // What the game sounds like.
-import ./rules/cue { Cue }
+import ./rules/cue { Cue, is_clatter }
 import ./rules/play { Outcome, Play }
 import ./rules/sea { crest, tide_cycle }
 import ./rules/show { Show }
@@ -39,6 +39,8 @@ fn beat_of(show: Show) -> Int {
 }
 
 pub fn play_cue(cue: Cue, play: Play) {
+  claim clatter.calls.size == if is_clatter(cue) { 1 } else { 0 }
+
   match cue {
     :loosened(_) => note(14.0, 0.05, 0.2, bend: 3.0, voice: :square)
     :freed(_) => note(

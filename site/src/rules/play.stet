@@ -116,6 +116,8 @@ pub fn Play.tick(edit self, is_pressed: Bool) {
       and not yard.is_off_the_ground(thing, @sea)
   })
 
+  claim @clatters - old @clatters == yard.loud_landings(old @sea, @sea)
+
   // Only what's adrift moves sideways, so nothing can get to hard ground unheard.
   claim every thing in yard.things {
     yard.is_adrift(thing, @sea) or yard.spot(thing, @sea).x == yard.spot(thing, old @sea).x

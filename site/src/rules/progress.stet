@@ -27,7 +27,9 @@ pub fn Progress.stars(self, fairground: Fairground) -> Stars { @best.get(fairgro
 pub fn Progress.record(edit self, fairground: Fairground, stars: Stars) {
   claim @stars(fairground) == max(stars, old @stars(fairground))
   claim every other: Fairground { @stars(other) >= (old self).stars(other) }
-  claim every other: Fairground { other == fairground or @stars(other) == (old self).stars(other) }
+  claim every other: Fairground {
+    other == fairground or @stars(other) == (old self).stars(other)
+  }
 
   @best[fairground.name] = max(stars, @stars(fairground))
 }
@@ -38,7 +40,9 @@ pub fn Progress.frontier(self) -> Fairground? {
 }
 
 pub fn Progress.is_open(self, fairground: Fairground) -> Bool {
-  claim result == every earlier: Fairground { if Int(earlier) < Int(fairground) { @stars(earlier) > 0 } }
+  claim result == every earlier: Fairground {
+    if Int(earlier) < Int(fairground) { @stars(earlier) > 0 }
+  }
 
   frontier = @frontier() else return true
   Int(fairground) <= Int(frontier)

@@ -1,5 +1,5 @@
 // The whole game, as a value: which night is on, and what the one button does just now.
-import ./cue { Cue, cues_between }
+import ./cue { Cue, cues_between, is_clatter }
 import ./play { Outcome, Play }
 import ./sea { ticks_a_second }
 import ./tour { Fairground }
@@ -31,6 +31,14 @@ pub type Show {
 }
   // The ground is printed from the fairground, and everything else from the play.
   claim identical(@play.night, @fairground.night())
+  // The pegs, the skin and the bill are drawn from the history, so it has to agree with the play.
+  // The title's tableau has none.
+  claim @act == :title or cues_in(@history).has(:skin_freed) == @play.is_skin_free()
+  claim @act == :title
+    or every peg, grip in @play.grips { cues_in(@history).has(:freed(peg)) == (grip == :free) }
+  claim @act == :title or every end: Outcome {
+    cues_in(@history).has(:ended(end)) == (@play.outcome() == end)
+  }
   // She can wait for the right step for as long as she likes, and it costs her nothing.
   claim if @act == :waiting {
     not @is_pressed
@@ -39,6 +47,8 @@ pub type Show {
       and @play.clatters == 0
       and @play.breaths_spent == 0
   }
+
+spec fn cues_in(history: [(Cue, Int)]) -> [Cue] { history.map(entry => entry.0) }
 
 pub fn Show.night(fairground: Fairground) -> Show {
   claim result.act == :waiting and result.fairground == fairground
@@ -78,6 +88,8 @@ pub fn Show.past(self) -> List<(Cue, F64)> {
 }
 
 pub fn Show.since(self, cue: Cue) -> F64? {
+  claim (result is not none) == cues_in(@history).has(cue)
+
   @past().last_where(past => past.0 == cue).map(past => past.1)
 }
 
@@ -175,6 +187,9 @@ pub fn Show.tick(edit self) -> List<Cue> {
     identical(@play, old @play) and result.is_empty()
   }
 
+  // The player is shown, and hears, just the clatters that count against her.
+  claim result.count(is_clatter) == @play.clatters - old @play.clatters
+
   @age += 1
   match @act {
     :title | :paused => []
@@ -196,5 +211,6 @@ fn Show.tick_night(edit self, is_pressed: Bool) -> List<Cue> {
   @play.tick(is_pressed)
   cues = cues_between(before, @play)
   for cue in cues { @history.push((cue, @age)) }
+  prove cues_in(@history) == cues_in(old @history) + cues
   cues
 }

@@ -104,9 +104,14 @@ pub fn Yard.lands(self, thing: Thing, before: Sea, after: Sea) -> Bool {
   @is_adrift(thing, before) and not @is_adrift(thing, after)
 }
 
+pub spec fn Yard.loud_landings(self, before: Sea, after: Sea) -> Int {
+  @things.count(thing => @lands(thing, before, after) and @shadow(thing, before).is_loud)
+}
+
 // Drains the sea for a tick, and returns how many things came down on something hard.
 pub fn Yard.settle(self, edit sea: Sea) -> Size {
   claim result == @loud_shadows(old sea) - @loud_shadows(sea)
+  claim result == @loud_landings(old sea, sea)
 
   before = copy sea
   sea.drain()
