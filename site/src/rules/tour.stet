@@ -9,6 +9,8 @@ pub type Fairground = horse_fair | market | menagerie | steam_fair | moor | pier
 pub fn Fairground.next(self) -> Fairground? { Fairground.all.get(Int(self) + 1) }
 
 pub fn Fairground.night(self) -> Night {
+  claim 12 * ticks_a_second <= result.breath <= 18 * ticks_a_second
+
   match self {
     :horse_fair => horse_fair
     :market => market

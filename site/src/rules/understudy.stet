@@ -3,6 +3,7 @@
 import ./night { lap, pacing }
 import ./play { Play, brush_radius }
 import ./sea { crest, rise_speed, ticks_a_second }
+import ./show { Show }
 import ./tour { Fairground }
 
 // She changes her mind six times a second at most, so a person could make the same presses.
@@ -49,21 +50,73 @@ fn peg_height_in(play: Play, wait: Size) -> Int? {
   none
 }
 
-fn rehearsed(fairground: Fairground) -> Play {
-  var play = Play(fairground.night()), understudy = Understudy()
-  for _ in 0..patience {
-    if play.outcome() is not none { break }
-    play.tick(understudy.presses(play))
+// Whether she has the button down, for each tick of a night.
+fn part_for(fairground: Fairground) -> List<Bool> {
+  var play = Play(fairground.night()), understudy = Understudy(), part = List<Bool>()
+  while play.outcome() is none and part.size < patience {
+    is_down = understudy.presses(play)
+    part.push(is_down)
+    play.tick(is_down)
   }
 
-  play
+  part
+}
+
+// How a night ends for a player who copies her, by the same calls that the page makes.
+fn copied(fairground: Fairground) -> Play {
+  var show = Show.night(fairground), was_down = false
+  for is_down in part_for(fairground) {
+    if is_down and not was_down { show.press() }
+    if was_down and not is_down { show.release() }
+    was_down = is_down
+    _ = show.tick()
+  }
+
+  show.play
+}
+
+// How a night ends for a player who asks to be shown.
+fn rehearsed(fairground: Fairground) -> Play {
+  var show = Show.rehearsal(fairground)
+  for _ in 0..patience {
+    if show.play.outcome() is not none { break }
+    _ = show.tick()
+  }
+
+  show.play
 }
 
 fn is_flawless(play: Play) -> Bool {
   play.outcome() == :won and play.breaths_spent == 1 and play.clatters == 0
 }
 
-const wins_every_night: Bool = Fairground.all.all(fairground => is_flawless(rehearsed(fairground)))
+// Whether each change of the button, which starts up, comes a sixth of a second or more after the
+// last.
+fn is_unhurried(part: [Bool]) -> Bool {
+  var was_down = false, changed_at = -ticks_a_second
+  for tick, is_down in part {
+    if is_down == was_down { continue }
+    if 6 * (tick - changed_at) < ticks_a_second { return false }
+    was_down = is_down
+    changed_at = tick
+  }
+
+  true
+}
+
+const wins_every_night: Bool = Fairground.all.all(fairground => {
+  is_flawless(copied(fairground)) and is_flawless(rehearsed(fairground))
+})
+
+const has_air_to_spare: Bool = Fairground.all.all(fairground => {
+  part_for(fairground).count(is_down => is_down) < fairground.night().breath
+})
+
+const never_hurries: Bool = Fairground.all.all(fairground => is_unhurried(part_for(fairground)))
 
 // Every night can be won in a single breath, and without a clatter.
 claim wins_every_night
+
+// Those presses add up to less than one breath's air, and change at most six times a second.
+claim has_air_to_spare
+claim never_hurries

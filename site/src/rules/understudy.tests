@@ -1,7 +1,14 @@
 test "the understudy wins each night in one breath, without a sound" {
-  play = rehearsed(each(Fairground.all))
+  fairground = each(Fairground.all)
+  play = each(copied(fairground), rehearsed(fairground))
   expect play.outcome() == :won
   expect (play.breaths_spent, play.clatters) == (1, 0)
+}
+
+test "a press or a gap of under a sixth of a second counts as hurrying" {
+  (down, up) = (each(9, 10), each(9, 10))
+  part = List.filled(down, true) + List.filled(up, false) + [true]
+  expect is_unhurried(part) == (down == 10 and up == 10)
 }
 
 // This player comes down at a quiet moment once she's short of air.
