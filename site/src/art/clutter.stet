@@ -3,20 +3,31 @@
 import ../rules/play { Play, clatters_to_wake }
 import ../rules/yard { Kind, Shadow, Thing }
 import ./animals
-import ./press { Point, Press, ease, oval, path_through, star_path, y_of }
+import ./press { Point, Press, ease, has_moved_to, oval, path_through, star_path, y_of }
 import ./props
 
 pub fn print_clutter(press: Press, play: Play, time: F64) {
-  yard = play.night.yard
-  for thing in yard.things {
-    spot = yard.spot(thing, play.sea)
-    afloat = ease(F64(spot.height - yard.shadow(thing, play.sea).spot.height), 0.0, 60.0)
-    rock = 0.09 * afloat * (time * 1.4 + F64(thing.home)).sin()
-    press.at(F64(spot.x), y_of(spot.height), turn: rock, () => {
-      print_kind(press, thing.kind, play.clatters, time)
-      if thing.kind == :bed and play.clatters < clatters_to_wake { snores(press, time) }
-    })
+  claim print_thing.calls.size == play.night.yard.things.size
+  claim before print_thing(_, thing, its_play, _) {
+    thing == play.night.yard.things[print_thing.calls.size] and identical(its_play, play)
   }
+
+  for thing in play.night.yard.things { print_thing(press, thing, play, time) }
+}
+
+fn print_thing(press: Press, thing: Thing, play: Play, time: F64) {
+  spec place = play.night.yard.spot(thing, play.sea)
+  claim has_moved_to(place.x, place.height)
+  claim print_kind(kind: thing.kind) called
+
+  yard = play.night.yard
+  spot = yard.spot(thing, play.sea)
+  afloat = ease(F64(spot.height - yard.shadow(thing, play.sea).spot.height), 0.0, 60.0)
+  rock = 0.09 * afloat * (time * 1.4 + F64(thing.home)).sin()
+  press.at(F64(spot.x), y_of(spot.height), turn: rock, () => {
+    print_kind(press, thing.kind, play.clatters, time)
+    if thing.kind == :bed and play.clatters < clatters_to_wake { snores(press, time) }
+  })
 }
 
 pub fn print_kind(press: Press, kind: Kind, clatters: Int, time: F64) {
@@ -47,6 +58,11 @@ pub fn snores(press: Press, time: F64) {
 }
 
 pub fn print_shadows(press: Press, play: Play) {
+  claim print_shadow.calls.size == play.night.yard.things.size
+  claim before print_shadow(_, shadow) {
+    shadow == play.night.yard.shadow(play.night.yard.things[print_shadow.calls.size], play.sea)
+  }
+
   yard = play.night.yard
   for thing in yard.things {
     shadow = yard.shadow(thing, play.sea)
@@ -54,7 +70,7 @@ pub fn print_shadows(press: Press, play: Play) {
       press.dots(if shadow.is_loud { :alarm } else { :paper }, 3.5, 11.0, way_down(play, thing))
     }
 
-    press.at(F64(shadow.spot.x), y_of(shadow.spot.height), () => print_shadow(press, shadow))
+    print_shadow(press, shadow)
   }
 }
 
@@ -73,15 +89,21 @@ fn way_down(play: Play, thing: Thing) -> Text {
 // A loud shadow is spiked as well as red, for eyes that can't tell red from green. The mark in the
 // middle is the point that counts.
 fn print_shadow(press: Press, shadow: Shadow) {
-  if shadow.is_loud {
-    press.at(0.0, 0.0, up: 0.42, () => {
-      press.line(:foam, 6.0, star_path(12, 50.0, 31.0))
-      press.fill(:alarm, star_path(12, 50.0, 31.0))
-    })
+  claim has_moved_to(shadow.spot.x, shadow.spot.height)
+  claim if shadow.is_loud { Press.fill(ink: :alarm) called }
+  claim if not shadow.is_loud { Press.fill(ink: :alarm) never called }
 
-    press.at(0.0, -12.0, () => press.letter(:foam, 36.0, "!"))
-  } else {
-    press.faded(0.8, () => press.fill(:black, oval(0.0, 0.0, 38.0, 10.0)))
-    press.fill(:foam, "M0 -6L7 0L0 6L-7 0Z")
-  }
+  press.at(F64(shadow.spot.x), y_of(shadow.spot.height), () => {
+    if shadow.is_loud {
+      press.at(0.0, 0.0, up: 0.42, () => {
+        press.line(:foam, 6.0, star_path(12, 50.0, 31.0))
+        press.fill(:alarm, star_path(12, 50.0, 31.0))
+      })
+
+      press.at(0.0, -12.0, () => press.letter(:foam, 36.0, "!"))
+    } else {
+      press.faded(0.8, () => press.fill(:black, oval(0.0, 0.0, 38.0, 10.0)))
+      press.fill(:foam, "M0 -6L7 0L0 6L-7 0Z")
+    }
+  })
 }

@@ -1,27 +1,37 @@
 // The floor of the yard. Soft places are pale and hard ones are dark, in either inking.
 import ../rules/yard { Patch, Yard }
-import ./press { Press, box, ground_y, oval, picture_bottom, poster_width, scatter, y_of }
+import ./press {
+  Press, box, ground_y, has_moved_to, oval, picture_bottom, poster_width, scatter, y_of,
+}
 
 pub const horizon = ground_y - 26.0
 
 pub fn print_ground(press: Press, yard: Yard, is_boarded: Bool) {
+  claim print_patch.calls.size == yard.patches.size
+  claim before print_patch(_, patch) { patch == yard.patches[print_patch.calls.size] }
+
   press.shape(:maroon, box(0.0, horizon, poster_width, picture_bottom - horizon))
   if is_boarded { boards(press) } else { cobbles(press) }
-  for patch in yard.patches {
-    press.at(F64(patch.from), y_of(patch.surface.height), () => print_patch(press, patch))
-  }
+  for patch in yard.patches { print_patch(press, patch) }
 }
 
-// The origin is at the patch's left end, on the line where things land.
+// The origin goes at the patch's left end, on the line where things land.
 fn print_patch(press: Press, patch: Patch) {
+  claim has_moved_to(patch.from, patch.surface.height)
+  claim straw.calls.size == if patch.surface == :straw { 1 } else { 0 }
+  claim canvas.calls.size == if patch.surface == :canvas { 1 } else { 0 }
+  claim crate.calls.size == if patch.surface == :crates { 1 } else { 0 }
+
   width = F64(patch.to - patch.from)
   height = F64(patch.surface.height)
-  match patch.surface {
-    :bare => {}
-    :straw => straw(press, width, patch.from)
-    :canvas => canvas(press, width, height)
-    :crates => crate(press, width, height)
-  }
+  press.at(F64(patch.from), y_of(patch.surface.height), () => {
+    match patch.surface {
+      :bare => {}
+      :straw => straw(press, width, patch.from)
+      :canvas => canvas(press, width, height)
+      :crates => crate(press, width, height)
+    }
+  })
 }
 
 fn cobbles(press: Press) {

@@ -148,6 +148,11 @@ pub fn Press.at(
   @pen.restore()
 }
 
+// Whether the origin has been put at a place that's given in the rules' units.
+pub spec fn has_moved_to(x: Int, height: Int) -> Bool {
+  Press.at(x: F64(x), y: y_of(height)) called
+}
+
 // Prints with level lines tilted by `slope`, and upright ones by `lean`.
 pub fn Press.sheared(self, slope: F64, lean: F64, print: fn()) {
   @pen.save()

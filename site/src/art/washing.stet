@@ -13,6 +13,12 @@ const tights: List<(F64, Ink)> = [
 ]
 
 pub fn peg_points(play: Play) -> List<Point> {
+  // These are the places that her hand has to reach on this step.
+  claim result.size == play.night.pegs.size
+  claim every i, peg in play.night.pegs {
+    result[i].x == F64(peg.x) and result[i].y == y_of(play.night.peg_height(peg, play.step))
+  }
+
   play.night.pegs.map(peg => Point {
     x: F64(peg.x),
     y: y_of(play.night.peg_height(peg, play.step)),
@@ -79,7 +85,26 @@ fn spangled_tights(press: Press, ink: Ink, time: F64) {
 }
 
 pub fn print_pegs(press: Press, show: Show) {
+  claim every point in peg_points(show.play) { Press.at(x: point.x, y: point.y) called }
+
+  // No peg is shown flying off while it still has to be brushed, or gripping once it's free.
+  claim if show.act != :title { flying_peg.calls.size == show.play.pegs_freed() }
+  claim before gripping_peg(_, is_iron, grip, _) {
+    i = gripping_peg.calls.size + flying_peg.calls.size
+    is_iron == show.play.night.pegs[i].is_stubborn
+      and grip == show.play.grips[i]
+      and (grip != :free or show.act == :title)
+  }
+
+  claim if show.act != :title {
+    gripping_peg.calls.size == show.play.grips.count(grip => grip != :free)
+  }
+
   for i, point in peg_points(show.play) {
+    invariant gripping_peg.calls.size + flying_peg.calls.size == i
+    invariant show.act == :title
+      or flying_peg.calls.size == show.play.grips[..i].count(grip => grip == :free)
+
     is_iron = show.play.night.pegs[i].is_stubborn
     press.at(point.x, point.y, () => {
       match show.since(:freed(i)) {

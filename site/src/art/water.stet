@@ -1,5 +1,6 @@
 // The phantom sea's surface, and the light and ghostly fish under it.
-import ../rules/sea { Level }
+import ../rules/sea { Level, crest }
+import ../rules/yard { draft }
 import ./press {
   Point, Press, circle, ease, path_through, picture_bottom, poster_height, poster_width, scatter,
   y_of, mix,
@@ -9,6 +10,19 @@ import ./press {
 pub fn surface_y(level: Level) -> F64 {
   mix(picture_bottom + 8.0, y_of(level), ease(F64(level), 0.0, 36.0))
 }
+
+fn is_true_from(lowest: Level) -> Bool {
+  for level in lowest..=crest {
+    if surface_y(level) != y_of(level) { return false }
+  }
+
+  true
+}
+
+const is_true_afloat: Bool = is_true_from(draft)
+
+// Once anything can float, the surface is put at the level that it floats on.
+claim is_true_afloat
 
 pub fn waterline(y: F64, time: F64) -> Text {
   path_through(List.filled_by(81, i => {
