@@ -1,19 +1,10 @@
-import test_tabs { BrowserTab, TestColor, becomes_true, css, open_blank_tab, wait }
+import test_tabs { BrowserTab, TestColor, becomes_true, css, wait }
+import ./helpers { ink_at, open_game }
 import ./rules/play { Play }
 import ./rules/tour { Fairground }
 import ./rules/understudy { Understudy }
 
 with test_tabs
-
-// A small window, and few frames, keep the tests quick.
-fn open_game(frame_rate: Int = 10) -> BrowserTab {
-  tab = open_blank_tab()
-  tab.resize(700, 560)
-  tab.set_frame_rate(frame_rate)
-  tab.visit("/")
-  wait(200ms)
-  tab
-}
 
 fn open_night() -> BrowserTab {
   tab = open_game()
@@ -37,12 +28,6 @@ fn text_of(tab: BrowserTab, selector: Str) -> Text { tab.texts(css(selector)).jo
 fn air(tab: BrowserTab) -> Text? { tab.attribute(css(".air"), "aria-valuenow") }
 fn pegs(tab: BrowserTab) -> Int { tab.count(css("[aria-label^=Pegs] .filled")) }
 fn clatters(tab: BrowserTab) -> Int { tab.count(css("[aria-label^=Clatters] .filled")) }
-
-// The color at a place that's given in the poster's own units.
-fn ink_at(tab: BrowserTab, x: F64, y: F64) -> TestColor {
-  scale = tab.bounding_box(css("canvas")).width / 1200.0
-  tab.color_at(css("canvas"), x * scale, y * scale)
-}
 
 fn is_drowned(tab: BrowserTab, y: F64) -> Bool {
   color = ink_at(tab, 45.0, y)

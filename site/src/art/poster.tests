@@ -1,0 +1,166 @@
+// These read the canvas on all six nights, and compare it with where the rules have everything.
+import test_tabs { BrowserTab, wait }
+import ../helpers { ink_at, open_game }
+import ../rules/play { Play }
+import ../rules/yard { Kind, Shadow, Spot }
+import ./press { Ink }
+
+with test_tabs
+
+// A night on the page, and the same night played beside it by the rules alone.
+data Watch { tab: BrowserTab, play: Play }
+
+fn Watch.new(fairground: Fairground) -> Watch {
+  tab = open_game()
+  wins = Fairground.all.map(won => "\"{won.name}\":1").join(",")
+  tab.store(:local, "progress", `{"best":{` + wins + "}}")
+  tab.click("Night {Int(fairground) + 1}, 1 of 3 stars")
+  Watch { tab, play: Play(fairground.night()) }
+}
+
+// Plays one frame, of six ticks, with the button down if the sea is below `level`.
+fn Watch.float_at(edit self, level: Int) {
+  is_down = @play.sea.level < level
+  if is_down { @tab.key_down("space") }
+  wait(100ms)
+  if is_down { @tab.key_up("space") }
+  for _ in 0..6 { @play.tick(is_down) }
+}
+
+fn Watch.color(self, x: Int, height: Int) -> [Int; 3] {
+  color = ink_at(@tab, F64(x), F64(700 - height))
+  [color.r, color.g, color.b]
+}
+
+// The paper is flecked, and floating things rock, so a neighboring pixel will do.
+fn Watch.has_ink(self, ink: Ink, x: Int, height: Int) -> Bool {
+  hex = if height < @play.sea.level { ink.drowned } else { ink.dry }
+  wanted = [1, 3, 5].map(at => hex[at..at + 2].parse_digits(16) else panic("an ink is in hex"))
+  [(0, 0), (-3, 0), (3, 0), (0, -2), (0, 2)].any(((across, up)) => {
+    found = @color(x + across, height + up)
+    [0, 1, 2].all(i => (found[i] - wanted[i]).abs() <= 16)
+  })
+}
+
+// Two places on each figure, across and up from the middle of its underside, and their inks.
+fn landmarks(kind: Kind) -> List<(Ink, Int, Int)> {
+  match kind {
+    :bed => [(:gold, -50, 82), (:red, -4, 60)]
+    :horse => [(:paper, 0, 12), (:paper, 30, 62)]
+    :foal => [(:paper, 0, 8), (:red, 0, 20)]
+    :cymbals => [(:gold, -12, 9), (:gold, -26, 5)]
+    :drum => [(:red, 14, 14), (:paper, 0, 57)]
+    :organ => [(:red, 0, 19), (:gold, 0, 86)]
+    :lion => [(:gold, -8, 17), (:ochre, 30, 72)]
+    :elephant => [(:silver, 0, 12), (:red, -22, 82)]
+    :dumbbell => [(:slate, -38, 9), (:slate, 38, 9)]
+    :cannon => [(:gold, -2, 3), (:red, 14, 56)]
+  }
+}
+
+fn Watch.has_figure(self, kind: Kind, spot: Spot) -> Bool {
+  landmarks(kind).all(((ink, across, up)) => @has_ink(ink, spot.x + across, spot.height + up))
+}
+
+test "every thing is drawn riding the one waterline, and so is her hand" {
+  set_time_limit(120s)
+  var watch = Watch(each(Fairground.all)), seen = Set<Kind>()
+  yard = copy watch.play.night.yard
+  for level in [132, 168, 204] {
+    for _ in 0..12 { watch.float_at(level) }
+    (sea, hand) = (watch.play.sea, watch.play.hand())
+    (above, below) = (watch.color(45, sea.level + 9), watch.color(45, sea.level - 9))
+    expect above[0] > above[1] and below[0] < below[1]
+    expect watch.has_ink(:foam, hand.x, sea.level + 70)
+
+    // She hides whatever she's passing.
+    for thing in yard.things.filter(thing => (yard.spot(thing, sea).x - hand.x).abs() > 110) {
+      x = yard.spot(thing, sea).x
+      depths = [24, 44, 64].filter(depth => watch.has_figure(thing.kind, Spot {
+        x,
+        height: sea.level - depth,
+      }))
+
+      expect (thing.kind, depths) == (thing.kind, [44])
+      seen.add(thing.kind)
+    }
+  }
+
+  expect seen.size == yard.things.size
+}
+
+fn Watch.has_shadow(self, shadow: Shadow) -> Bool {
+  Spot { x, height } = shadow.spot
+  sides = [x - 20, x + 20]
+  if shadow.is_loud {
+    sides.all(side => @has_ink(:alarm, side, height))
+  } else {
+    @has_ink(:foam, x, height) and sides.all(side => @color(side, height).all(part => part < 110))
+  }
+}
+
+test "every thing's shadow is drawn where it will land, and is red just when that's hard" {
+  set_time_limit(120s)
+  var watch = Watch(each(Fairground.all)), seen = Set<(Kind, Bool)>()
+  yard = copy watch.play.night.yard
+  for _ in 0..12 { watch.float_at(401) }
+
+  // This goes on until each has been seen both ways, apart from the foal, who never leaves the
+  // straw.
+  while seen.size < yard.things.sum(thing => if thing.kind == :foal { 1 } else { 2 }) {
+    expect watch.play.can_hold()
+    for thing in yard.things {
+      shadow = yard.shadow(thing, watch.play.sea)
+      if seen.has((thing.kind, shadow.is_loud)) { continue }
+      expect watch.has_shadow(shadow)
+      seen.add((thing.kind, shadow.is_loud))
+    }
+
+    for _ in 0..3 { watch.float_at(401) }
+  }
+}
+
+// A straw, a fleck or a bubble can fool one pixel, so three of them vote.
+fn Watch.is_pale(self, x: Int, height: Int) -> Bool {
+  [x - 4, x, x + 4].count(across => @color(across, height)[1] > 148) >= 2
+}
+
+test "all along the yard, soft ground is drawn pale and hard ground dark" {
+  set_time_limit(120s)
+  var watch = Watch(each(Fairground.all))
+  yard = copy watch.play.night.yard
+  for _ in 0..12 { watch.float_at(401) }
+  shadows = yard.things.map(thing => yard.shadow(thing, watch.play.sea))
+
+  // Patches end at multiples of ten, and these places lie between those.
+  places = List.filled_by(106, i => 75 + 10 * i).filter(x => {
+    shadows.all(shadow => (shadow.spot.x - x).abs() > if shadow.is_loud { 56 } else { 38 })
+  })
+
+  expect yard.patches.all(patch => places.any(x => patch.from <= x < patch.to))
+  expect places.filter(x => watch.is_pale(x, -4))
+    == places.filter(x => yard.surface_at(x) == :straw)
+  expect places.filter(x => watch.is_pale(x, 42))
+    == places.filter(x => yard.surface_at(x) == :canvas)
+}
+
+test "every peg is drawn where it has to be brushed, as the wind heaves the line" {
+  set_time_limit(120s)
+  var watch = Watch(each(Fairground.all))
+  night = copy watch.play.night
+  for _ in 0..3 {
+    for _ in 0..7 { watch.float_at(0) }
+    for peg in night.pegs {
+      height = night.peg_height(peg, watch.play.step)
+
+      // An iron peg has a silver jaw on each side, and a wooden one has a gold head.
+      marks = if peg.is_stubborn {
+        [(Ink.silver, -7), (:silver, 7)]
+      } else {
+        [(Ink.gold, -2), (:gold, 2)]
+      }
+
+      expect marks.all(((ink, across)) => watch.has_ink(ink, peg.x + across, height + 16))
+    }
+  }
+}
