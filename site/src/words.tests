@@ -11,3 +11,13 @@ test "the advice warns her before her air runs out, and then asks for the button
     "Her breath is going. Let go now.", "She’s out of breath!", "Let go, so she can breathe in.",
   ]
 }
+
+test "the forecast is what letting go would cost, and she's only told to when that's nothing" {
+  var play = Play(each(Fairground.all).night())
+  while play.air > 20 {
+    for _ in 0..20 { play.tick(true) }
+    cost = play.drained().clatters
+    expect forecast(play) == if cost == 0 { "All will land softly" } else { "{cost} will clatter" }
+    expect cost == 0 or advice(play) is not "Now. Breathe out." | "Her breath is going. Let go now."
+  }
+}

@@ -1,3 +1,5 @@
+import ../rules/tour { Fairground }
+
 // Holding from the start of the first night frees its pegs at ticks 301, 436 and 571.
 fn skin_after(ticks: Int) -> Skin {
   var show = Show.night(:horse_fair)
@@ -16,4 +18,29 @@ test "the free skin turns to look at her, on whichever side she is" {
   (ticks, side) = each((700, 1.0), (1060, -1.0))
   skin = skin_after(ticks)
   expect skin.facing == side and skin.face.gaze.x * side > 0.9
+}
+
+// The rib that's nearest to each peg.
+fn pegged_ribs(show: Show) -> List<Rib> {
+  ribs = stretched_ribs(show)
+  peg_points(show.play).filter_map(peg => ribs.min_by(rib => (rib.x - peg.x).abs()))
+}
+
+test "on every night, the skin swims just where its pegs are out, and wakes to face her at the last" {
+  var show = Show.rehearsal(each(Fairground.all)), second_ago = copy show.play.grips
+  while show.bill() is none {
+    for _ in 0..60 { _ = show.tick() }
+    for i, rib in pegged_ribs(show) {
+      if second_ago[i] == :free { expect rib.life > 0.9 }
+      if show.play.grips[i] != :free { expect rib.life < 0.1 }
+    }
+
+    if not show.play.is_skin_free() { expect skin_in(show).face.waking == 0.0 }
+    second_ago = copy show.play.grips
+  }
+
+  skin = skin_in(show)
+  neck = skin.ribs[rib_count - 1]
+  expect skin.face.waking == 1.0 and skin.ribs.all(rib => rib.life == 1.0)
+  expect skin.face.gaze.x * (F64(show.play.hand().x) - neck.x) > 0.0 and skin.face.gaze.y > 0.0
 }

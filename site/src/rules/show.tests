@@ -78,3 +78,38 @@ test "the one button goes through all six nights and the ending, and back to the
   show.press()
   expect (show.fairground, show.bill()) == (:horse_fair, :title)
 }
+
+type Ticks = Int where 0 <= it <= 400
+type Move = press | release | interrupt | wait(Ticks) | breathe(Ticks)
+type Moves = List<Move> where it.size <= 12
+
+// The claims say nothing of a call that panics, or of a bill that never goes up.
+test "whatever the player has done, letting go brings a bill or a fresh breath" (
+  fairground: Fairground,
+  moves: Moves,
+) {
+  var show = Show.night(fairground)
+  for move in moves {
+    match move {
+      :press => show.press()
+      :release => show.release()
+      :interrupt => show.interrupt()
+      :wait(ticks) => _ = show.wait(ticks)
+      :breathe(ticks) => {
+        show.press()
+        _ = show.wait(ticks)
+        show.release()
+        _ = show.wait(134)
+      }
+    }
+  }
+
+  // The sea drains in 134 ticks, and a bill takes 72.
+  show.release()
+  _ = show.wait(134 + 72)
+  if show.play.outcome() is some(outcome) {
+    expect show.bill() == :result(outcome)
+  } else if show.bill() is none {
+    expect show.play.sea.is_dry() and show.play.air == show.play.night.breath
+  }
+}
