@@ -169,6 +169,41 @@ test "leaving the page in the middle of a breath drops nothing" {
   expect (text_of(tab, "h2"), air(tab)) == ("", "80")
 }
 
+test "a second of holding uses a second of air, however fast the screen is" {
+  set_time_limit(120s)
+  tab = open_game(frame_rate: each(30, 60, 144))
+  tab.press("space")
+  hold(tab, 1s)
+  expect air(tab) == "95"
+}
+
+test "a stalled frame loses time, and doesn't drop things unseen" {
+  tab = open_night()
+  hold(tab, 2900ms)
+  tab.set_frame_rate(1)
+  wait(4s)
+  expect (text_of(tab, ".forecast"), clatters(tab)) == ("2 will clatter", 0)
+}
+
+test "a win keeps the stars that another tab saved during it" {
+  set_time_limit(120s)
+  tab = open_night()
+  hold(tab, 10s)
+  tab.store(:local, "progress", `{"best":{"horse_fair":1,"market":3}}`, is_heard: false)
+  wait(3600ms)
+  tab.reload()
+  expect text_of(tab, ".ticket:enabled span") == "★★☆ / ★★★ / ☆☆☆"
+}
+
+test "a win still leads to the next night when the browser can't save it" {
+  set_time_limit(120s)
+  tab = open_night()
+  tab.set_storage_full(true)
+  breathe(tab, 10s)
+  tab.press("space")
+  expect text_of(tab, "h2") == "Market Square"
+}
+
 test "a worse win doesn't take stars away, and Space works again after a ticket is clicked" {
   set_time_limit(120s)
   tab = open_game()
