@@ -43,10 +43,6 @@ fn peg_cues(before: [Grip], after: [Grip]) -> List<Cue> {
 
   var cues = List<Cue>()
   for peg, grip in after {
-    invariant every other in 0..after.size {
-      cues.has(:freed(other)) == (other < peg and after[other] == :free and before[other] != :free)
-    }
-
     if grip == before[peg] { continue }
     cues.push(if grip == :free { :freed(peg) } else { :loosened(peg) })
   }

@@ -116,6 +116,7 @@ pub fn Play.tick(edit self, is_pressed: Bool) {
       and not yard.is_off_the_ground(thing, @sea)
   })
 
+  // Those are the landings that cue.stet reports as loud.
   claim @clatters - old @clatters == yard.loud_landings(old @sea, @sea)
 
   // Only what's adrift moves sideways, so nothing can get to hard ground unheard.
