@@ -25,20 +25,39 @@ It's written in Stet, whose pages are experimental, and has only been tried in C
 These are **proved** of a night's rules, in site/src/rules:
 
 - **Holding raises the sea, and letting go drains it.** It also drains when her air runs out or the night is over, and she only gets air back when the yard is dry.
+- **She has three breaths,** of 12 to 18 seconds. One is spent when a sea that left the shallows has drained, so a shorter press costs no breath and makes no noise.
 - **Everything rides the same water.** Each piece of clutter either floats at the one level or lies exactly on its shadow. Afloat, her hand is a fixed height above that level.
 - **A noise is always foreseeable.** From the moment that she lets go, no shadow moves. If she lets the sea drain, each thing lands on its shadow, and there's one clatter for each red one. A shadow is red just when its thing is adrift and bound for something other than straw or canvas. Whatever the player does, nothing clatters while no shadow is red.
-- **Three clatters wake him,** and fewer don't. A night is won just when every peg is free, the yard is dry and he's asleep.
-- **A peg only shifts when her hand is at it,** and a free one stays free.
-- **Every night can be won within the breath she has:** from its start, in a single breath and with no clatter. The proof is that the build plays all six, changing the button at most six times a second. A player who wastes breaths can still lose.
-- **Recording a result never takes a star away.**
+- **A clatter comes on the very tick that its thing touches down.** A thing is adrift from when the sea leaves the shallows until it touches the ground, and only moves sideways in that time.
+- **Three clatters wake him,** and fewer don't. A night is won just when every peg is free, the yard is dry and he's asleep. Once it's over, no tick changes how it ended.
+- **A peg only shifts when her hand is within 28 units of it,** across and up, and while the night goes on that always counts as a brush. A wooden peg needs one, an iron one needs one from each side, and a free one stays free.
+- **Every night can be won within the breath she has:** from its start, in a single breath and with no clatter, changing the button at most six times a second. The proof is that the build plays all six, by the calls that the page makes. It also sees "Show me how" win each one. A player who wastes breaths can still lose.
+- **Stars are counted as above, and recording a result never takes one away.** A night is open just when each one before it has a star.
+
+These are **proved** of `Show`, the whole game that the page runs:
+
+- **A night only moves on by those rules,** one tick at a time, in its own fairground. While the player's night goes on, a press only holds her breath. Waiting to begin costs no air, breath or clatter.
+- **An interruption in the middle of a breath pauses the night,** and ticks then change nothing in it.
+- **A press at the bill goes on after a win, and tries again after a loss.** No press gets to a later night without a win, or takes over the understudy's.
+- **There's one loud cue for each clatter,** on the same tick. The record that the pegs and the skin are drawn from says that they're free just when they are.
+
+These are **proved** of the calls that site/src/art and band.stet make:
+
+- Each thing, shadow and patch of ground has its turn to be printed, as its own kind, and that turn moves the pen to where the rules have it. Only a loud shadow is filled with red.
+- The pen goes to each peg at the height that the wind has it, and a peg is printed gripping the line just while it isn't free.
+- Once anything can float, the height that's worked out for the waterline is the sea's level.
+- A cue sounds a clatter just when it's a loud landing.
+
+**Where the proofs stop.** They're about calls that return, so they don't rule out a panic. Indexes and sums that aren't proved safe are checked at run time. The claims on drawing end at the calls, and say nothing of the shapes, what covers them, or how poster.stet puts them together. They leave out the ending, and which pegs are out on the title. No claim covers stage.stet or a view.
 
 These are only **tested:**
 
-- Which patch of ground is at a given place, when a thing counts as adrift, how near her hand has to come, iron pegs, and the counting of breaths and stars.
+- How far the current swings each thing, and how the wind moves within its limit.
 - That the nights are fair to a person. While she holds her breath, each quiet moment lasts at least 0.7 seconds, and the next is less than 3.6 seconds away. A simulated player whose hand is a fifth of a second late wins every night from seven different starts.
-- What the page shows. Tests read back the tallies and the bills, and on the first night, pixels of the waterline, the shadows, the pegs, the skin, her hand and the horse.
-- That more of the skin swims with each peg, and that it turns to her at the last.
-- The keys, the pointer, pausing, saving, small screens and the way through to the ending.
+- What reaches the canvas. On all six nights, tests read pixels of the waterline, her hand, every floating thing, every shadow, every peg, and the drowned ground along the yard. That's at a few moments of each night, to within a few pixels for most things and 20 units for a floating one's height.
+- That on every night the skin swims where its pegs are out, and turns to her at the last. Its pixels are only read on the first.
+- The tallies and the bills, that the forecast is what letting go would cost, and that a night's bill goes up whatever was pressed before.
+- The keys, the pointer, noticing that the player has left, fast and stalled frames, saving, small screens and the way through to the ending.
 
 The rest of the drawing has only been looked at. The sound's code runs in the tests, but nobody has listened to it.
 
