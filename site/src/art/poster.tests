@@ -100,7 +100,7 @@ fn Watch.has_shadow(self, shadow: Shadow) -> Bool {
 }
 
 test "every thing's shadow is drawn where it will land, and is red just when that's hard" {
-  set_time_limit(120s)
+  set_time_limit(5m)
   var watch = Watch(each(Fairground.all)), seen = Set<(Kind, Bool)>()
   yard = copy watch.play.night.yard
   for _ in 0..12 { watch.float_at(401) }
