@@ -113,3 +113,20 @@ test "whatever the player has done, letting go brings a bill or a fresh breath" 
     expect show.play.sea.is_dry() and show.play.air == show.play.night.breath
   }
 }
+
+// She lets go a tenth of a second before the first night's quiet moment ends.
+test "a quiet landing stays quiet when the player is called away and taps to go on" {
+  var show = Show.night(:horse_fair)
+  show.press()
+  _ = show.wait(830)
+  show.release()
+  _ = show.wait(30)
+  expect show.play.loud_shadows() == 0
+
+  show.interrupt()
+  show.press()
+  _ = show.wait(10)
+  show.release()
+  _ = show.wait(134)
+  expect (show.play.outcome(), show.play.clatters) == (:won, 0)
+}
