@@ -130,3 +130,29 @@ test "a quiet landing stays quiet when the player is called away and taps to go 
   _ = show.wait(134)
   expect (show.play.outcome(), show.play.clatters) == (:won, 0)
 }
+
+// A tap lasts for up to a quarter of a second.
+type Tap = Int where 0 <= it <= 15
+
+test "wherever a breath is interrupted, a tap lands everything on the shadows that were showing" (
+  fairground: Fairground,
+  held: Ticks,
+  sunk: Tap,
+  away: Ticks,
+  tap: Tap,
+) {
+  var show = Show.night(fairground)
+  show.press()
+  _ = show.wait(30 + 2 * held)
+  if sunk > 0 { show.release() }
+  _ = show.wait(sunk)
+  foreseen = show.play.drained()
+
+  show.interrupt()
+  _ = show.wait(away)
+  show.press()
+  _ = show.wait(tap)
+  show.release()
+  _ = show.wait(134)
+  expect (show.play.sea, show.play.clatters) == (foreseen.sea, foreseen.clatters)
+}
