@@ -18,7 +18,7 @@ It's written in Stet, whose pages are experimental, and has only been tried in C
 - A thing lands on whatever is under its middle, which its shadow marks.
 - Iron pegs need a brush from each side, and on the last two nights the wind moves the line.
 - A win opens the next night. It earns a star, with one more for silence and one for needing only one breath. The browser keeps the stars.
-- Leaving the page in the middle of a breath pauses the game.
+- Leaving the page in the middle of a breath pauses the game. A tap then lets the sea drain onto the shadows that are showing, and a hold raises it after 0.3 seconds.
 
 ## The rules that it keeps
 
@@ -37,7 +37,7 @@ These are **proved** of a night's rules, in site/src/rules:
 These are **proved** of `Show`, the whole game that the page runs:
 
 - **A night only moves on by those rules,** one tick at a time, in its own fairground. While the player's night goes on, a press only holds her breath. Waiting to begin costs no air, breath or clatter.
-- **An interruption in the middle of a breath pauses the night,** and ticks then change nothing in it.
+- **An interruption in the middle of a breath pauses the night,** and nothing in it changes until a press has ended, or lasted longer than a tap.
 - **A press at the bill goes on after a win, and tries again after a loss.** No press gets to a later night without a win, or takes over the understudy's.
 - **There's one loud cue for each clatter,** on the same tick. The record that the pegs and the skin are drawn from says that they're free just when they are.
 

@@ -165,7 +165,9 @@ test "leaving the page in the middle of a breath drops nothing" {
   tab.key_up("space")
   wait(3s)
   expect (text_of(tab, "h2"), air(tab), clatters(tab)) == ("Interval", "85", 0)
-  hold(tab, 900ms)
+
+  // The first 300ms might only be a tap, and use no air.
+  hold(tab, 1200ms)
   expect (text_of(tab, "h2"), air(tab)) == ("", "80")
 }
 

@@ -9,6 +9,10 @@ import ./understudy { Understudy }
 // tapping sees how it ended.
 const curtain = 1.2
 
+// A paused night stays still for this many ticks of a press, so that a tap can end the pause
+// without running the current and moving the shadows.
+const longest_tap = 18
+
 // After this many ticks, the last flood is over the top of the poster and will never drain.
 const overflow = 5 * ticks_a_second
 const farewell = overflow + 6 * ticks_a_second
@@ -25,6 +29,8 @@ pub type Show {
   is_pressed: Bool = false,
   understudy: Understudy = Understudy(),
   age: Int = 0,
+  // How many ticks the latest press during a pause has lasted.
+  tap_ticks: Int = 0,
   pub readonly flood_ticks: Int = 0,
   // Each cue of the night so far, with the age at which it came.
   history: List<(Cue, Int)> = [],
@@ -120,8 +126,13 @@ pub fn Show.press(edit self) {
   spec was = old self
 
   // While the player's night goes on, a press holds her breath and loses nothing.
-  claim if was.act is :waiting | :playing | :paused and was.play.outcome() is none {
+  claim if was.act is :waiting | :playing and was.play.outcome() is none {
     identical(self, Show { ..was, act: :playing, is_pressed: true })
+  }
+
+  // A pause lasts until it's clear whether this is a tap or a hold.
+  claim if was.act == :paused {
+    identical(self, Show { ..was, is_pressed: true, tap_ticks: 0 })
   }
 
   // A win leads to the next night, or from the pier to the ending. A loss leads to another try.
@@ -148,8 +159,12 @@ pub fn Show.press(edit self) {
     some(:title | :rehearsed | :result(:woken | :dawn)) => self = Show.night(@fairground)
     some(:result(:won)) => self = @sequel()
     some(:farewell) => self = Show.title(:horse_fair)
-    some(:opening | :paused) => {
+    some(:opening) => {
       @act = :playing
+      @is_pressed = true
+    }
+    some(:paused) => {
+      @tap_ticks = 0
       @is_pressed = true
     }
     some(:last_breath) | none => @is_pressed = true
@@ -161,8 +176,10 @@ fn Show.sequel(self) -> Show {
 }
 
 pub fn Show.release(edit self) {
-  claim identical(self, Show { ..old self, is_pressed: false })
+  claim identical(self, Show { ..old self, act: @act, is_pressed: false })
+  claim @act == if old (@act == :paused and @is_pressed) { Act.playing } else { old @act }
 
+  if @act == :paused and @is_pressed { @act = :playing }
   @is_pressed = false
 }
 
@@ -172,16 +189,18 @@ pub fn Show.interrupt(edit self) {
   claim @act == if is_in_a_breath { Act.paused } else { old @act }
   claim identical(self, Show { ..old self, act: @act, is_pressed: false })
 
-  @release()
+  @is_pressed = false
   if @act == :playing and @play.outcome() is none and not @play.sea.is_dry() { @act = :paused }
 }
 
 pub fn Show.tick(edit self) -> List<Cue> {
-  claim @act == old @act and @fairground == old @fairground
+  spec is_held_past_a_tap = old (@act == :paused and @is_pressed and @tap_ticks + 1 >= longest_tap)
+  claim @act == if is_held_past_a_tap { Act.playing } else { old @act }
+  claim @fairground == old @fairground
   claim @is_pressed == old @is_pressed or @act == :rehearsal
 
   // A night moves on by just one `Play.tick`, so all that's claimed there holds of the game.
-  claim if @act is :waiting | :playing | :rehearsal {
+  claim if old @act is :waiting | :playing | :rehearsal {
     identical(@play, (old @play).ticked(@is_pressed)) and result == cues_between(old @play, @play)
   } else {
     identical(@play, old @play) and result.is_empty()
@@ -192,7 +211,15 @@ pub fn Show.tick(edit self) -> List<Cue> {
 
   @age += 1
   match @act {
-    :title | :paused => []
+    :title => []
+    :paused => {
+      if @is_pressed {
+        @tap_ticks += 1
+        if @tap_ticks >= longest_tap { @act = :playing }
+      }
+
+      []
+    }
     :waiting | :playing => @tick_night(@is_pressed)
     :rehearsal => @tick_night(@understudy.presses(@play))
     :finale => {
