@@ -22,7 +22,11 @@ pub view PastedBill(bill: Bill, show: Show) {
     >
       {tale.lesson}
     </Notice>
-    :paused => <Notice kicker="Paused" heading="Interval" prompt="Hold to rise, or tap to let it drain">
+    :paused => <Notice
+      kicker="Paused"
+      heading="Interval"
+      prompt="Hold to rise, or tap to let it drain"
+    >
       "The sea is waiting where you left it."
     </Notice>
     :rehearsed => <Notice

@@ -60,6 +60,11 @@ pub fn forecast(play: Play) -> Text {
 }
 
 pub fn advice(play: Play) -> Str {
+  // Letting go when she's told to never loses the night.
+  claim if result is "Now. Breathe out." | "Her breath is going. Let go now." {
+    play.drained().outcome() is none | some(:won)
+  }
+
   if play.outcome() is not none { return "" }
   if play.sea.is_dry() {
     return if play.air == 0 { "Let go, so she can breathe in." } else { "Hold to raise the sea." }

@@ -1,4 +1,15 @@
+import ./rules/night { Night, Peg }
 import ./rules/understudy { Understudy }
+
+fn is_told_to_let_go(play: Play) -> Bool {
+  advice(play) is "Now. Breathe out." | "Her breath is going. Let go now."
+}
+
+fn after_a_wasted_breath(before: Play) -> Play {
+  var play = copy before
+  while not play.sea.is_stirred() { play.tick(true) }
+  play.drained()
+}
 
 test "the advice warns her before her air runs out, and then asks for the button to come up" {
   // Holding all the way floats her over the market's low pegs, so the skin stays on the line.
@@ -20,24 +31,18 @@ test "the forecast is what letting go would cost, and she's only told to when th
     for _ in 0..20 { play.tick(true) }
     cost = play.drained().clatters
     expect forecast(play) == if cost == 0 { "All will land softly" } else { "{cost} will clatter" }
-    expect cost == 0 or advice(play) is not "Now. Breathe out." | "Her breath is going. Let go now."
+    expect cost == 0 or not is_told_to_let_go(play)
   }
 }
 
 test "on her last breath, she isn't told to let go just short of the last peg" {
   var play = Play(Fairground.horse_fair.night())
-  for _ in 0..2 {
-    for _ in 0..51 { play.tick(true) }
-    play = play.drained()
-  }
+  for _ in 0..2 { play = after_a_wasted_breath(play) }
 
   // She sets off late, and dawdles below the pegs.
   for _ in 0..600 { play.tick(false) }
   while play.air > 700 { play.tick(play.sea.level < 300) }
-  while play.air > 0
-      and advice(play) is not "Now. Breathe out." | "Her breath is going. Let go now." {
-    play.tick(true)
-  }
+  while play.air > 0 and not is_told_to_let_go(play) { play.tick(true) }
 
   expect play.drained().outcome() == :won
 }
@@ -55,4 +60,34 @@ test "she isn't told to hold on for a quiet moment that she hasn't the air to re
   expect play.drained().outcome() == :won
   while advice(play) == "Hold on…" { play.tick(true) }
   expect play.drained().outcome() == :won
+}
+
+type Air = Int where 60 <= it <= 1080
+type Spent = Int where 0 <= it <= 2
+
+test "however little air is left, letting go when told never loses, and holding on is rewarded" (
+  fairground: Fairground,
+  breath: Air,
+  breaths_spent: Spent,
+  is_in_reach: Bool,
+) {
+  // Her hand comes by the lower of these a second into a breath that begins with her lap.
+  peg = Peg { x: 480, height: if is_in_reach { 210 } else { 600 } }
+  var play = Play(Night { ..fairground.night(), pegs: [peg], breath, wind: 0 })
+  for _ in 0..breaths_spent { play = after_a_wasted_breath(play) }
+  while play.step != 0 { play.tick(false) }
+
+  var is_owed_a_quiet_moment = false
+  while play.can_hold() {
+    heard = Text(advice(play))
+    play.tick(true)
+    if advice(play) == "Hold on…" { is_owed_a_quiet_moment = true }
+    if play.loud_shadows() == 0 { is_owed_a_quiet_moment = false }
+    if is_told_to_let_go(play) and advice(play) != heard {
+      expect play.drained().outcome() is none | some(:won)
+    }
+  }
+
+  expect play.is_skin_free() == is_in_reach
+  expect not is_owed_a_quiet_moment
 }

@@ -66,6 +66,11 @@ pub fn Play.outcome(self) -> Outcome? {
   none
 }
 
+// How many breaths will have been spent once the yard is dry.
+pub fn Play.breaths_begun(self) -> Int {
+  @breaths_spent + if @sea.is_stirred() { 1 } else { 0 }
+}
+
 // The breath that she's on, or the one that the night ended on.
 pub fn Play.breath_number(self) -> Int {
   if @outcome() is none or @sea.is_stirred() { @breaths_spent + 1 } else { @breaths_spent }
@@ -219,6 +224,8 @@ pub fn Play.drained(self) -> Play {
   claim terminates
   claim result.sea.is_dry()
   claim result.clatters == @clatters + @loud_shadows()
+  claim result.breaths_spent == @breaths_begun()
+  claim if @is_skin_free() { result.is_skin_free() }
   claim every thing in @night.yard.things {
     @night.yard.spot(thing, result.sea) == @night.yard.shadow(thing, @sea).spot
   }
@@ -227,6 +234,8 @@ pub fn Play.drained(self) -> Play {
   while not play.sea.is_dry() {
     invariant play.clatters + play.loud_shadows() == @clatters + @loud_shadows()
     invariant play.sea.tide == @sea.tide
+    invariant play.breaths_begun() == @breaths_begun()
+    invariant if @is_skin_free() { play.is_skin_free() }
 
     play.tick(false)
   }
