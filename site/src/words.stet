@@ -1,5 +1,5 @@
 // The story, and the prompts along the foot of the poster.
-import ./rules/play { Play }
+import ./rules/play { Play, breaths_a_night }
 import ./rules/progress { Stars, most_stars }
 import ./rules/tour { Fairground }
 
@@ -65,6 +65,12 @@ pub fn advice(play: Play) -> Str {
     play.drained().outcome() is none | some(:won)
   }
 
+  // While she still has the choice, she's told of every moment at which it would win without a
+  // sound.
+  claim if play.can_hold() and play.is_skin_free() and play.loud_shadows() == 0 {
+    result == "Now. Breathe out."
+  }
+
   if play.outcome() is not none { return "" }
   if play.sea.is_dry() {
     return if play.air == 0 { "Let go, so she can breathe in." } else { "Hold to raise the sea." }
@@ -73,11 +79,13 @@ pub fn advice(play: Play) -> Str {
   if play.air == 0 { return "She’s out of breath!" }
   is_quiet = play.loud_shadows() == 0
   if play.is_skin_free() {
-    return if is_quiet { "Now. Breathe out." } else { "Hold on…" }
+    if is_quiet { return "Now. Breathe out." }
+    return if play.can_wait_for_quiet() { "Hold on…" } else { "Her breath is going…" }
   }
 
   if play.is_short_of_air() {
-    return if is_quiet { "Her breath is going. Let go now." } else { "Her breath is going…" }
+    can_rest = is_quiet and play.breaths_begun() < breaths_a_night
+    return if can_rest { "Her breath is going. Let go now." } else { "Her breath is going…" }
   }
 
   "Brush the pegs loose."

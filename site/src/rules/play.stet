@@ -79,6 +79,17 @@ pub fn Play.breath_number(self) -> Int {
 // The warning comes early enough for a quiet moment to come round in every fairground.
 pub fn Play.is_short_of_air(self) -> Bool { @air < 4 * ticks_a_second }
 
+// Whether holding on would bring a moment with no red shadow before her air is gone.
+pub fn Play.can_wait_for_quiet(self) -> Bool {
+  var sea = copy @sea
+  for _ in 0..@air {
+    sea.rise()
+    if @night.yard.loud_shadows(sea) == 0 { return true }
+  }
+
+  false
+}
+
 pub fn Play.can_hold(self) -> Bool { @air > 0 and @outcome() is none }
 
 pub fn Play.tick(edit self, is_pressed: Bool) {
