@@ -44,3 +44,15 @@ test "on every night, the skin swims just where its pegs are out, and wakes to f
   expect skin.face.waking == 1.0 and skin.ribs.all(rib => rib.life == 1.0)
   expect skin.face.gaze.x * (F64(show.play.hand().x) - neck.x) > 0.0 and skin.face.gaze.y > 0.0
 }
+
+fn Skin.length(self) -> F64 { (@ribs[rib_count - 1].x - @ribs[0].x).abs() }
+
+test "the skin has a body behind its head when the night is won in the middle of the yard" {
+  var show = Show.night(:horse_fair)
+  show.press()
+  for _ in 0..768 { _ = show.tick() }
+  show.release()
+  while show.bill() is none { _ = show.tick() }
+  expect (show.bill(), show.play.hand().x) == (:result(:won), 598)
+  expect skin_in(show).length() > 200.0
+}
