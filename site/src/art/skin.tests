@@ -1,4 +1,5 @@
 import ../rules/tour { Fairground }
+import ../rules/understudy { Understudy }
 
 // Holding from the start of the first night frees its pegs at ticks 301, 436 and 571.
 fn skin_after(ticks: Int) -> Skin {
@@ -55,4 +56,30 @@ test "the skin has a body behind its head when the night is won in the middle of
   while show.bill() is none { _ = show.tick() }
   expect (show.bill(), show.play.hand().x) == (:result(:won), 598)
   expect skin_in(show).length() > 200.0
+}
+
+type Ticks = Int where 0 <= it <= 650
+
+test "wherever she ends a night, the free skin is a whole seal that looks at her" (
+  fairground: Fairground,
+  lingering: Ticks,
+) {
+  var show = Show.night(fairground), player = Understudy()
+  while not show.play.is_skin_free() {
+    if player.presses(show.play) { show.press() } else { show.release() }
+    _ = show.tick()
+  }
+
+  show.press()
+  for _ in 0..lingering { _ = show.tick() }
+  show.release()
+  while show.bill() is none { _ = show.tick() }
+
+  skin = skin_in(show)
+  expect skin.length() > 200.0
+
+  // She's on foot, with her head about 75 above the ground.
+  neck = skin.ribs[rib_count - 1]
+  (across, down) = (F64(show.play.hand().x) - neck.x, y_of(75) - neck.top)
+  expect skin.face.gaze.x * across + skin.face.gaze.y * down > 0.98 * across.hypot(down)
 }
