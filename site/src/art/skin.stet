@@ -20,7 +20,7 @@ fn skin_in(show: Show) -> Skin {
   hand = show.play.hand()
   her = Point { x: F64(hand.x), y: y_of(hand.height) + 44.0 }
   middle = Point { x: mix(600.0, her.x, 0.25), y: 280.0 }
-  facing = mix(1.0, 2.0 * ease(her.x, 500.0, 700.0) - 1.0, turned)
+  facing = mix(1.0, facing_her(show), turned)
 
   stretched = stretched_ribs(show)
   whole = swimming_ribs(middle, facing, show.time())
@@ -30,6 +30,15 @@ fn skin_in(show: Show) -> Skin {
   angle = (her.y - neck.top).atan2(her.x - neck.x)
   gaze = Point { x: mix(1.0, angle.cos(), turned), y: mix(0.0, angle.sin(), turned) }
   Skin { ribs, facing, face: Face { gaze, waking: turned } }
+}
+
+// It turns over as she crosses the middle of the yard. She stops where the night ends, so it then
+// finishes the turn by itself.
+fn facing_her(show: Show) -> F64 {
+  following = 2.0 * ease(F64(show.play.hand().x), 500.0, 700.0) - 1.0
+  outcome = show.play.outcome() else return following
+  over_for = show.since(:ended(outcome)) else panic("the end of a night is always cued")
+  mix(following, if following < 0.0 { -1.0 } else { 1.0 }, ease(over_for, 0.0, 0.6))
 }
 
 fn between(from: Rib, to: Rib, part: F64) -> Rib {
