@@ -164,3 +164,13 @@ test "every peg is drawn where it has to be brushed, as the wind heaves the line
     }
   }
 }
+
+test "a peg that the sea has covered is green" {
+  set_time_limit(120s)
+  var watch = Watch(:menagerie)
+  for _ in 0..34 { watch.float_at(401) }
+  peg = watch.play.night.pegs[1]
+  expect (watch.play.sea.level, peg.height, watch.play.grips[1]) == (400, 375, :tight)
+  [red, green, _] = watch.color(peg.x, peg.height + 5)
+  expect green > red and green > 180
+}
