@@ -62,6 +62,9 @@ fn Poster.stamp(self, image: HTMLCanvasElement) {
 }
 
 pub fn Poster.print(self, show: Show) {
+  // Every figure of a night is in the cast, which is printed once for each side of the waterline.
+  claim never uses Press.color except [print_cast, Poster.print_flooded, Poster.print_finale, trim]
+
   @stamp(@dry_plate)
   if show.act == :finale {
     @print_finale(show)
