@@ -79,8 +79,6 @@ pub fn Poster.print(self, show: Show) {
 fn Poster.print_yard(self, show: Show) {
   surface = water.surface_y(show.play.sea.level)
   @print_flooded(surface, show.time(), press => print_cast(press, show))
-  print_pegs(@press, show)
-  print_flourishes(@press, show)
 }
 
 fn Poster.print_finale(self, show: Show) {
@@ -113,4 +111,6 @@ fn print_cast(press: Press, show: Show) {
   print_skin(press, show)
   print_air_ring(press, show.play)
   print_selkie(press, show.play, show.is_holding(), show.time())
+  print_pegs(press, show)
+  print_flourishes(press, show)
 }
