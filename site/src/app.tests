@@ -304,6 +304,22 @@ test "turning the sound off is remembered, and isn't a press of the game's butto
   expect tab.is_visible("Sound is off")
 }
 
+// Presses a button with the mouse, and thinks better of it.
+fn slide_off(tab: BrowserTab, button: Str) {
+  tab.point_at(button, 10.0, 10.0)
+  tab.pointer_down()
+  tab.point_at(css("canvas"), 100.0, 100.0)
+  tab.pointer_up()
+}
+
+test "sliding off a ticket doesn't leave Space to throw the night away" {
+  tab = open_night()
+  breathe(tab, 1s)
+  slide_off(tab, "Night 1, 0 of 3 stars")
+  hold(tab, 900ms)
+  expect (text_of(tab, ".breath"), air(tab)) == ("Breath 2 of 3", "95")
+}
+
 test "the poster, its bill and the tickets fit a phone either way up, and a tablet" {
   (width, height) = each((320, 568), (390, 780), (780, 360), (768, 1024))
   tab = open_night()
