@@ -320,6 +320,27 @@ test "sliding off a ticket doesn't leave Space to throw the night away" {
   expect (text_of(tab, ".breath"), air(tab)) == ("Breath 2 of 3", "95")
 }
 
+type Gesture = click | double_click | right_click | slide_off
+
+test "whatever the mouse does to a button, it doesn't take Space from the game" {
+  set_time_limit(120s)
+  tab = open_night()
+  buttons = ["Night 1, 0 of 3 stars", "Show me how", css("button", showing: "Sound")]
+  expect tab.count(css("button:enabled")) == buttons.size
+  for button in buttons {
+    for gesture in Gesture.all {
+      match gesture {
+        :click => tab.click(button)
+        :double_click => tab.double_click(button)
+        :right_click => tab.right_click(button)
+        :slide_off => slide_off(tab, button)
+      }
+
+      expect (gesture, tab.is_focused(button)) == (gesture, false)
+    }
+  }
+}
+
 test "the poster, its bill and the tickets fit a phone either way up, and a tablet" {
   (width, height) = each((320, 568), (390, 780), (780, 360), (768, 1024))
   tab = open_night()
