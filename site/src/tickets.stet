@@ -14,7 +14,13 @@ fn return_to_game() {
 
 pub view Tickets() {
   // Space presses whichever of these has the focus, and then goes back to being her breath.
-  <nav aria-label="Nights" on.keydown={event.stop_propagation()} on.click={return_to_game()}>
+  // Only the keyboard may give them the focus, since a press of the mouse needn't end in a click.
+  <nav
+    aria-label="Nights"
+    on.keydown={event.stop_propagation()}
+    on.mousedown.prevent={}
+    on.click={return_to_game()}
+  >
     <div>
       for fairground in Fairground.all { <Ticket fairground={fairground}/> }
     </div>
