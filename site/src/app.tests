@@ -342,7 +342,7 @@ test "whatever the mouse does to a button, it doesn't take Space from the game" 
 }
 
 test "the poster, its bill and the tickets fit a phone either way up, and a tablet" {
-  (width, height) = each((320, 568), (390, 780), (780, 360), (768, 1024))
+  (width, height) = each((320, 568), (390, 780), (780, 360), (667, 280), (768, 1024))
   tab = open_night()
   tab.resize(width, height)
   wait(500ms)
