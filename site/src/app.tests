@@ -354,6 +354,31 @@ test "the poster, its bill and the tickets fit a phone either way up, and a tabl
   expect not tab.bounding_box(css(".bill")).overlaps(tab.bounding_box(css("nav")))
 }
 
+fn fits(tab: BrowserTab, width: Int, height: Int) -> Bool {
+  tab.resize(width, height)
+  poster = tab.bounding_boxes(css("canvas, .foot, .bill"))
+  buttons = tab.bounding_boxes(css("button"))
+  is_in_view = (poster + buttons).all(part => {
+    part.x >= 0.0
+      and part.x + part.width <= F64(width)
+      and part.y >= 0.0
+      and part.y + part.height <= F64(height)
+  })
+
+  is_in_view and buttons.all(button => not poster.any(part => part.overlaps(button)))
+}
+
+// The sizes are closest together where the layout changes.
+test "in a window of any shape, nothing is cut off and no button lies on the poster" {
+  set_time_limit(120s)
+  tab = open_night()
+  sizes = [320, 375, 480, 568, 576, 667, 900, 1400].flat_map(width => {
+    [240, 280, 320, 380, 479, 480, 510, 550, 640, 780, 1100].map(height => (width, height))
+  })
+
+  expect sizes.filter(((width, height)) => not fits(tab, width, height)) == []
+}
+
 test "the words along the foot stay on the paper" {
   tab = open_game()
   paper = tab.bounding_box(css("canvas"))
