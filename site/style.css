@@ -67,7 +67,7 @@ canvas {
 
 /* In a tall window the words move off the picture, onto slips of their own below it. */
 @container (aspect-ratio < 0.85) {
-  .poster { font-size: clamp(11px, 1.8cqh, 3.8cqw); }
+  .poster { font-size: clamp(min(11px, 2.2cqh), 1.8cqh, 3.8cqw); }
   .foot { position: relative; inset: 0; margin: -8% 0.6em 0; padding: 0.7em 1em; background: var(--paper); }
   .notices { position: static; height: 12em; margin: 0.9em 0.6em 0; }
 }

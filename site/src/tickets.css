@@ -33,7 +33,8 @@ button:focus-visible { outline: 2px solid var(--gold); outline-offset: 2px; }
   .ticket { flex-direction: column; gap: 0; padding: 0.4rem 0.55rem; font-size: 0.7rem; }
 }
 
-/* On a phone that's turned sideways, the tickets stand beside the poster. */
+/* On a phone that's turned sideways, the tickets stand in pairs beside the poster. */
 @media (height < 30rem) and (orientation: landscape) {
   nav, nav div { flex-flow: column; }
+  nav div:first-child { display: grid; grid-template-columns: 1fr 1fr; }
 }
