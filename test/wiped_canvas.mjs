@@ -8,8 +8,9 @@ import { mkdtemp, readFile, rm } from "node:fs/promises";
 import { createServer } from "node:http";
 import { tmpdir } from "node:os";
 import { extname, join } from "node:path";
+import { isDeepStrictEqual } from "node:util";
 
-// This runs in the page, and returns what it saw of the title before and after the wiping.
+// This runs in the page, and returns what it saw of the title before and after each wiping.
 async function wipeAndLook() {
   const frames = async (count) => {
     for (let i = 0; i < count; i++) await new Promise(requestAnimationFrame);
@@ -34,14 +35,23 @@ async function wipeAndLook() {
     return { moon: inkAt(610, 150), frame: inkAt(30, 200), isDrowned: green > red };
   };
 
+  const lookAfterWiping = async (isChosen) => {
+    inUse.clear();
+    await frames(2);
+    for (const wiped of [...inUse].filter(isChosen)) {
+      wiped.dispatchEvent(new Event("contextlost"));
+      wiped.getContext("2d").reset();
+      wiped.dispatchEvent(new Event("contextrestored"));
+    }
+    await frames(3);
+    return look();
+  };
+
   const before = look();
-  for (const wiped of inUse) {
-    wiped.dispatchEvent(new Event("contextlost"));
-    wiped.getContext("2d").reset();
-    wiped.dispatchEvent(new Event("contextrestored"));
-  }
-  await frames(3);
-  return { before, after: look() };
+  const count = inUse.size;
+  const after = { "every canvas": await lookAfterWiping(() => true) };
+  for (let i = 0; i < count; i++) after[`canvas ${i}`] = await lookAfterWiping((_, at) => at === i);
+  return { before, after };
 }
 
 const types = { ".html": "text/html", ".js": "text/javascript", ".css": "text/css" };
@@ -86,7 +96,8 @@ try {
   const call = { expression: `(${wipeAndLook})()`, awaitPromise: true, returnByValue: true };
   const { before, after } = (await ask("Runtime.evaluate", call, sessionId)).result.value;
   assert(before.isDrowned);
-  assert.deepEqual(after, before);
+  const spoiled = Object.keys(after).filter((wiped) => !isDeepStrictEqual(after[wiped], before));
+  assert.deepEqual(spoiled, []);
 } finally {
   chromium.kill();
   await exited;
