@@ -62,7 +62,7 @@ pub fn run(canvas: HTMLCanvasElement) {
   // Starting half a tick ahead keeps a 60 Hz screen at one tick a frame, though its timing wobbles.
   var owed_ms = tick_ms / 2.0
   loop {
-    if (poster.fairground, poster.pixels_across) != (@show.fairground, pixels_across()) {
+    if not poster.is_fit_for(@show.fairground, pixels_across()) {
       poster = Poster(canvas, @show.fairground, pixels_across())
     }
 

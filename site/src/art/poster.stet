@@ -18,12 +18,12 @@ import ./wear { print_stains, print_wear, trim }
 
 // Whatever stays still through a night is printed once, on plates that each frame copies.
 pub type Poster {
-  pub readonly fairground: Fairground,
-  pub readonly pixels_across: Int,
+  fairground: Fairground,
+  pixels_across: Int,
   press: Press,
-  dry_plate: HTMLCanvasElement,
-  drowned_plate: HTMLCanvasElement,
-  wear_plate: HTMLCanvasElement,
+  dry_plate: Press,
+  drowned_plate: Press,
+  wear_plate: Press,
 }
 
 pub fn Poster.new(canvas: HTMLCanvasElement, fairground: Fairground, pixels_across: Int) -> Poster {
@@ -40,10 +40,15 @@ pub fn Poster.new(canvas: HTMLCanvasElement, fairground: Fairground, pixels_acro
   }
 }
 
-fn plate(pixels_across: Int, inking: Inking, print: fn(Press)) -> HTMLCanvasElement {
-  canvas = document.create_element("canvas")
-  print(press_for(canvas, pixels_across).inked(inking))
-  canvas
+fn plate(pixels_across: Int, inking: Inking, print: fn(Press)) -> Press {
+  press = press_for(document.create_element("canvas"), pixels_across).inked(inking)
+  print(press)
+  press
+}
+
+pub fn Poster.is_fit_for(self, fairground: Fairground, pixels_across: Int) -> Bool {
+  (@fairground, @pixels_across) == (fairground, pixels_across)
+    and not [@press, @dry_plate, @drowned_plate, @wear_plate].any(press => press.is_wiped())
 }
 
 fn print_scenery(press: Press, fairground: Fairground) {
@@ -57,8 +62,8 @@ fn print_scenery(press: Press, fairground: Fairground) {
   })
 }
 
-fn Poster.stamp(self, image: HTMLCanvasElement) {
-  @press.pen.draw_image(image, 0, 0, poster_width, poster_height)
+fn Poster.stamp(self, source: Press) {
+  @press.pen.draw_image(source.pen.canvas, 0, 0, poster_width, poster_height)
 }
 
 pub fn Poster.print(self, show: Show) {

@@ -187,3 +187,6 @@ pub fn press_for(canvas: HTMLCanvasElement, pixels_across: Int) -> Press {
   pen.line_join = :round
   Press { pen }
 }
+
+// A browser may wipe any canvas, as when its GPU restarts. That also undoes what `press_for` set.
+pub fn Press.is_wiped(self) -> Bool { @pen.line_cap != :round }
