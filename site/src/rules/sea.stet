@@ -38,6 +38,7 @@ pub fn Sea.is_stirred(self) -> Bool { @low_water > 0 }
 pub fn Sea.rise(edit self) {
   claim @level > old @level or @level == crest
   claim (@tide != old @tide) == (@level > shallows)
+  claim if @level > shallows { @tide == (old @tide + 1) % tide_cycle }
 
   @level = min(@level + rise_speed, crest)
   if @level > shallows {

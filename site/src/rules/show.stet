@@ -135,6 +135,12 @@ pub fn Show.press(edit self) {
     identical(self, Show { ..was, is_pressed: true, tap_ticks: 0 })
   }
 
+  // The title leads to its night, and no press cuts short a night's last moments or the last flood.
+  claim if was.act == :title { identical(self, Show.night(was.fairground)) }
+  claim if was.act is :playing | :finale and was.bill() is none | some(:last_breath) {
+    identical(self, Show { ..was, is_pressed: true })
+  }
+
   // A win leads to the next night, or from the pier to the ending. A loss leads to another try.
   claim if was.bill() == :result(:won) {
     if was.fairground == :pier {
