@@ -6,10 +6,17 @@ A one-button game, drawn as a peeling circus poster. A captive selkie holds her 
 
 It's written in Stet, whose pages are experimental, and has only been tried in Chromium. It needs Node 22.15 or later, and its tests need Chromium.
 
-    stet run --watch    # serves it, and prints the address
-    stet prove          # proves the claims
-    stet test           # runs the tests
-    stet release        # writes the site to site/dist
+    stet run --watch       # serves it, and prints the address
+    stet prove             # proves the claims
+    stet test --scripts    # runs the tests
+    stet release           # writes the site to site/dist
+
+## Questions for the owner
+
+- **Should the shallows give more warning?** A thing that has landed on hard ground has a black shadow until the sea leaves the shallows again. If she lets go just then, it's red for only 0.1 to 0.3 seconds before it clatters a second time. It could be red from the moment that it lifts, but then not every red shadow would clatter.
+- **Should the skin hide the clutter?** In deep water it can cover most of a thing, though not its shadow. Printed the other way round, the pier's elephant covers the skin's face as it turns to her.
+- **Should small windows have larger words?** They shrink with the poster, to 5 to 8 pixels on a sideways phone. Larger ones would cover the yard.
+- **Should the ending be kept for later?** Someone who wins on the pier and leaves before the last flood has to win there again. It could have a ticket of its own.
 
 ## Where the brief was silent
 
@@ -18,6 +25,7 @@ It's written in Stet, whose pages are experimental, and has only been tried in C
 - A thing lands on whatever is under its middle, which its shadow marks.
 - Iron pegs need a brush from each side, and on the last two nights the wind moves the line.
 - A win opens the next night. It earns a star, with one more for silence and one for needing only one breath. The browser keeps the stars.
+- Warnings stay red under the sea, and the frame stays gold until the last flood.
 - Leaving the page in the middle of a breath pauses the game. A tap then lets the sea drain onto the shadows that are showing, and a hold raises it after 0.3 seconds.
 
 ## The rules that it keeps
@@ -27,7 +35,7 @@ These are **proved** of a night's rules, in site/src/rules:
 - **Holding raises the sea, and letting go drains it.** It also drains when her air runs out or the night is over, and she only gets air back when the yard is dry.
 - **She has three breaths,** of 12 to 18 seconds. One is spent when a sea that left the shallows has drained, so a shorter press costs no breath and makes no noise.
 - **Everything rides the same water.** Each piece of clutter either floats at the one level or lies exactly on its shadow. Afloat, her hand is a fixed height above that level.
-- **A noise is always foreseeable.** From the moment that she lets go, no shadow moves. If she lets the sea drain, each thing lands on its shadow, and there's one clatter for each red one. A shadow is red just when its thing is adrift and bound for something other than straw or canvas. Whatever the player does, nothing clatters while no shadow is red.
+- **A noise is always foreseeable.** From the moment that she lets go, no shadow moves. If she lets the sea drain, each thing lands on its shadow, and there's one clatter for each red one. A shadow is red just when its thing is adrift and bound for something other than straw or canvas. Whatever the player does, nothing clatters while no shadow is red. How long it has been red isn't proved.
 - **A clatter comes on the very tick that its thing touches down.** A thing is adrift from when the sea leaves the shallows until it touches the ground, and only moves sideways in that time.
 - **Three clatters wake him,** and fewer don't. A night is won just when every peg is free, the yard is dry and he's asleep. Once it's over, no tick changes how it ended.
 - **A peg only shifts when her hand is within 28 units of it,** across and up, and while the night goes on that always counts as a brush. A wooden peg needs one, an iron one needs one from each side, and a free one stays free.
@@ -36,28 +44,31 @@ These are **proved** of a night's rules, in site/src/rules:
 
 These are **proved** of `Show`, the whole game that the page runs:
 
-- **A night only moves on by those rules,** one tick at a time, in its own fairground. While the player's night goes on, a press only holds her breath. Waiting to begin costs no air, breath or clatter.
+- **A night only moves on by those rules,** one tick at a time, in its own fairground. While the player's night goes on, a press only holds her breath or ends a pause. Waiting to begin costs no air, breath or clatter.
 - **An interruption in the middle of a breath pauses the night,** and nothing in it changes until a press has ended, or lasted longer than a tap.
 - **A press at the bill goes on after a win, and tries again after a loss.** No press gets to a later night without a win, or takes over the understudy's.
 - **There's one loud cue for each clatter,** on the same tick. The record that the pegs and the skin are drawn from says that they're free just when they are.
 
+It's **proved** of the advice in words.stet that letting the sea drain on the tick that it says "Let go now" or "Now. Breathe out" never loses the night. It says the second whenever the skin is free, no shadow is red and she could still hold.
+
 These are **proved** of the calls that site/src/art and band.stet make:
 
-- Each thing, shadow and patch of ground has its turn to be printed, as its own kind, and that turn moves the pen to where the rules have it. Only a loud shadow is filled with red.
+- Each thing, shadow and patch of ground has its turn to be printed, as its own kind, and that turn moves the pen to where the rules have it. A shadow is filled with the warning red just when it's loud.
 - The pen goes to each peg at the height that the wind has it, and a peg is printed gripping the line just while it isn't free.
 - Once anything can float, the height that's worked out for the waterline is the sea's level.
+- A night's frame inks no figure outside `print_cast`. That this is printed in green below the waterline is only tested.
 - A cue sounds a clatter just when it's a loud landing.
 
-**Where the proofs stop.** They're about calls that return, so they don't rule out a panic. Indexes and sums that aren't proved safe are checked at run time. The claims on drawing end at the calls, and say nothing of the shapes, what covers them, or how poster.stet puts them together. They leave out the ending, and which pegs are out on the title. No claim covers stage.stet or a view.
+**Where the proofs stop.** They're about calls that return, so they don't rule out a panic. Indexes and sums that aren't proved safe are checked at run time. The claims on drawing end at the calls, and say nothing of the shapes, or what covers them. They leave out the ending, and which pegs are out on the title. No claim covers stage.stet or a view.
 
 These are only **tested:**
 
 - How far the current swings each thing, and how the wind moves within its limit.
-- That the nights are fair to a person. While she holds her breath, each quiet moment lasts at least 0.7 seconds, and the next is less than 3.6 seconds away. A simulated player whose hand is a fifth of a second late wins every night from seven different starts.
-- What reaches the canvas. On all six nights, tests read pixels of the waterline, her hand, every floating thing, every shadow, every peg, and the drowned ground along the yard. That's at a few moments of each night, to within a few pixels for most things and 20 units for a floating one's height.
-- That on every night the skin swims where its pegs are out, and turns to her at the last. Its pixels are only read on the first.
-- The tallies and the bills, that the forecast is what letting go would cost, and that a night's bill goes up whatever was pressed before.
-- The keys, the pointer, noticing that the player has left, fast and stalled frames, saving, small screens and the way through to the ending.
+- That the nights are fair to a person. While the current runs, each quiet moment lasts at least 0.7 seconds, and the next is less than 3.6 seconds away. The lull in the shallows after a clatter can be shorter. A simulated player whose hand is a fifth of a second late wins every night from seven different starts.
+- What reaches the canvas. On all six nights, tests read pixels of the waterline, her hand, every floating thing, every shadow, every peg, and the drowned ground along the yard, and on one night a drowned peg. That's at a few moments of each night, to within a few pixels for most things and 20 units for a floating one's height.
+- That on every night the skin swims where its pegs are out, and turns to her at the last, whole, wherever she stops. Its pixels are only read on the first.
+- The tallies and the bills, that the forecast is what letting go would cost, that a quiet moment follows "Hold on", and that a night's bill goes up whatever was pressed before.
+- The keys, the pointer, noticing that the player has left, fast and stalled frames, saving, windows from 320 by 240 up, a canvas that the browser wipes, and the way through to the ending.
 
 The rest of the drawing has only been looked at. The sound's code runs in the tests, but nobody has listened to it.
 
