@@ -11,12 +11,15 @@ It's written in Stet, whose pages are experimental, and has only been tried in C
     stet test --scripts    # runs the tests
     stet release           # writes the site to site/dist
 
-## Questions for the owner
+## What the owner has added to the brief
 
-- **Should the shallows give more warning?** A thing that has landed on hard ground has a black shadow until the sea leaves the shallows again. If she lets go just then, it's red for only 0.1 to 0.3 seconds before it clatters a second time. It could be red from the moment that it lifts, but then not every red shadow would clatter.
-- **Should the skin hide the clutter?** In deep water it can cover most of a thing, though not its shadow. Printed the other way round, the pier's elephant covers the skin's face as it turns to her.
-- **Should small windows have larger words?** They shrink with the poster, to 5 to 8 pixels on a sideways phone. Larger ones would cover the yard.
-- **Should the ending be kept for later?** Someone who wins on the pier and leaves before the last flood has to win there again. It could have a ticket of its own.
+- A shadow is plain on straw or canvas. On hard ground it's solid red while its thing is adrift, and otherwise a hollow red outline, in a dry yard too. While an outline shows, the poster never promises a soft landing or says that it's time to let go. If the yard is wet and nothing is solid red, the forecast counts the outlines.
+- A seventh ticket, "The End", is open just when all six nights have a star. It leads to the start of the last flood, and changes no stars.
+- Floating things pass in front of the skin's body, and behind its face, the pegs and her hand.
+- In a window of at least 568 by 320, either way up, the words are at least 11 pixels. None covers the yard during a breath, and the opening bill hides neither her nor a peg.
+- Leaning on the button wins night 1, but with a clatter or two. Letting go when told earns all three stars.
+- The middles of any two shadows stay at least 90 units apart.
+- The free seal comes down with the sea, and rests beside her. The bill covers neither of them.
 
 ## Where the brief was silent
 
