@@ -91,3 +91,19 @@ test "however little air is left, letting go when told never loses, and holding 
   expect play.is_skin_free() == is_in_reach
   expect not is_owed_a_quiet_moment
 }
+
+test "she isn't told to breathe out in the shallows, just before two things would clatter again" {
+  var play = Play(Fairground.horse_fair.night())
+  while not play.is_skin_free() or play.loud_shadows() < 2 { play.tick(true) }
+  expect play.air >= 120
+  while play.clatters < 2 { play.tick(false) }
+
+  // She presses again before the yard is dry.
+  while play.sea.level <= 100 {
+    expect play.outcome() is none
+    expect not is_told_to_let_go(play) and forecast(play) != "All will land softly"
+    play.tick(true)
+  }
+
+  expect play.drained().outcome() == :woken
+}
