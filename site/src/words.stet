@@ -48,8 +48,20 @@ pub fn story(fairground: Fairground) -> Story {
 
 pub fn star_row(stars: Stars) -> Text { "★".repeat(stars) + "☆".repeat(most_stars - stars) }
 
+// This goes by the ground alone. Whatever is over hard ground will clatter once the sea has left
+// the shallows, however quiet it would be on this tick.
+spec fn over_hard_ground(play: Play) -> Int {
+  yard = play.night.yard
+  yard.things.count(thing => {
+    yard.surface_at(yard.shadow(thing, play.sea).spot.x) is not :straw | :canvas
+  })
+}
+
 // What would happen if she let go now.
 pub fn forecast(play: Play) -> Text {
+  claim (result == "All will land softly")
+    == (play.outcome() is none and play.sea.level > 0 and over_hard_ground(play) == 0)
+
   match (play.outcome(), play.loud_shadows()) {
     (some(:won), _) => "The skin is free"
     (some(:woken), _) => "He is awake"
@@ -63,6 +75,11 @@ pub fn advice(play: Play) -> Str {
   // Letting go when she's told to never loses the night.
   claim if result is "Now. Breathe out." | "Her breath is going. Let go now." {
     play.drained().outcome() is none | some(:won)
+  }
+
+  // Nor is she told to while anything is over hard ground, where a late hand would set it adrift.
+  claim if result is "Now. Breathe out." | "Her breath is going. Let go now." {
+    over_hard_ground(play) == 0
   }
 
   // While she still has the choice, she's told of every moment at which it would win without a
