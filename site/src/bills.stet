@@ -63,7 +63,7 @@ view Result(outcome: Outcome, show: Show) {
       {story(show.fairground).afterward}
     </Notice>
     :woken => <Notice kicker={score} heading="The Showman Wakes!" prompt="Press to try again">
-      "A spiked red shadow means a clatter. If you let go too soon, hold again before anything lands."
+      "A solid red shadow means a clatter. If you let go too soon, hold again before anything lands."
     </Notice>
     :dawn => <Notice kicker={score} heading="Cock-Crow" prompt="Press to try again">
       "Her three breaths are spent. Rise as she walks toward the pegs, and none of her air is wasted."

@@ -4,6 +4,7 @@ import ./words
 
 pub view Tallies(play: Play, is_rehearsal: Bool) {
   percent = (100 * play.air).ceil_div(play.night.breath)
+  is_warning = play.red_shadows() > 0 and not play.sea.is_dry()
 
   <div class="tallies">
     <div class="breath">
@@ -19,7 +20,7 @@ pub view Tallies(play: Play, is_rehearsal: Bool) {
       </div>
     </div>
     <div class="prompter">
-      <p class="forecast" class.loud={play.loud_shadows() > 0 or play.outcome() == :woken}>
+      <p class="forecast" class.loud={is_warning or play.outcome() == :woken}>
         {words.forecast(play)}
       </p>
       <p class="advice">

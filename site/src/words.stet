@@ -62,11 +62,13 @@ pub fn forecast(play: Play) -> Text {
   claim (result == "All will land softly")
     == (play.outcome() is none and play.sea.level > 0 and over_hard_ground(play) == 0)
 
+  red = play.red_shadows()
   match (play.outcome(), play.loud_shadows()) {
     (some(:won), _) => "The skin is free"
     (some(:woken), _) => "He is awake"
     (some(:dawn), _) => "The night is over"
-    (none, 0) => if play.sea.is_dry() { "The circus sleeps" } else { "All will land softly" }
+    (none, 0) if play.sea.is_dry() => "The circus sleeps"
+    (none, 0) => if red == 0 { "All will land softly" } else { "{red} over hard ground" }
     (none, loud) => "{loud} will clatter"
   }
 }
@@ -82,9 +84,9 @@ pub fn advice(play: Play) -> Str {
     over_hard_ground(play) == 0
   }
 
-  // While she still has the choice, she's told of every moment at which it would win without a
-  // sound.
-  claim if play.can_hold() and play.is_skin_free() and play.loud_shadows() == 0 {
+  // While she still has the choice, she's told of every moment at which it would win with
+  // everything on soft ground.
+  claim if play.can_hold() and play.is_skin_free() and over_hard_ground(play) == 0 {
     result == "Now. Breathe out."
   }
 
@@ -94,7 +96,7 @@ pub fn advice(play: Play) -> Str {
   }
 
   if play.air == 0 { return "She’s out of breath!" }
-  is_quiet = play.loud_shadows() == 0
+  is_quiet = play.red_shadows() == 0
   if play.is_skin_free() {
     if is_quiet { return "Now. Breathe out." }
     return if play.can_wait_for_quiet() { "Hold on…" } else { "Her breath is going…" }

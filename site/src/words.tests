@@ -82,7 +82,7 @@ test "however little air is left, letting go when told never loses, and holding 
     heard = Text(advice(play))
     play.tick(true)
     if advice(play) == "Hold on…" { is_owed_a_quiet_moment = true }
-    if play.loud_shadows() == 0 { is_owed_a_quiet_moment = false }
+    if play.red_shadows() == 0 { is_owed_a_quiet_moment = false }
     if is_told_to_let_go(play) and advice(play) != heard {
       expect play.drained().outcome() is none | some(:won)
     }
@@ -106,4 +106,25 @@ test "she isn't told to breathe out in the shallows, just before two things woul
   }
 
   expect play.drained().outcome() == :woken
+}
+
+test "the lull after a clatter isn't a quiet moment, to let go in or to hold on for" {
+  // Two seconds drop the market's bed on bare ground, and it would take another to drift off it.
+  peg = Peg { x: 480, height: each(210, 600) }
+  var play = Play(Night { ..Fairground.market.night(), pegs: [peg], breath: 160 })
+  for _ in 0..120 { play.tick(true) }
+  while play.clatters == 0 { play.tick(false) }
+  expect play.is_skin_free() == (peg.height == 210)
+  expect (forecast(play), advice(play)) == ("1 over hard ground", "Her breath is going…")
+}
+
+test "the forecast counts only the solid shadows while there are any, and then the outlines" {
+  // The lion comes down on the crates, and the cymbals go on down to bare ground.
+  var play = Play(Fairground.menagerie.night()), heard = List<Text>()
+  for tick in 0..300 {
+    play.tick(tick < 130)
+    if tick >= 130 and heard.last() != forecast(play) { heard.push(forecast(play)) }
+  }
+
+  expect heard == ["2 will clatter", "1 will clatter", "2 over hard ground", "The circus sleeps"]
 }

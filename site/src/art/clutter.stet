@@ -67,7 +67,7 @@ pub fn print_shadows(press: Press, play: Play) {
   for thing in yard.things {
     shadow = yard.shadow(thing, play.sea)
     if yard.is_adrift(thing, play.sea) {
-      press.dots(if shadow.is_loud { :alarm } else { :paper }, 3.5, 11.0, way_down(play, thing))
+      press.dots(if shadow.is_loud() { :alarm } else { :paper }, 3.5, 11.0, way_down(play, thing))
     }
 
     print_shadow(press, shadow)
@@ -86,24 +86,38 @@ fn way_down(play: Play, thing: Thing) -> Text {
   path_through(points.reversed())
 }
 
-// A loud shadow is spiked as well as red, for eyes that can't tell red from green. The mark in the
+// A warning is spiked as well as red, for eyes that can't tell red from green. The mark in the
 // middle is the point that counts.
 fn print_shadow(press: Press, shadow: Shadow) {
   claim has_moved_to(shadow.spot.x, shadow.spot.height)
-  claim if shadow.is_loud { Press.fill(ink: :alarm) called }
-  claim if not shadow.is_loud { Press.fill(ink: :alarm) never called }
+  claim (Press.fill(ink: :alarm) called) == (shadow.mark == :solid)
+  claim (Press.line(ink: :alarm) called) == (shadow.mark == :outline)
 
-  press.at(F64(shadow.spot.x), y_of(shadow.spot.height), () => {
-    if shadow.is_loud {
+  diamond = "M0 -6L7 0L0 6L-7 0Z"
+  press.at(F64(shadow.spot.x), y_of(shadow.spot.height), () => match shadow.mark {
+    :plain => {
+      press.faded(0.8, () => press.fill(:black, oval(0.0, 0.0, 38.0, 10.0)))
+      press.fill(:foam, diamond)
+    }
+    // It's larger, to show round a thing that lies on it, and it's dark inside, or else red
+    // cobbles would make it look solid.
+    :outline => {
+      press.at(0.0, 0.0, up: 0.5, () => {
+        spikes = star_path(12, 64.0, 44.0)
+        press.faded(0.8, () => press.fill(:black, spikes))
+        press.line(:foam, 11.0, spikes)
+        press.line(:alarm, 7.5, spikes)
+      })
+
+      press.fill(:foam, diamond)
+    }
+    :solid => {
       press.at(0.0, 0.0, up: 0.42, () => {
         press.line(:foam, 6.0, star_path(12, 50.0, 31.0))
         press.fill(:alarm, star_path(12, 50.0, 31.0))
       })
 
       press.at(0.0, -12.0, () => press.letter(:foam, 36.0, "!"))
-    } else {
-      press.faded(0.8, () => press.fill(:black, oval(0.0, 0.0, 38.0, 10.0)))
-      press.fill(:foam, "M0 -6L7 0L0 6L-7 0Z")
     }
   })
 }

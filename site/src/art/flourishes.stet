@@ -39,7 +39,7 @@ pub fn print_flourishes(press: Press, show: Show) {
   for (cue, age) in show.past() {
     match cue {
       :landed(kind, shadow) => press.at(F64(shadow.spot.x), y_of(shadow.spot.height), () => {
-        if shadow.is_loud { clatter(press, kind, age) } else { chaff(press, age) }
+        if shadow.is_loud() { clatter(press, kind, age) } else { chaff(press, age) }
       })
       :ended(:dawn) =>
         press.faded(0.45 * ease(age, 0.0, 1.5), () => press.fill(:gold, picture_box()))

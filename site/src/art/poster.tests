@@ -1,8 +1,8 @@
 // These read the canvas on all six nights, and compare it with where the rules have everything.
-import test_tabs { BrowserTab, wait }
+import test_tabs { BrowserTab, css, role, wait }
 import ../helpers { ink_at, open_game }
 import ../rules/play { Play }
-import ../rules/yard { Kind, Shadow, Spot }
+import ../rules/yard { Kind, Mark, Shadow, Spot }
 import ./press { Ink }
 
 with test_tabs
@@ -89,13 +89,16 @@ test "every thing is drawn riding the one waterline, and so is her hand" {
   expect seen.size == yard.things.size
 }
 
+fn Watch.is_dark(self, x: Int, height: Int) -> Bool { @color(x, height).all(part => part < 110) }
+
 fn Watch.has_shadow(self, shadow: Shadow) -> Bool {
   Spot { x, height } = shadow.spot
   sides = [x - 20, x + 20]
-  if shadow.is_loud {
-    sides.all(side => @has_ink(:alarm, side, height))
-  } else {
-    @has_ink(:foam, x, height) and sides.all(side => @color(side, height).all(part => part < 110))
+  match shadow.mark {
+    :plain => @has_ink(:foam, x, height) and sides.all(side => @is_dark(side, height))
+    // A thing that has landed hides the far half.
+    :outline => @has_ink(:alarm, x, height - 30) and @is_dark(x, height - 12)
+    :solid => sides.all(side => @has_ink(:alarm, side, height))
   }
 }
 
@@ -111,13 +114,51 @@ test "every thing's shadow is drawn where it will land, and is red just when tha
     expect watch.play.can_hold()
     for thing in yard.things {
       shadow = yard.shadow(thing, watch.play.sea)
-      if seen.has((thing.kind, shadow.is_loud)) { continue }
+      if seen.has((thing.kind, shadow.is_loud())) { continue }
       expect watch.has_shadow(shadow)
-      seen.add((thing.kind, shadow.is_loud))
+      seen.add((thing.kind, shadow.is_loud()))
     }
 
     for _ in 0..3 { watch.float_at(401) }
   }
+}
+
+// The marks of the shadows, and the forecast. This checks that each red one is on the canvas.
+fn Watch.warnings(self) -> (List<Mark>, Text) {
+  shadows = @play.night.yard.things.map(thing => @play.night.yard.shadow(thing, @play.sea))
+  for shadow in shadows { expect shadow.mark == :plain or @has_shadow(shadow) }
+  (shadows.map(shadow => shadow.mark), @tab.texts(css(".forecast"))[0])
+}
+
+fn Watch.breathe(edit self, frames: Int) {
+  for _ in 0..frames { @float_at(401) }
+  while not @play.sea.is_dry() { @float_at(0) }
+}
+
+test "a bed that has clattered has an outline, until the sea leaves the shallows again" {
+  set_time_limit(120s)
+  var watch = Watch(:market)
+  for frames in [20, 6] {
+    watch.breathe(frames)
+    expect watch.warnings() == ([:outline, :plain, :plain, :plain], "The circus sleeps")
+    expect watch.tab.is_visible(role(:img, "Clatters: 1 of 3"))
+      and watch.tab.is_visible("Breath 2 of 3")
+  }
+
+  for _ in 0..7 { watch.float_at(401) }
+  expect watch.warnings() == ([:outline, :plain, :plain, :plain], "1 over hard ground")
+  for _ in 0..2 { watch.float_at(401) }
+  expect watch.warnings() == ([:solid, :plain, :plain, :plain], "1 will clatter")
+  watch.breathe(0)
+  expect watch.tab.is_visible(role(:img, "Clatters: 2 of 3"))
+}
+
+test "an outline on the crates is red under the sea" {
+  set_time_limit(120s)
+  var watch = Watch(:menagerie)
+  watch.breathe(16)
+  for _ in 0..8 { watch.float_at(401) }
+  expect watch.warnings() == ([:plain, :plain, :outline, :plain], "1 over hard ground")
 }
 
 // A straw, a fleck or a bubble can fool one pixel, so three of them vote.
@@ -134,7 +175,7 @@ test "all along the yard, soft ground is drawn pale and hard ground dark" {
 
   // Patches end at multiples of ten, and these places lie between those.
   places = List.filled_by(106, i => 75 + 10 * i).filter(x => {
-    shadows.all(shadow => (shadow.spot.x - x).abs() > if shadow.is_loud { 56 } else { 38 })
+    shadows.all(shadow => (shadow.spot.x - x).abs() > if shadow.is_loud() { 56 } else { 38 })
   })
 
   expect yard.patches.all(patch => places.any(x => patch.from <= x < patch.to))

@@ -11,7 +11,7 @@ pub type Cue =
   | gasped
   | ended(Outcome)
 
-pub spec fn is_clatter(cue: Cue) -> Bool { cue is :landed(_, shadow) and shadow.is_loud }
+pub spec fn is_clatter(cue: Cue) -> Bool { cue is :landed(_, shadow) and shadow.is_loud() }
 
 // What happened in the one tick between `before` and `after`.
 pub fn cues_between(before: Play, after: Play) -> List<Cue> {

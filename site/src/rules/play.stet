@@ -43,6 +43,7 @@ pub fn Play.new(night: Night) -> Play {
 pub fn Play.pegs_freed(self) -> Size { @grips.count(grip => grip == :free) }
 pub fn Play.is_skin_free(self) -> Bool { @grips.all(grip => grip == :free) }
 pub fn Play.loud_shadows(self) -> Size { @night.yard.loud_shadows(@sea) }
+pub fn Play.red_shadows(self) -> Size { @night.yard.red_shadows(@sea) }
 pub fn Play.heading(self) -> Heading { pacing(@step).1 }
 
 pub fn Play.hand(self) -> Spot {
@@ -84,7 +85,7 @@ pub fn Play.can_wait_for_quiet(self) -> Bool {
   var sea = copy @sea
   for _ in 0..@air {
     sea.rise()
-    if @night.yard.loud_shadows(sea) == 0 { return true }
+    if @night.yard.red_shadows(sea) == 0 { return true }
   }
 
   false
@@ -125,9 +126,9 @@ pub fn Play.tick(edit self, is_pressed: Bool) {
         and (@sea.level > 100 or yard.is_adrift(thing, old @sea)))
   }
 
-  // A clatter comes on the very tick that a thing touches down on a red shadow.
+  // A clatter comes on the very tick that a thing touches down on a solid red shadow.
   claim @clatters - old @clatters == yard.things.count(thing => {
-    yard.shadow(thing, old @sea).is_loud
+    yard.shadow(thing, old @sea).is_loud()
       and yard.is_off_the_ground(thing, old @sea)
       and not yard.is_off_the_ground(thing, @sea)
   })

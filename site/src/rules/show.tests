@@ -6,8 +6,8 @@ fn Show.wait(edit self, ticks: Int) -> List<Cue> {
   cues
 }
 
-fn on_straw(x: Int) -> Shadow { Shadow { spot: Spot { x, height: 12 }, is_loud: false } }
-fn on_cobbles(x: Int) -> Shadow { Shadow { spot: Spot { x, height: 0 }, is_loud: true } }
+fn on_straw(x: Int) -> Shadow { Shadow { spot: Spot { x, height: 12 }, mark: :plain } }
+fn on_cobbles(x: Int) -> Shadow { Shadow { spot: Spot { x, height: 0 }, mark: :solid } }
 
 test "each peg is cued as it's freed, and the skin with the last" {
   var show = Show.night(:horse_fair)

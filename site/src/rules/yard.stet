@@ -30,8 +30,14 @@ pub data Thing { kind: Kind, home: Across, swing: Swing, beats: Beats, phase: Ti
 
 pub data Spot { x: Int, height: Int }
 
-// Where a thing will land if she breathes out now, and whether it will clatter there.
-pub data Shadow { spot: Spot, is_loud: Bool }
+// A shadow on hard ground is red. A solid one is a clatter if she breathes out now, and an outline
+// will turn solid when the sea leaves the shallows.
+pub type Mark = plain | outline | solid
+
+// Where a thing will land if she breathes out now, and what it warns of.
+pub data Shadow { spot: Spot, mark: Mark }
+
+pub fn Shadow.is_loud(self) -> Bool { @mark == :solid }
 
 pub data Yard { patches: List<Patch>, things: List<Thing> }
 
@@ -61,13 +67,14 @@ pub fn Yard.is_adrift(self, thing: Thing, sea: Sea) -> Bool {
 
 pub fn Yard.shadow(self, thing: Thing, sea: Sea) -> Shadow {
   claim result.spot.height == @surface_at(result.spot.x).height
-  claim result.is_loud
+  claim (result.mark == :plain) == (@surface_at(result.spot.x) is :straw | :canvas)
+  claim result.is_loud()
     == (@is_adrift(thing, sea) and @surface_at(result.spot.x) is not :straw | :canvas)
 
   surface = @surface_under(thing, sea.tide)
   Shadow {
     spot: Spot { x: thing.x_at(sea.tide), height: surface.height },
-    is_loud: @is_adrift(thing, sea) and not surface.is_soft,
+    mark: if surface.is_soft { :plain } else if @is_adrift(thing, sea) { :solid } else { :outline },
   }
 }
 
@@ -97,7 +104,14 @@ pub spec fn Yard.is_off_the_ground(self, thing: Thing, sea: Sea) -> Bool {
 pub fn Yard.loud_shadows(self, sea: Sea) -> Size {
   claim if sea.is_dry() or not sea.is_stirred() { result == 0 }
 
-  @things.count(thing => @shadow(thing, sea).is_loud)
+  @things.count(thing => @shadow(thing, sea).is_loud())
+}
+
+// This counts the outlines as well as the solid ones.
+pub fn Yard.red_shadows(self, sea: Sea) -> Size {
+  claim result >= @loud_shadows(sea)
+
+  @things.count(thing => @shadow(thing, sea).mark != :plain)
 }
 
 pub fn Yard.lands(self, thing: Thing, before: Sea, after: Sea) -> Bool {
@@ -105,7 +119,7 @@ pub fn Yard.lands(self, thing: Thing, before: Sea, after: Sea) -> Bool {
 }
 
 pub spec fn Yard.loud_landings(self, before: Sea, after: Sea) -> Int {
-  @things.count(thing => @lands(thing, before, after) and @shadow(thing, before).is_loud)
+  @things.count(thing => @lands(thing, before, after) and @shadow(thing, before).is_loud())
 }
 
 // Drains the sea for a tick, and returns how many things came down on something hard.

@@ -30,14 +30,15 @@ test "each thing lands on its shadow, and only the one on the crates clatters" {
   var sea = risen(230)
   on_crates = Spot { x: 400, height: 44 }
   on_canvas = Spot { x: 600, height: 34 }
-  expect paddock.shadow(cymbals, sea) == Shadow { spot: on_crates, is_loud: true }
-  expect paddock.shadow(horse, sea) == Shadow { spot: on_canvas, is_loud: false }
+  expect paddock.shadow(cymbals, sea) == Shadow { spot: on_crates, mark: :solid }
+  expect paddock.shadow(horse, sea) == Shadow { spot: on_canvas, mark: :plain }
   expect paddock.spot(cymbals, sea).x < 400
 
   var clatters = 0
   while not sea.is_dry() { clatters += paddock.settle(edit sea) }
   expect clatters == 1
   expect paddock.things.map(thing => paddock.spot(thing, sea)) == [on_crates, on_canvas]
+  expect paddock.things.map(thing => paddock.shadow(thing, sea).mark) == [:outline, :plain]
 }
 
 test "a thing that's only lifted in the shallows goes back on bare ground quietly" {
