@@ -1,4 +1,5 @@
 import ./sea { Sea, tide_cycle }
+import ./yard { Kind }
 
 // The lengths of the spells in which every shadow is on something soft, or else of those between.
 // The two that the ends of the search cut short are left out.
@@ -42,4 +43,14 @@ test "on the first night, no one mistake can wake him" {
   for tide in 0..tide_cycle {
     expect yard.things.count(thing => not yard.surface_under(thing, tide).is_soft) < 3
   }
+}
+
+test "the elephant doesn't land in the organ, or the horse in its foal" {
+  (night, held, kinds) =
+    each((pier, 174, [Kind.elephant, :organ]), (horse_fair, 720, [Kind.horse, :foal]))
+  var sea = Sea()
+  for _ in 0..held { sea.rise() }
+  pair = night.yard.things.filter(thing => kinds.has(thing.kind))
+  landings = pair.map(thing => night.yard.shadow(thing, sea).spot.x)
+  expect (landings[0] - landings[1]).abs() >= 90
 }
