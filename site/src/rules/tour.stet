@@ -1,7 +1,7 @@
 // The six fairgrounds between the horse fair and the sea. understudy.stet proves that each can be
 // won, so a change here that makes one unfair fails `stet prove`.
 import ./night { Height, Night, Peg }
-import ./sea { ticks_a_second }
+import ./sea { ticks_a_second, tide_cycle }
 import ./yard { Across, Patch, Thing, Yard }
 
 pub type Fairground = horse_fair | market | menagerie | steam_fair | moor | pier
@@ -20,6 +20,23 @@ pub fn Fairground.night(self) -> Night {
     :pier => pier
   }
 }
+
+fn keeps_apart(things: [Thing], gap: Int) -> Bool {
+  for tide in 0..tide_cycle {
+    places = things.map(thing => thing.x_at(tide)).sorted()
+    for i in 1..places.size {
+      if places[i] - places[i - 1] < gap { return false }
+    }
+  }
+
+  true
+}
+
+const shadows_never_merge: Bool =
+  Fairground.all.all(fairground => keeps_apart(fairground.night().yard.things, 90))
+
+// The tide alone places a shadow, so this covers every moment of every night.
+claim shadows_never_merge
 
 fn straw(from: Across, to: Across) -> Patch { Patch { from, to, surface: :straw } }
 fn canvas(from: Across, to: Across) -> Patch { Patch { from, to, surface: :canvas } }

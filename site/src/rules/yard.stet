@@ -41,7 +41,9 @@ pub fn Shadow.is_loud(self) -> Bool { @mark == :solid }
 
 pub data Yard { patches: List<Patch>, things: List<Thing> }
 
-fn Thing.x_at(self, tide: Int) -> Int { @home + wave(tide * @beats + @phase, tide_cycle, @swing) }
+pub fn Thing.x_at(self, tide: Int) -> Int {
+  @home + wave(tide * @beats + @phase, tide_cycle, @swing)
+}
 
 pub fn Yard.surface_at(self, x: Int) -> Surface {
   // Where patches overlap, this may be any of them. None do in a real fairground.
@@ -66,6 +68,7 @@ pub fn Yard.is_adrift(self, thing: Thing, sea: Sea) -> Bool {
 }
 
 pub fn Yard.shadow(self, thing: Thing, sea: Sea) -> Shadow {
+  claim result.spot.x == thing.x_at(sea.tide)
   claim result.spot.height == @surface_at(result.spot.x).height
   claim (result.mark == :plain) == (@surface_at(result.spot.x) is :straw | :canvas)
   claim result.is_loud()
