@@ -48,42 +48,43 @@ test "the poster turns green below the waterline while the button is held" {
 
 const alarm = TestColor { r: 255, g: 59, b: 36, a: 255 }
 
-// After 2.9 seconds the current has run for 124 ticks. By hand, that puts the horse's landing at
-// x = 359 and the cymbals' at 718, both on cobbles, and the bed's at 1059, on straw.
+// After 5 seconds the current has run for 250 ticks. By hand, that puts the horse's landing at
+// x = 446 and the cymbals' at 779, both on cobbles, and the bed's at 1052, on straw.
 test "a shadow is drawn where each thing will land, in red if that's hard" {
   tab = open_night()
   tab.key_down("space")
-  wait(2900ms)
+  wait(5s)
   tab.key_up("space")
   for _ in 0..2 {
-    for x in [359.0, 718.0] {
-      expect [ink_at(tab, x - 20.0, 700.0), ink_at(tab, x + 20.0, 700.0)] == [alarm, alarm]
+    for x in [446.0, 779.0] {
+      expect [ink_at(tab, x - 15.0, 700.0), ink_at(tab, x + 15.0, 700.0)] == [alarm, alarm]
     }
 
-    expect ink_at(tab, 1029.0, 688.0).g < 90 and ink_at(tab, 1089.0, 688.0).g < 90
-    expect ink_at(tab, 1014.0, 688.0).g > 150 and ink_at(tab, 1104.0, 688.0).g > 150
+    expect ink_at(tab, 1022.0, 688.0).g < 90 and ink_at(tab, 1082.0, 688.0).g < 90
+    expect ink_at(tab, 1007.0, 688.0).g > 150 and ink_at(tab, 1097.0, 688.0).g > 150
     wait(500ms)
   }
 }
 
 test "her hand and the horse are drawn where the rules have them" {
   tab = open_night()
-  hold(tab, 2900ms)
+  hold(tab, 5s)
 
-  // She has walked 348 to the left of the middle, and her hand is 70 above a sea that's 348 deep.
-  expect ink_at(tab, 252.0, 282.0).b > 220
+  // She has walked 450 to the left and 150 back, and her hand is 70 above a sea that's 400 deep.
+  expect ink_at(tab, 300.0, 230.0).b > 220
 
-  // The horse's pale rump is 45 behind its middle, and 32 above its underside.
-  expect ink_at(tab, 314.0, 668.0).r < 200
+  // The horse's pale rump is 45 behind its middle, and 32 above its underside. Its neck began
+  // the night at x = 298.
+  expect ink_at(tab, 401.0, 668.0).r < 200
   wait(3600ms)
-  expect ink_at(tab, 314.0, 668.0).b > 170 and ink_at(tab, 215.0, 668.0).b < 170
+  expect ink_at(tab, 401.0, 668.0).b > 170 and ink_at(tab, 298.0, 626.0).b < 170
 }
 
 test "the forecast comes true, and the third clatter wakes him" {
   tab = open_night()
-  hold(tab, 2900ms)
+  hold(tab, 5s)
   expect (text_of(tab, ".forecast"), clatters(tab)) == ("2 will clatter", 0)
-  wait(2s)
+  wait(2300ms)
   expect (text_of(tab, ".forecast"), clatters(tab)) == ("The circus sleeps", 2)
   breathe(tab, 1s)
   expect text_of(tab, ".kicker, h2") == "2 breaths · 4 clatters / The Showman Wakes!"
@@ -181,7 +182,7 @@ test "a second of holding uses a second of air, however fast the screen is" {
 
 test "a stalled frame loses time, and doesn't drop things unseen" {
   tab = open_night()
-  hold(tab, 2900ms)
+  hold(tab, 5s)
   tab.set_frame_rate(1)
   wait(4s)
   expect (text_of(tab, ".forecast"), clatters(tab)) == ("2 will clatter", 0)

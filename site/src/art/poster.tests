@@ -108,9 +108,8 @@ test "every thing's shadow is drawn where it will land, and is red just when tha
   yard = copy watch.play.night.yard
   for _ in 0..12 { watch.float_at(401) }
 
-  // This goes on until each has been seen both ways, apart from the foal, who never leaves the
-  // straw.
-  while seen.size < yard.things.sum(thing => if thing.kind == :foal { 1 } else { 2 }) {
+  // This goes on until each has been seen both ways.
+  while seen.size < 2 * yard.things.size {
     expect watch.play.can_hold()
     for thing in yard.things {
       shadow = yard.shadow(thing, watch.play.sea)

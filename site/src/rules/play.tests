@@ -65,15 +65,15 @@ test "he sleeps through two clatters, and three wake him even if the skin is fre
   expect play.clatters == 3 - padded and play.outcome() == outcome
 }
 
-// The sea is 348 deep after 174 ticks. It takes 102 more to fall below the horse's draft of 44.
+// The sea is 400 deep after 300 ticks. It takes 119 more to fall below the horse's draft of 44.
 test "the clatter comes just as the horse touches the cobbles" {
   var play = Play(Fairground.horse_fair.night())
   yard = Fairground.horse_fair.night().yard
-  play.press_for(174)
-  for _ in 0..101 { play.tick(false) }
-  expect (yard.spot(yard.things[0], play.sea), play.clatters) == (Spot { x: 359, height: 1 }, 0)
+  play.press_for(300)
+  for _ in 0..118 { play.tick(false) }
+  expect (yard.spot(yard.things[0], play.sea), play.clatters) == (Spot { x: 446, height: 2 }, 0)
   play.tick(false)
-  expect (yard.spot(yard.things[0], play.sea), play.clatters) == (Spot { x: 359, height: 0 }, 2)
+  expect (yard.spot(yard.things[0], play.sea), play.clatters) == (Spot { x: 446, height: 0 }, 2)
 }
 
 test "clatters add up from one breath to the next" {

@@ -9,9 +9,9 @@ fn first_night_after(breaths: [Int]) -> Play {
 }
 
 test "a clatter costs a star, and so does a second breath" {
-  expect stars_for(first_night_after([660])) == 3
+  expect stars_for(first_night_after([780])) == 3
   expect stars_for(first_night_after([600])) == 2
-  expect stars_for(first_night_after([60, 660])) == 2
+  expect stars_for(first_night_after([60, 780])) == 2
   expect stars_for(first_night_after([60, 580])) == 1
   expect stars_for(first_night_after([60])) == 0
 }

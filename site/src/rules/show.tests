@@ -21,13 +21,14 @@ test "each peg is cued as it's freed, and the skin with the last" {
 test "each landing is cued once, the highest first" {
   var show = Show.night(:horse_fair)
   show.press()
-  expect show.wait(174) == []
+  expect show.wait(300) == []
   show.release()
   expect show.wait(300) == [
-    :landed(:foal, on_straw(178)),
-    :landed(:bed, on_straw(1059)),
-    :landed(:horse, on_cobbles(359)),
-    :landed(:cymbals, on_cobbles(718)),
+    :freed(0),
+    :landed(:foal, on_straw(207)),
+    :landed(:bed, on_straw(1052)),
+    :landed(:horse, on_cobbles(446)),
+    :landed(:cymbals, on_cobbles(779)),
   ]
 }
 
@@ -118,7 +119,7 @@ test "whatever the player has done, letting go brings a bill or a fresh breath" 
 test "a quiet landing stays quiet when the player is called away and taps to go on" {
   var show = Show.night(:horse_fair)
   show.press()
-  _ = show.wait(830)
+  _ = show.wait(950)
   show.release()
   _ = show.wait(30)
   expect show.play.loud_shadows() == 0

@@ -44,17 +44,18 @@ fn crates(from: Across, to: Across) -> Patch { Patch { from, to, surface: :crate
 fn peg(x: Across, height: Height) -> Peg { Peg { x, height } }
 fn iron_peg(x: Across, height: Height) -> Peg { Peg { x, height, is_stubborn: true } }
 
-// Every peg is in reach from the crest, so all that there is to learn is when to let go.
+// Every peg is in reach from the crest, so all that there is to learn is when to let go. If she
+// never does, her air runs out with the horse and the cymbals over the cobbles.
 const horse_fair = Night {
   breath: 18 * ticks_a_second,
   pegs: [peg(330, 474), peg(600, 460), peg(870, 474)],
   yard: Yard {
-    patches: [straw(90, 310), straw(440, 700), straw(880, 1130)],
+    patches: [straw(110, 420), straw(520, 760), straw(880, 1130)],
     things: [
-      Thing { kind: :horse, home: 260, swing: 100, beats: 2, phase: 640 },
-      Thing { kind: :foal, home: 140, swing: 40, beats: 2, phase: 620 },
-      Thing { kind: :cymbals, home: 590, swing: 130, beats: 1, phase: 40 },
-      Thing { kind: :bed, home: 960, swing: 100, beats: 1, phase: 50 },
+      Thing { kind: :horse, home: 350, swing: 100, beats: 1, phase: 615 },
+      Thing { kind: :foal, home: 150, swing: 60, beats: 1, phase: 690 },
+      Thing { kind: :cymbals, home: 660, swing: 130, beats: 1, phase: 600 },
+      Thing { kind: :bed, home: 960, swing: 100, beats: 1, phase: 700 },
     ],
   },
 }
@@ -141,12 +142,12 @@ const pier = Night {
       straw(850, 970), canvas(1050, 1150),
     ],
     things: [
-      Thing { kind: :bed, home: 160, swing: 60, beats: 3, phase: 560 },
-      Thing { kind: :cymbals, home: 310, swing: 60, beats: 3, phase: 20 },
-      Thing { kind: :elephant, home: 540, swing: 60, beats: 1, phase: 0 },
-      Thing { kind: :organ, home: 700, swing: 60, beats: 2, phase: 360 },
-      Thing { kind: :horse, home: 880, swing: 60, beats: 3, phase: 20 },
-      Thing { kind: :drum, home: 1050, swing: 60, beats: 3, phase: 120 },
+      Thing { kind: :bed, home: 150, swing: 60, beats: 3, phase: 320 },
+      Thing { kind: :cymbals, home: 310, swing: 60, beats: 3, phase: 340 },
+      Thing { kind: :elephant, home: 540, swing: 60, beats: 1, phase: 20 },
+      Thing { kind: :organ, home: 740, swing: 40, beats: 2, phase: 620 },
+      Thing { kind: :horse, home: 940, swing: 40, beats: 3, phase: 680 },
+      Thing { kind: :drum, home: 1070, swing: 40, beats: 3, phase: 680 },
     ],
   },
 }

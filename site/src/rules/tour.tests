@@ -24,6 +24,10 @@ test "a quiet moment lasts at least 0.7 seconds, and the next is never 3.6 secon
   expect spells(yard, false).max() is some(longest) and longest < 216
 }
 
+test "no quiet moment on the pier lasts a second" {
+  expect spells(pier.yard, true).max() is some(longest) and longest < 60
+}
+
 test "a night begins with everything on something soft, and with one showman" {
   yard = each(Fairground.all).night().yard
   expect yard.things.all(thing => yard.surface_at(yard.spot(thing, Sea()).x).is_soft)
