@@ -242,15 +242,15 @@ test "cutting the understudy short starts the night afresh" {
   expect (text_of(tab, "h2"), pegs(tab), air(tab)) == ("The Horse Fair", 0, "100")
 }
 
-// The pegs of the first night are at x = 330, 600 and 870.
+// The pegs of the first night are at x = 380, 600 and 820.
 test "a peg is drawn until it's brushed, and only that end of the skin comes alive" {
   tab = open_night()
-  heads = [(330.0, 210.0), (600.0, 224.0), (870.0, 210.0)]
+  heads = [(380.0, 210.0), (600.0, 224.0), (820.0, 210.0)]
   expect heads.map(((x, y)) => ink_at(tab, x, y).g > 150) == [true, true, true]
-  expect [390.0, 720.0].map(x => is_silver(tab, x)) == [false, false]
-  breathe(tab, 5500ms)
+  expect [430.0, 720.0].map(x => is_silver(tab, x)) == [false, false]
+  breathe(tab, 5900ms)
   expect heads.map(((x, y)) => ink_at(tab, x, y).g > 150) == [false, true, true]
-  expect [390.0, 720.0].map(x => is_silver(tab, x)) == [true, false]
+  expect [430.0, 720.0].map(x => is_silver(tab, x)) == [true, false]
 }
 
 // Only living skin has this much blue in it.

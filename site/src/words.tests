@@ -1,4 +1,5 @@
-import ./rules/night { Night, Peg }
+import ./rules/night { Night, Peg, lap }
+import ./rules/progress { stars_for }
 import ./rules/understudy { Understudy }
 
 fn is_told_to_let_go(play: Play) -> Bool {
@@ -127,4 +128,35 @@ test "the forecast counts only the solid shadows while there are any, and then t
   }
 
   expect heard == ["2 will clatter", "1 will clatter", "2 over hard ground", "The circus sleeps"]
+}
+
+fn first_night_from(step: Int) -> Play {
+  var play = Play(Fairground.horse_fair.night())
+  for _ in 0..step { play.tick(false) }
+  play
+}
+
+test "wherever she sets off, leaning on the button wins the first night, but not in silence" {
+  var play = first_night_from(each(0..lap))
+  while play.air > 0 or not play.sea.is_dry() { play.tick(true) }
+  expect (play.outcome(), play.breaths_spent, play.clatters, stars_for(play)) == (:won, 1, 2, 2)
+}
+
+test "wherever she sets off, letting go when first told earns all of the first night's stars" {
+  var play = first_night_from(each(0..lap))
+  while play.air > 0 and advice(play) != "Now. Breathe out." {
+    expect not is_told_to_let_go(play) or stars_for(play.drained()) == 3
+    play.tick(true)
+  }
+
+  expect stars_for(play.drained()) == 3
+}
+
+test "setting off at once, or after 3 or 7 seconds, leaves a whole second to do as she's told" {
+  var play = first_night_from(each(0, 180, 420))
+  while play.air > 0 and advice(play) != "Now. Breathe out." { play.tick(true) }
+  for _ in 0..=60 {
+    expect stars_for(play.drained()) == 3
+    play.tick(true)
+  }
 }

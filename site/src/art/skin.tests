@@ -1,7 +1,7 @@
 import ../rules/tour { Fairground }
 import ../rules/understudy { Understudy }
 
-// Holding from the start of the first night frees its pegs at ticks 301, 436 and 571.
+// Holding from the start of the first night frees its pegs at ticks 326, 436 and 546.
 fn skin_after(ticks: Int) -> Skin {
   var show = Show.night(:horse_fair)
   show.press()
@@ -10,8 +10,8 @@ fn skin_after(ticks: Int) -> Skin {
 }
 
 test "more of the skin swims with each peg, and it only wakes with the last" {
-  skins = [300, 430, 570, 700].map(skin_after)
-  expect skins.map(skin => skin.ribs.count(rib => rib.life > 0.5)) == [0, 16, 42, 60]
+  skins = [325, 430, 545, 700].map(skin_after)
+  expect skins.map(skin => skin.ribs.count(rib => rib.life > 0.5)) == [0, 16, 41, 60]
   expect skins.map(skin => skin.face.waking) == [0.0, 0.0, 0.0, 1.0]
 }
 

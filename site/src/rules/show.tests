@@ -12,10 +12,10 @@ fn on_cobbles(x: Int) -> Shadow { Shadow { spot: Spot { x, height: 0 }, mark: :s
 test "each peg is cued as it's freed, and the skin with the last" {
   var show = Show.night(:horse_fair)
   show.press()
-  expect show.wait(570) == [:freed(0), :freed(1)]
+  expect show.wait(545) == [:freed(0), :freed(1)]
   expect show.wait(61) == [:freed(2), :skin_freed]
   expect show.since(:skin_freed) == 1.0
-  expect show.wait(449) == [:gasped]
+  expect show.wait(474) == [:gasped]
 }
 
 test "each landing is cued once, the highest first" {
@@ -24,7 +24,6 @@ test "each landing is cued once, the highest first" {
   expect show.wait(300) == []
   show.release()
   expect show.wait(300) == [
-    :freed(0),
     :landed(:foal, on_straw(207)),
     :landed(:bed, on_straw(1052)),
     :landed(:horse, on_cobbles(446)),

@@ -44,11 +44,12 @@ fn crates(from: Across, to: Across) -> Patch { Patch { from, to, surface: :crate
 fn peg(x: Across, height: Height) -> Peg { Peg { x, height } }
 fn iron_peg(x: Across, height: Height) -> Peg { Peg { x, height, is_stubborn: true } }
 
-// Every peg is in reach from the crest, so all that there is to learn is when to let go. If she
-// never does, her air runs out with the horse and the cymbals over the cobbles.
+// At the crest she passes every peg before she's short of air, so all that there is to learn is
+// when to let go. If she never does, her air runs out with the horse and the cymbals over the
+// cobbles.
 const horse_fair = Night {
   breath: 18 * ticks_a_second,
-  pegs: [peg(330, 474), peg(600, 460), peg(870, 474)],
+  pegs: [peg(380, 474), peg(600, 460), peg(820, 474)],
   yard: Yard {
     patches: [straw(110, 420), straw(520, 760), straw(880, 1130)],
     things: [
