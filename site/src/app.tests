@@ -272,8 +272,7 @@ fn win(tab: BrowserTab, fairground: Fairground) {
   }
 }
 
-test "winning on the pier leads to the last flood, and the poster peels off the open sea" {
-  set_time_limit(120s)
+fn open_pier() -> BrowserTab {
   tab = open_game(frame_rate: 12)
   tab.store(
     :local,
@@ -281,6 +280,12 @@ test "winning on the pier leads to the last flood, and the poster peels off the 
     `{"best":{"horse_fair":1,"market":1,"menagerie":1,"steam_fair":1,"moor":1}}`,
   )
   tab.click("Night 6, 0 of 3 stars")
+  tab
+}
+
+test "winning on the pier leads to the last flood, and the poster peels off the open sea" {
+  set_time_limit(120s)
+  tab = open_pier()
   win(tab, :pier)
   wait(1500ms)
   expect text_of(tab, ".kicker") == "★★★ 1 breath · 0 clatters"
@@ -293,6 +298,46 @@ test "winning on the pier leads to the last flood, and the poster peels off the 
 
   // The night sky is where the paper's margin was.
   expect ink_at(tab, 45.0, 100.0).g < 40
+}
+
+test "the understudy's win on the pier leaves The End locked" {
+  set_time_limit(120s)
+  tab = open_pier()
+  expect tab.is_disabled("The End")
+  tab.click("Show me how")
+  expect becomes_true(30s, () => tab.is_visible("It Can Be Done"))
+  tab.press("space")
+  expect tab.is_disabled("The End") and text_of(tab, "h2") == "The End of the Pier"
+}
+
+test "The End is locked while any one night has no star" {
+  tab = open_game()
+  for missing in Fairground.all {
+    for stars in [0, 1] {
+      best = Fairground.all.map(it => "\"{it.name}\":{if it == missing { stars } else { 3 }}")
+      tab.store(:local, "progress", `{"best":{` + best.join(",") + "}}")
+      expect tab.is_disabled("The End") == (stars == 0)
+    }
+  }
+}
+
+test "The End outlasts a reload, plays as often as it's chosen, and changes no stars" {
+  set_time_limit(5m)
+  tab = open_pier()
+  win(tab, :pier)
+  wait(200ms)
+  saved = tab.stored(:local, "progress")
+  tab.reload()
+  for _ in 0..2 {
+    tab.click("The End")
+    expect text_of(tab, "h2, [aria-current=true]") == "High Water / The End"
+    hold(tab, 5500ms)
+    wait(6s)
+    expect text_of(tab, "h2") == "She Breathes Out"
+  }
+
+  expect tab.stored(:local, "progress") == saved
+  expect text_of(tab, ".ticket span") == "★☆☆ / ★☆☆ / ★☆☆ / ★☆☆ / ★☆☆ / ★★★"
 }
 
 test "turning the sound off is remembered, and isn't a press of the game's button" {

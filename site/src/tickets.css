@@ -29,12 +29,14 @@ button {
 .tool:hover { color: var(--gold); }
 button:focus-visible { outline: 2px solid var(--gold); outline-offset: 2px; }
 
-@media (width < 36rem) {
-  .ticket { flex-direction: column; gap: 0; padding: 0.4rem 0.55rem; font-size: 0.7rem; }
+@media (width < 40rem) {
+  .ticket { flex-direction: column; gap: 0; padding: 0.4rem 0.3rem; font-size: 0.7rem; }
+  .ending { width: min-content; }
+  nav div { gap: 0.25rem; }
 }
 
-/* On a phone that's turned sideways, the tickets stand in pairs beside the poster. */
+/* On a phone that's turned sideways, the tickets stand in threes beside the poster. */
 @media (height < 30rem) and (orientation: landscape) {
   nav, nav div { flex-flow: column; }
-  nav div:first-child { display: grid; grid-template-columns: 1fr 1fr; }
+  nav div:first-child { display: grid; grid-template-columns: 1fr 1fr 1fr; }
 }

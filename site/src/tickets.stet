@@ -1,4 +1,5 @@
-// The row under the poster, with a ticket for each night. The game can be played without it.
+// The row under the poster, with a ticket for each night and one for the ending. The game can be
+// played without it.
 import icons { Icon }
 import ./rules/progress { most_stars }
 import ./rules/show { Show }
@@ -23,6 +24,14 @@ pub view Tickets() {
   >
     <div>
       for fairground in Fairground.all { <Ticket fairground={fairground}/> }
+      <button
+        class="plain ticket ending"
+        aria-current={stage.show.act == :finale}
+        disabled={not stage.progress.is_ending_open()}
+        on.click={stage.put_on(Show.ending())}
+      >
+        "The End"
+      </button>
     </div>
     <div>
       <button class="plain tool" on.click={stage.put_on(Show.rehearsal(stage.show.fairground))}>
@@ -44,7 +53,7 @@ view Ticket(fairground: Fairground) {
     class="plain ticket"
     title={story(fairground).name}
     aria-label="Night {number}, {stars} of {most_stars} stars"
-    aria-current={fairground == stage.show.fairground}
+    aria-current={fairground == stage.show.fairground and stage.show.act != :finale}
     disabled={not stage.progress.is_open(fairground)}
     on.click={stage.put_on(Show.night(fairground))}
   >

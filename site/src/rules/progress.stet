@@ -47,3 +47,9 @@ pub fn Progress.is_open(self, fairground: Fairground) -> Bool {
   frontier = @frontier() else return true
   Int(fairground) <= Int(frontier)
 }
+
+pub fn Progress.is_ending_open(self) -> Bool {
+  claim result == every fairground: Fairground { @stars(fairground) > 0 }
+
+  @frontier() is none
+}

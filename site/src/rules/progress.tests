@@ -20,8 +20,10 @@ test "each win opens the next night, and after the last they all stay open" {
   var progress = Progress()
   for won, fairground in Fairground.all {
     expect Fairground.all.count(other => progress.is_open(other)) == won + 1
+    expect not progress.is_ending_open()
     progress.record(fairground, 1)
   }
 
   expect Fairground.all.all(fairground => progress.is_open(fairground))
+  expect progress.is_ending_open()
 }

@@ -70,6 +70,13 @@ pub fn Show.rehearsal(fairground: Fairground) -> Show {
   Show { ..Show.night(fairground), act: :rehearsal }
 }
 
+// The start of the last flood.
+pub fn Show.ending() -> Show {
+  claim result.act == :finale and result.bill() == :last_breath
+
+  Show { ..Show.night(:pier), act: :finale }
+}
+
 // The title is a tableau of the coming night, stopped with the sea most of the way in.
 pub fn Show.title(fairground: Fairground) -> Show {
   var play = Play(fairground.night())
@@ -144,7 +151,7 @@ pub fn Show.press(edit self) {
   // A win leads to the next night, or from the pier to the ending. A loss leads to another try.
   claim if was.bill() == :result(:won) {
     if was.fairground == :pier {
-      @act == :finale
+      identical(self, Show.ending())
     } else {
       Int(@fairground) == Int(was.fairground) + 1 and identical(self, Show.night(@fairground))
     }
@@ -177,9 +184,7 @@ pub fn Show.press(edit self) {
   }
 }
 
-fn Show.sequel(self) -> Show {
-  @fairground.next().map(Show.night) else Show { ..Show.night(@fairground), act: :finale }
-}
+fn Show.sequel(self) -> Show { @fairground.next().map(Show.night) else Show.ending() }
 
 pub fn Show.release(edit self) {
   claim identical(self, Show { ..old self, act: @act, is_pressed: false })
