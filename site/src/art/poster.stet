@@ -2,15 +2,16 @@
 import browser
 import ../rules/show { Show }
 import ../rules/tour { Fairground }
-import ./clutter { print_clutter, print_shadows }
+import ./clutter { print_clutter, print_kind, print_shadows }
 import ./finale { flood_y, print_last_cast }
 import ./flourishes { print_air_ring, print_flourishes }
 import ./ground { print_ground }
 import ./open_sea { print_peeling }
 import ./press { Inking, Press, picture_box, poster_height, poster_width, press_for }
+import ./seal { print_body, print_face }
 import ./selkie { print_selkie }
 import ./sky { print_frame, print_sheet, print_sky }
-import ./skin { print_skin }
+import ./skin { skin_in }
 import ./skyline { print_skyline }
 import ./washing { print_line, print_pegs, print_poles }
 import ./water
@@ -110,10 +111,18 @@ fn Poster.print_flooded(self, surface: F64, time: F64, print_figures: fn(Press))
 }
 
 fn print_cast(press: Press, show: Show) {
+  // The clutter is in front of the skin's body, and behind its face, her and the pegs.
+  claim before print_body(_, _, _) { print_kind never called }
+  claim before print_kind(_, _, _, _) {
+    print_face never called and print_selkie never called and print_pegs never called
+  }
+
+  skin = skin_in(show)
   print_shadows(press, show.play)
   print_line(press, show.play, show.time())
+  print_body(press, skin, show.time())
   print_clutter(press, show.play, show.time())
-  print_skin(press, show)
+  print_face(press, skin, show.time())
   print_air_ring(press, show.play)
   print_selkie(press, show.play, show.is_holding(), show.time())
   print_pegs(press, show)

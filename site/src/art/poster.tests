@@ -3,7 +3,8 @@ import test_tabs { BrowserTab, css, role, wait }
 import ../helpers { ink_at, open_game }
 import ../rules/play { Play }
 import ../rules/yard { Kind, Mark, Shadow, Spot }
-import ./press { Ink }
+import ./press { Ink, y_of }
+import ./seal { Seal, rib_count }
 
 with test_tabs
 
@@ -213,4 +214,39 @@ test "a peg that the sea has covered is green" {
   expect (watch.play.sea.level, peg.height, watch.play.grips[1]) == (400, 375, :tight)
   [red, green, _] = watch.color(peg.x, peg.height + 5)
   expect green > red and green > 180
+}
+
+fn nearest(value: F64) -> Int { value.round().to_int() else panic("it's on the poster") }
+
+// This looks at the middle of one of the skin's ribs.
+fn Watch.has_ink_on(self, ink: Ink, skin: Seal, index: Int) -> Bool {
+  rib = skin.ribs[index]
+  @has_ink(ink, nearest(rib.x), 700 - nearest((rib.top + rib.bottom) / 2.0))
+}
+
+fn Watch.rehearse(edit self, fairground: Fairground, frames: Int) -> Show {
+  var show = Show.rehearsal(fairground)
+  @tab.click("Show me how")
+  wait(100ms * frames)
+  for _ in 0..6 * frames { _ = show.tick() }
+  @play = show.play
+  show
+}
+
+test "the cymbals and the lion float in front of the skin, and leave its face and pegs clear" {
+  set_time_limit(120s)
+  var watch = Watch(:menagerie)
+  skin = skin_in(watch.rehearse(:menagerie, 80))
+  night = watch.play.night
+  for (i, ink, across, up) in [(1, Ink.gold, -12, 9), (2, :ochre, 30, 72)] {
+    spot = night.yard.spot(night.yard.things[i], watch.play.sea)
+    (x, height) = (spot.x + across, spot.height + up)
+    expect skin.ribs.any(
+      rib => (rib.x - F64(x)).abs() < 6.0 and rib.top < y_of(height) < rib.bottom
+    )
+    expect watch.has_ink(ink, x, height)
+  }
+
+  expect watch.has_ink_on(:slate, skin, rib_count - 1)
+  for peg in night.pegs[3..] { expect watch.has_ink(:silver, peg.x + 7, peg.height + 16) }
 }

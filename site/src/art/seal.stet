@@ -10,6 +10,8 @@ pub data Rib { x: F64, top: F64, bottom: F64, life: F64 }
 // `gaze` is where the face points, from -1 to 1 each way, and `waking` goes from 0 to 1.
 pub data Face { gaze: Point, waking: F64 }
 
+pub data Seal { ribs: List<Rib>, facing: F64, face: Face }
+
 fn Rib.y_at(self, depth: F64) -> F64 { mix(@top, @bottom, depth) }
 
 // How far along the body a rib is, from 0 at the tail to 1 at the neck.
@@ -31,14 +33,21 @@ pub fn swimming_ribs(middle: Point, facing: F64, time: F64) -> List<Rib> {
   })
 }
 
-pub fn print_swimmer(press: Press, facing: F64, time: F64) {
-  ribs = swimming_ribs(Point { x: 0.0, y: 0.0 }, facing, time)
+pub fn swimmer(middle: Point, facing: F64, time: F64) -> Seal {
   face = Face { gaze: Point { x: 0.6 * facing, y: 0.1 }, waking: 1.0 }
-  print_seal(press, ribs, facing, face, time)
+  Seal { ribs: swimming_ribs(middle, facing, time), facing, face }
 }
 
-pub fn print_seal(press: Press, ribs: [Rib], facing: F64, face: Face, time: F64) {
-  (tail, shoulder, neck) = (ribs[0], ribs[rib_count * 3 / 4], ribs[rib_count - 1])
+pub fn print_swimmer(press: Press, facing: F64, time: F64) {
+  seal = swimmer(Point { x: 0.0, y: 0.0 }, facing, time)
+  print_body(press, seal, time)
+  print_face(press, seal, time)
+}
+
+// The face is printed apart from the body, so that things can float between them.
+pub fn print_body(press: Press, seal: Seal, time: F64) {
+  Seal { ribs, facing, .. } = seal
+  (tail, shoulder) = (ribs[0], ribs[rib_count * 3 / 4])
   press.at(tail.x, tail.y_at(0.5), across: facing, () => {
     beat = tail.life * (1.25 + 0.3 * (time * 3.2).cos())
     for spread in [-0.05, 0.6] {
@@ -52,8 +61,11 @@ pub fn print_seal(press: Press, ribs: [Rib], facing: F64, face: Face, time: F64)
       flipper(press, shoulder.life)
     })
   })
+}
 
-  press.at(neck.x, neck.y_at(0.5), () => head(press, face, time))
+pub fn print_face(press: Press, seal: Seal, time: F64) {
+  neck = seal.ribs[rib_count - 1]
+  press.at(neck.x, neck.y_at(0.5), () => head(press, seal.face, time))
 }
 
 // Dull grey that turns to silver as life comes into it.

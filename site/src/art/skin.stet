@@ -1,18 +1,11 @@
 // The skin on the line. It swims wherever its pegs are out, and when the last goes it draws itself
 // together and turns to look at her.
 import ../rules/show { Show }
-import ./press { Point, Press, ease, mix, scatter, y_of }
-import ./seal { Face, Rib, along, print_seal, rib_count, swimming_ribs }
+import ./press { Point, ease, mix, scatter, y_of }
+import ./seal { Face, Rib, Seal, along, rib_count, swimming_ribs }
 import ./washing { peg_points, y_along }
 
-data Skin { ribs: List<Rib>, facing: F64, face: Face }
-
-pub fn print_skin(press: Press, show: Show) {
-  skin = skin_in(show)
-  print_seal(press, skin.ribs, skin.facing, skin.face, show.time())
-}
-
-fn skin_in(show: Show) -> Skin {
+pub fn skin_in(show: Show) -> Seal {
   free_for = show.since(:skin_freed) else 0.0
   gathered = ease(free_for, 0.1, 1.2)
   turned = ease(free_for, 0.8, 1.6)
@@ -29,7 +22,7 @@ fn skin_in(show: Show) -> Skin {
   neck = ribs[rib_count - 1]
   angle = (her.y - neck.top).atan2(her.x - neck.x)
   gaze = Point { x: mix(1.0, angle.cos(), turned), y: mix(0.0, angle.sin(), turned) }
-  Skin { ribs, facing, face: Face { gaze, waking: turned } }
+  Seal { ribs, facing, face: Face { gaze, waking: turned } }
 }
 
 // It turns over as she crosses the middle of the yard. She stops where the night ends, so it then

@@ -2,7 +2,7 @@ import ../rules/tour { Fairground }
 import ../rules/understudy { Understudy }
 
 // Holding from the start of the first night frees its pegs at ticks 326, 436 and 546.
-fn skin_after(ticks: Int) -> Skin {
+fn skin_after(ticks: Int) -> Seal {
   var show = Show.night(:horse_fair)
   show.press()
   for _ in 0..ticks { _ = show.tick() }
@@ -46,7 +46,7 @@ test "on every night, the skin swims just where its pegs are out, and wakes to f
   expect skin.face.gaze.x * (F64(show.play.hand().x) - neck.x) > 0.0 and skin.face.gaze.y > 0.0
 }
 
-fn Skin.length(self) -> F64 { (@ribs[rib_count - 1].x - @ribs[0].x).abs() }
+fn length(skin: Seal) -> F64 { (skin.ribs[rib_count - 1].x - skin.ribs[0].x).abs() }
 
 test "the skin has a body behind its head when the night is won in the middle of the yard" {
   var show = Show.night(:horse_fair)
@@ -55,7 +55,7 @@ test "the skin has a body behind its head when the night is won in the middle of
   show.release()
   while show.bill() is none { _ = show.tick() }
   expect (show.bill(), show.play.hand().x) == (:result(:won), 598)
-  expect skin_in(show).length() > 200.0
+  expect length(skin_in(show)) > 200.0
 }
 
 type Ticks = Int where 0 <= it <= 650
@@ -76,7 +76,7 @@ test "wherever she ends a night, the free skin is a whole seal that looks at her
   while show.bill() is none { _ = show.tick() }
 
   skin = skin_in(show)
-  expect skin.length() > 200.0
+  expect length(skin) > 200.0
 
   // She's on foot, with her head about 75 above the ground.
   neck = skin.ribs[rib_count - 1]
