@@ -58,6 +58,15 @@ test "the skin has a body behind its head when the night is won in the middle of
   expect length(skin_in(show)) > 200.0
 }
 
+fn belly(skin: Seal) -> F64 {
+  skin.ribs.map(rib => rib.bottom).max() else panic("it has ribs")
+}
+
+test "the seal isn't left hanging in dry air after a win" {
+  // Her air lasts for 1080 ticks, the sea drains in 134, and the bill takes 72.
+  expect belly(skin_after(1080 + 134 + 72)) > y_of(0)
+}
+
 type Ticks = Int where 0 <= it <= 650
 
 test "wherever she ends a night, the free skin is a whole seal that looks at her" (
