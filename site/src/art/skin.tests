@@ -69,7 +69,7 @@ test "the seal isn't left hanging in dry air after a win" {
 
 type Ticks = Int where 0 <= it <= 650
 
-test "wherever she ends a night, the free skin is a whole seal that looks at her" (
+test "wherever she ends a night, the free skin comes down beside her, whole, and looks at her" (
   fairground: Fairground,
   lingering: Ticks,
 ) {
@@ -82,10 +82,27 @@ test "wherever she ends a night, the free skin is a whole seal that looks at her
   show.press()
   for _ in 0..lingering { _ = show.tick() }
   show.release()
-  while show.bill() is none { _ = show.tick() }
+  while show.bill() is none {
+    before = skin_in(show)
+    _ = show.tick()
+
+    // Once it has drawn itself together, it's never out of the water, and it never jumps.
+    if (show.since(:skin_freed) else 0.0) < 1.6 { continue }
+    after = skin_in(show)
+    expect belly(after) > y_of(show.play.sea.level)
+    expect (belly(after) - belly(before)).abs() < 6.0
+    expect (after.ribs[rib_count - 1].x - before.ribs[rib_count - 1].x).abs() < 12.0
+  }
 
   skin = skin_in(show)
   expect length(skin) > 200.0
+
+  // Her feet are at y = 728, and the bill comes down to 600. Its head and tail reach 50 past its
+  // ribs, she's 35 to either side, and the frame is 35 in.
+  apart = skin.ribs.map(rib => (rib.x - F64(show.play.hand().x)).abs())
+  expect 720.0 < belly(skin) < 735.0
+  expect skin.ribs.all(rib => 85.0 < rib.x < 1115.0 and rib.top > 615.0)
+  expect apart.min() == apart.last() and 85.0 < apart[rib_count - 1] < 120.0
 
   // She's on foot, with her head about 75 above the ground.
   neck = skin.ribs[rib_count - 1]
