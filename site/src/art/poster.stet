@@ -111,17 +111,22 @@ fn Poster.print_flooded(self, surface: F64, time: F64, print_figures: fn(Press))
 }
 
 fn print_cast(press: Press, show: Show) {
-  // The clutter is in front of the skin's body, and behind its face, her and the pegs.
-  claim before print_body(_, _, _) { print_kind never called }
+  // No thing covers the skin's face, her or a peg.
   claim before print_kind(_, _, _, _) {
     print_face never called and print_selkie never called and print_pegs never called
   }
 
+  // The skin's body is behind the things and their shadows, until it's lying in the dry yard.
+  claim before print_shadows(_, _) { (print_body called) == (show.play.sea.level > 0) }
+  claim before print_kind(_, _, _, _) { (print_body called) == (show.play.sea.level > 0) }
+
   skin = skin_in(show)
-  print_shadows(press, show.play)
+  is_dry = show.play.sea.is_dry()
   print_line(press, show.play, show.time())
-  print_body(press, skin, show.time())
+  if not is_dry { print_body(press, skin, show.time()) }
+  print_shadows(press, show.play)
   print_clutter(press, show.play, show.time())
+  if is_dry { print_body(press, skin, show.time()) }
   print_face(press, skin, show.time())
   print_air_ring(press, show.play)
   print_selkie(press, show.play, show.is_holding(), show.time())

@@ -35,7 +35,7 @@ fn Watch.color(self, x: Int, height: Int) -> [Int; 3] {
 
 // The paper is flecked, and floating things rock, so a neighboring pixel will do.
 fn Watch.has_ink(self, ink: Ink, x: Int, height: Int) -> Bool {
-  hex = if height < @play.sea.level { ink.drowned } else { ink.dry }
+  hex = if max(height, 0) < @play.sea.level { ink.drowned } else { ink.dry }
   wanted = [1, 3, 5].map(at => hex[at..at + 2].parse_digits(16) else panic("an ink is in hex"))
   [(0, 0), (-3, 0), (3, 0), (0, -2), (0, 2)].any(((across, up)) => {
     found = @color(x + across, height + up)
@@ -249,4 +249,24 @@ test "the cymbals and the lion float in front of the skin, and leave its face an
 
   expect watch.has_ink_on(:slate, skin, rib_count - 1)
   for peg in night.pegs[3..] { expect watch.has_ink(:silver, peg.x + 7, peg.height + 16) }
+}
+
+test "the seal lies in front of whatever has landed, and the bill is clear of it and of her" {
+  set_time_limit(5m)
+
+  // She stops at the right end, in mid-yard and at the left end.
+  (frames, stop) = each((91, 1042), (128, 598), (165, 154))
+  var watch = Watch(:horse_fair), show = Show.night(:horse_fair)
+  watch.breathe(frames)
+  for _ in 0..13 { watch.float_at(0) }
+  show.press()
+  for _ in 0..6 * frames { _ = show.tick() }
+  show.release()
+  while show.bill() is none { _ = show.tick() }
+
+  skin = skin_in(show)
+  expect watch.tab.is_visible("It Knows Her") and watch.play.hand().x == stop
+  expect [10, 20, 30].all(i => watch.has_ink(:silver, nearest(skin.ribs[i].x), -19))
+  (paper, bill) = (watch.tab.bounding_box(css("canvas")), watch.tab.bounding_box(css(".bill")))
+  expect (bill.y + bill.height - paper.y) / paper.height * 850.0 < 605.0
 }

@@ -10,7 +10,8 @@ pub data Rib { x: F64, top: F64, bottom: F64, life: F64 }
 // `gaze` is where the face points, from -1 to 1 each way, and `waking` goes from 0 to 1.
 pub data Face { gaze: Point, waking: F64 }
 
-pub data Seal { ribs: List<Rib>, facing: F64, face: Face }
+// `resting` goes from 0, for swimming, to 1, for lying on the ground.
+pub data Seal { ribs: List<Rib>, facing: F64, face: Face, resting: F64 = 0.0 }
 
 fn Rib.y_at(self, depth: F64) -> F64 { mix(@top, @bottom, depth) }
 
@@ -33,6 +34,15 @@ pub fn swimming_ribs(middle: Point, facing: F64, time: F64) -> List<Rib> {
   })
 }
 
+// The same seal with its belly flat on the ground at `ground`, and its head and tail up.
+pub fn lying_ribs(swimming: [Rib], ground: F64) -> List<Rib> {
+  List.filled_by(rib_count, i => {
+    (rib, part) = (swimming[i], along(i))
+    bottom = ground - 14.0 * ease(part, 0.25, -0.1) - 30.0 * ease(part, 0.7, 1.1)
+    Rib { ..rib, top: bottom - (rib.bottom - rib.top), bottom }
+  })
+}
+
 pub fn swimmer(middle: Point, facing: F64, time: F64) -> Seal {
   face = Face { gaze: Point { x: 0.6 * facing, y: 0.1 }, waking: 1.0 }
   Seal { ribs: swimming_ribs(middle, facing, time), facing, face }
@@ -46,10 +56,10 @@ pub fn print_swimmer(press: Press, facing: F64, time: F64) {
 
 // The face is printed apart from the body, so that things can float between them.
 pub fn print_body(press: Press, seal: Seal, time: F64) {
-  Seal { ribs, facing, .. } = seal
+  Seal { ribs, facing, resting, .. } = seal
   (tail, shoulder) = (ribs[0], ribs[rib_count * 3 / 4])
   press.at(tail.x, tail.y_at(0.5), across: facing, () => {
-    beat = tail.life * (1.25 + 0.3 * (time * 3.2).cos())
+    beat = tail.life * mix(1.25 + 0.3 * (time * 3.2).cos(), 1.55, resting)
     for spread in [-0.05, 0.6] {
       press.at(4.0, 0.0, turn: spread + beat, () => flipper(press, tail.life))
     }
@@ -57,9 +67,8 @@ pub fn print_body(press: Press, seal: Seal, time: F64) {
 
   body(press, ribs)
   press.at(shoulder.x, shoulder.y_at(0.75), across: facing, () => {
-    press.at(0.0, 0.0, turn: shoulder.life * (0.8 + 0.4 * (time * 3.2).sin()), () => {
-      flipper(press, shoulder.life)
-    })
+    beat = shoulder.life * mix(0.8 + 0.4 * (time * 3.2).sin(), 1.2, resting)
+    press.at(0.0, 0.0, turn: beat, () => flipper(press, shoulder.life))
   })
 }
 

@@ -1,24 +1,29 @@
 // The selkie as a woman. She faces right, with her feet at the origin.
 import ../rules/play { Play, reach, selkie_draft }
-import ./press { Press, circle, ease, mix, oval, star_path, y_of }
+import ./press { Point, Press, circle, ease, mix, oval, star_path, y_of }
 
 // `afloat` goes from 0, for walking, to 1, for treading water with one hand up.
 pub data Pose { time: F64, stride: F64 = 0.0, afloat: F64 = 0.0, is_holding: Bool = false }
 
-pub fn print_selkie(press: Press, play: Play, is_holding: Bool, time: F64) {
+fn how_afloat(play: Play) -> F64 { ease(F64(play.sea.level - selkie_draft), -30.0, 30.0) }
+
+// On foot she keeps to the front of the yard, clear of the straw.
+pub fn her_feet(play: Play) -> Point {
   hand = play.hand()
+  Point { x: F64(hand.x), y: y_of(hand.height - reach) + 28.0 * (1.0 - how_afloat(play)) }
+}
+
+pub fn print_selkie(press: Press, play: Play, is_holding: Bool, time: F64) {
+  feet = her_feet(play)
   pose = Pose {
     time,
-    stride: if play.outcome() is none { (F64(hand.x) / 15.0).sin() } else { 0.0 },
-    afloat: ease(F64(play.sea.level - selkie_draft), -30.0, 30.0),
+    stride: if play.outcome() is none { (feet.x / 15.0).sin() } else { 0.0 },
+    afloat: how_afloat(play),
     is_holding,
   }
 
   way = if play.heading() == :right { 1.0 } else { -1.0 }
-
-  // On foot she keeps to the front of the yard, clear of the straw.
-  y = y_of(hand.height - reach) + 28.0 * (1.0 - pose.afloat)
-  press.at(F64(hand.x), y, across: way, () => woman(press, pose))
+  press.at(feet.x, feet.y, across: way, () => woman(press, pose))
 }
 
 pub fn woman(press: Press, pose: Pose) {

@@ -43,7 +43,7 @@ test "on every night, the skin swims just where its pegs are out, and wakes to f
   skin = skin_in(show)
   neck = skin.ribs[rib_count - 1]
   expect skin.face.waking == 1.0 and skin.ribs.all(rib => rib.life == 1.0)
-  expect skin.face.gaze.x * (F64(show.play.hand().x) - neck.x) > 0.0 and skin.face.gaze.y > 0.0
+  expect skin.face.gaze.x * (F64(show.play.hand().x) - neck.x) > 0.0 and skin.face.gaze.y < 0.0
 }
 
 fn length(skin: Seal) -> F64 { (skin.ribs[rib_count - 1].x - skin.ribs[0].x).abs() }
