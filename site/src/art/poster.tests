@@ -270,3 +270,11 @@ test "the seal lies in front of whatever has landed, and the bill is clear of it
   (paper, bill) = (watch.tab.bounding_box(css("canvas")), watch.tab.bounding_box(css(".bill")))
   expect (bill.y + bill.height - paper.y) / paper.height * 850.0 < 605.0
 }
+
+test "the lighthouse stands on a rock that shows against the sea" {
+  watch = Watch(:pier)
+  wait(100ms)
+
+  // The tower's foot is 186 above the ground, and runs from x = 988 to 1052.
+  expect [985, 1025].all(x => watch.has_ink(:slate, x, 178))
+}

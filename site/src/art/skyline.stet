@@ -64,8 +64,8 @@ fn pier(press: Press) {
   }
 
   press.faded(0.16, () => press.fill(:gold, "M1020 -292L0 -380V-240Z"))
-  press.fill(:maroon, "M900 -148Q1000 -186 1200 -176V-148Z")
   press.at(1020.0, -160.0, size: 0.52, () => striped_tower(press))
+  press.at(1020.0, -118.0, () => rock(press))
   press.at(210.0, 0.0, size: 0.8, across: 0.6, () => tent(press))
   for i in 0..30 {
     press.limb(:wine, 3.0, "M{i * 40} 0V-40a20 20 0 0 1 40 0M{i * 40} -64h40")
@@ -146,6 +146,17 @@ fn striped_tower(press: Press) {
 
   press.fill(:ochre, box(-22.0, -272.0, 44.0, 36.0))
   press.fill(:maroon, "M-40 -270L0 -320L40 -270ZM-42 -240h84v10h-84ZM-3 -272h6v34h-6Z")
+}
+
+// It's grey, since any of the skyline's reds would be lost against the sea.
+fn rock(press: Press) {
+  press.shape(:slate, "M-104 0L-86 -20L-66 -24L-46 -48H40L54 -32L76 -28L98 0Q0 10 -104 0Z")
+  press.faded(0.55, () => {
+    press.fill(:black, "M40 -48L54 -32L76 -28L98 0Q50 5 6 5L26 -18L14 -48Z")
+    press.fill(:black, "M-66 -24L-38 -20L-20 5L-56 4ZM-24 -48L-8 -26L-4 -48Z")
+  })
+
+  press.line(:silver, 2.0, "M-118 0q12 7 24 1q14 8 28 3M-20 6q14 6 28 0M58 4q14 5 28 -3q12 6 24 -1")
 }
 
 fn windmill(press: Press) {
