@@ -10,6 +10,8 @@
   --green: #126157;
   --font-sans: "Iowan Old Style", Georgia, "Liberation Serif", serif;
   --font-heading: Rockwell, Clarendon, "DejaVu Serif", Georgia, serif;
+  /* Small print stops shrinking here. An em is only less in a window under 568 by 320. */
+  --least-print: min(11px, 1em);
 }
 
 /* The poster is pasted to a tarred fence. */
@@ -59,19 +61,40 @@ canvas {
   aspect-ratio: 1200 / 850;
 }
 
-/* A bill covers neither the skin nor the ground. The first and last sit lower, under what's afloat. */
+/* A bill covers neither the pegs nor her. The first and last sit lower, under what's afloat. */
 .notices { position: absolute; inset: auto 21% 30%; }
 .notices.low { bottom: 15%; }
 .foot { position: absolute; inset: 89.4% 8.5% auto; }
 .foot.gone { visibility: hidden; }
 
-/* In a tall window the words move off the picture, onto slips of their own below it. */
-@container (aspect-ratio < 0.85) {
-  .poster { font-size: clamp(min(11px, 2.2cqh), 1.8cqh, 3.8cqw); }
-  .foot { position: relative; inset: 0; margin: -8% 0.6em 0; padding: 0.7em 1em; background: var(--paper); }
-  .notices { position: static; height: 12em; margin: 0.9em 0.6em 0; }
+/* Where they'd be too small to read on the picture, the words move onto slips of their own. */
+@container (aspect-ratio < 0.85) or (width < 680px) or (height < 492px) {
+  .foot { position: relative; inset: 0; padding: 0.6em 0.7em; background: var(--paper); }
+  .notices { position: static; }
 }
 
-@media (height < 30rem) and (orientation: landscape) {
-  main { grid-template: minmax(0, 1fr) / minmax(0, 1fr) auto; }
+/* In a tall window the slips go below it, and cover its empty foot. */
+@container (aspect-ratio < 0.85) or ((width < 680px) and (aspect-ratio < 1.25)) {
+  .poster {
+    --width: min(100cqw, (100cqh - 22em) * 1200 / 754);
+    font-size: clamp(min(12px, 2.5cqh), 1.8cqh, 3.8cqw);
+  }
+
+  .foot { margin: -8% 0.6em 0; }
+  .notices { height: 12.5em; margin: 0.9em 0.6em 0; }
+}
+
+/* In a wide one they go beside it. */
+@container ((width < 680px) or (height < 492px)) and (aspect-ratio >= 1.25) {
+  .poster {
+    --width: min(100cqw - 21.5em, 98cqh * 1200 / 850);
+    display: grid;
+    grid-template: "picture foot" auto "picture notices" 1fr / var(--width) 21.5em;
+    width: auto;
+    min-height: 24em;
+    font-size: min(4.1cqh, 1.95cqw, max(11px, 1.6cqw), 15px);
+  }
+
+  canvas { grid-area: picture; align-self: center; }
+  .foot, .notices { margin: 0.6em 0.6em 0 0.3em; }
 }

@@ -18,7 +18,7 @@ h2 {
 }
 
 .kicker, .prompt {
-  font: 900 0.7em / 1.4 var(--font-heading);
+  font: 900 max(0.7em, var(--least-print)) / 1.4 var(--font-heading);
   letter-spacing: 0.12em;
   text-transform: uppercase;
 }
@@ -30,6 +30,19 @@ h2 {
   color: var(--paper);
   background: var(--green);
   clip-path: polygon(0 0, 100% 0, calc(100% - 0.8em) 50%, 100% 100%, 0 100%, 0.8em 50%);
+}
+
+/* Small print that has stopped shrinking is set closer. */
+@container (width < 943px) or (height < 682px) {
+  .kicker, .prompt { letter-spacing: 0; }
+  .prompt { padding-inline: 1.3em; }
+}
+
+/* This is the slip beside the poster. */
+@container ((width < 680px) or (height < 492px)) and (aspect-ratio >= 1.25) {
+  .bill { padding-inline: 0.9em; }
+  h2 { font-size: 1.35em; }
+  .kicker, .prompt { line-height: 1.25; }
 }
 
 @keyframes paste { from { opacity: 0; scale: 1.06; } }

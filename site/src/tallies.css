@@ -7,7 +7,7 @@
 
 p {
   margin: 0;
-  font: 900 0.8em / 1.6 var(--font-heading);
+  font: 900 max(0.8em, var(--least-print)) / 1.6 var(--font-heading);
   letter-spacing: 0.08em;
   text-transform: uppercase;
 }
@@ -28,6 +28,16 @@ p {
 .pip { flex: none; width: 1.05em; height: 1.05em; border: 0.14em solid; border-radius: 50%; }
 .pip.filled { background: var(--pip); }
 
-@container (aspect-ratio < 0.85) {
-  .tallies { grid-template: "prompter prompter" "breath counts" / 1fr auto; }
+/* Small print that has stopped shrinking is set closer. */
+@container (width < 825px) or (height < 597px) {
+  p { letter-spacing: 0; }
+  .count { gap: 0.15em; }
+  .pip { width: 0.75em; height: 0.75em; }
+}
+
+/* This is a slip, below the poster or beside it. */
+@container (aspect-ratio < 0.85) or (width < 680px) or (height < 492px) {
+  .tallies { grid-template: "prompter prompter" "breath counts" / 1fr auto; gap: 0.3em 0.5em; }
+  p { line-height: 1.35; }
+  .forecast { font-size: 1.25em; }
 }

@@ -29,14 +29,11 @@ button {
 .tool:hover { color: var(--gold); }
 button:focus-visible { outline: 2px solid var(--gold); outline-offset: 2px; }
 
-@media (width < 40rem) {
-  .ticket { flex-direction: column; gap: 0; padding: 0.4rem 0.3rem; font-size: 0.7rem; }
-  .ending { width: min-content; }
+/* These are small enough to share one row on a phone that's turned sideways. */
+@media (width < 58rem) {
+  nav { gap: 0.2rem 2vw; padding: 0.2rem 0.3rem 0.4rem; }
   nav div { gap: 0.25rem; }
-}
-
-/* On a phone that's turned sideways, the tickets stand in threes beside the poster. */
-@media (height < 30rem) and (orientation: landscape) {
-  nav, nav div { flex-flow: column; }
-  nav div:first-child { display: grid; grid-template-columns: 1fr 1fr 1fr; }
+  button { padding: 0 max(0.3rem, 3vw - 0.8rem); font-size: clamp(11px, 1.55vw, 0.8rem); }
+  .ticket { flex-direction: column; gap: 0; padding-block: 0.35rem; }
+  .ending { width: min-content; padding-inline: max(0.55rem, 3vw - 0.55rem); }
 }
