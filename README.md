@@ -2,7 +2,7 @@
 
 A one-button game, drawn as a peeling circus poster. A captive selkie holds her breath to flood the sleeping fairground, and floats up to her stolen skin. There are six nights, each nearer the sea, and an ending.
 
-**Hold** Space, the mouse or a finger, and the sea rises. **Let go,** and it drains. Brush every peg loose with her hand, and then let go while all the shadows lie on straw or canvas. A spiked red shadow will clatter, and three clatters wake the showman. "Show me how" has an understudy play the night for you.
+**Hold** Space, the mouse or a finger, and the sea rises. **Let go,** and it drains. Brush every peg loose with her hand, and then let go while all the shadows lie on straw or canvas. A solid red shadow will clatter, a red outline turns solid once the sea is out of the shallows, and three clatters wake the showman. "Show me how" has an understudy play the night for you.
 
 It's written in Stet, whose pages are experimental, and has only been tried in Chromium. It needs Node 22.15 or later, and its tests need Chromium.
 
@@ -25,7 +25,9 @@ It's written in Stet, whose pages are experimental, and has only been tried in C
 
 - She has three breaths a night, of 12 to 18 seconds each, and then dawn comes. A breath ends when the yard is dry again, so she can dip and rise within one.
 - Things only drift once the sea is out of the shallows, which takes most of a second. A shorter press from dry ground spends no breath and makes no noise.
-- A thing lands on whatever is under its middle, which its shadow marks.
+- A thing lands on whatever is under its middle, which its shadow marks. A floating thing counts as over the place where it will land, though in deep water it trails behind.
+- While the skin is free and an outline shows, the advice is "Hold on", if her air will last until every shadow is plain. Letting the sea drain would win too.
+- In a dry yard the seal lies in front of everything but her, so it can hide a thing and its outline once the night is over.
 - Iron pegs need a brush from each side, and on the last two nights the wind moves the line.
 - A win opens the next night. It earns a star, with one more for silence and one for needing only one breath. The browser keeps the stars.
 - Warnings stay red under the sea, and the frame stays gold until the last flood.
@@ -38,40 +40,44 @@ These are **proved** of a night's rules, in site/src/rules:
 - **Holding raises the sea, and letting go drains it.** It also drains when her air runs out or the night is over, and she only gets air back when the yard is dry.
 - **She has three breaths,** of 12 to 18 seconds. One is spent when a sea that left the shallows has drained, so a shorter press costs no breath and makes no noise.
 - **Everything rides the same water.** Each piece of clutter either floats at the one level or lies exactly on its shadow. Afloat, her hand is a fixed height above that level.
-- **A noise is always foreseeable.** From the moment that she lets go, no shadow moves. If she lets the sea drain, each thing lands on its shadow, and there's one clatter for each red one. A shadow is red just when its thing is adrift and bound for something other than straw or canvas. Whatever the player does, nothing clatters while no shadow is red. How long it has been red isn't proved.
+- **A noise is always foreseeable.** From the moment that she lets go, no shadow moves. If she lets the sea drain, each thing lands on its shadow, and there's one clatter for each solid red one. A shadow is plain just when it's on straw or canvas. Any other is solid just when its thing is adrift, and is otherwise an outline. Whatever the player does, nothing clatters while no shadow is solid. How long it has been red isn't proved.
 - **A clatter comes on the very tick that its thing touches down.** A thing is adrift from when the sea leaves the shallows until it touches the ground, and only moves sideways in that time.
+- **Shadows never merge.** On all six nights, the middles of any two are always at least 90 units apart. The build tries every tide.
 - **Three clatters wake him,** and fewer don't. A night is won just when every peg is free, the yard is dry and he's asleep. Once it's over, no tick changes how it ended.
 - **A peg only shifts when her hand is within 28 units of it,** across and up, and while the night goes on that always counts as a brush. A wooden peg needs one, an iron one needs one from each side, and a free one stays free.
 - **Every night can be won within the breath she has:** from its start, in a single breath and with no clatter, changing the button at most six times a second. The proof is that the build plays all six, by the calls that the page makes. It also sees "Show me how" win each one. A player who wastes breaths can still lose.
-- **Stars are counted as above, and recording a result never takes one away.** A night is open just when each one before it has a star.
+- **Stars are counted as above, and recording a result never takes one away.** A night is open just when each one before it has a star, and "The End" just when all six have.
 
 These are **proved** of `Show`, the whole game that the page runs:
 
 - **A night only moves on by those rules,** one tick at a time, in its own fairground. While the player's night goes on, a press only holds her breath or ends a pause. Waiting to begin costs no air, breath or clatter.
 - **An interruption in the middle of a breath pauses the night,** and nothing in it changes until a press has ended, or lasted longer than a tap.
-- **A press at the bill goes on after a win, and tries again after a loss.** No press gets to a later night without a win, or takes over the understudy's.
+- **A press at the bill goes on after a win, and tries again after a loss.** No press gets to a later night or the ending without a win, or takes over the understudy's.
 - **There's one loud cue for each clatter,** on the same tick. The record that the pegs and the skin are drawn from says that they're free just when they are.
 
-It's **proved** of the advice in words.stet that letting the sea drain on the tick that it says "Let go now" or "Now. Breathe out" never loses the night. It says the second whenever the skin is free, no shadow is red and she could still hold.
+It's **proved** of the advice in words.stet that letting the sea drain on the tick that it says "Let go now" or "Now. Breathe out" never loses the night. It says neither while anything is on or over hard ground. It says the second whenever the skin is free, every shadow is plain and she could still hold. The forecast is "All will land softly" just when the night goes on, the yard is wet and every shadow is plain.
 
 These are **proved** of the calls that site/src/art and band.stet make:
 
-- Each thing, shadow and patch of ground has its turn to be printed, as its own kind, and that turn moves the pen to where the rules have it. A shadow is filled with the warning red just when it's loud.
+- Each thing, shadow and patch of ground has its turn to be printed, as its own kind, and that turn moves the pen to where the rules have it. A shadow is filled with the warning red just when it's solid, and edged with it just when it's an outline.
+- In each printing of the figures, no thing comes after the skin's face, her or the pegs. In a wet yard the things and their shadows come after its body, and in a dry one they don't. The last flood keeps a wet yard's order.
 - The pen goes to each peg at the height that the wind has it, and a peg is printed gripping the line just while it isn't free.
 - Once anything can float, the height that's worked out for the waterline is the sea's level.
 - A night's frame inks no figure outside `print_cast`. That this is printed in green below the waterline is only tested.
 - A cue sounds a clatter just when it's a loud landing.
 
-**Where the proofs stop.** They're about calls that return, so they don't rule out a panic. Indexes and sums that aren't proved safe are checked at run time. The claims on drawing end at the calls, and say nothing of the shapes, or what covers them. They leave out the ending, and which pegs are out on the title. No claim covers stage.stet or a view.
+**Where the proofs stop.** They're about calls that return, so they don't rule out a panic. Indexes and sums that aren't proved safe are checked at run time. The claims on drawing end at the calls, and say nothing of the shapes. They leave out the rest of the ending, and which pegs are out on the title. No claim covers stage.stet or a view.
 
 These are only **tested:**
 
 - How far the current swings each thing, and how the wind moves within its limit.
-- That the nights are fair to a person. While the current runs, each quiet moment lasts at least 0.7 seconds, and the next is less than 3.6 seconds away. The lull in the shallows after a clatter can be shorter. A simulated player whose hand is a fifth of a second late wins every night from seven different starts.
-- What reaches the canvas. On all six nights, tests read pixels of the waterline, her hand, every floating thing, every shadow, every peg, and the drowned ground along the yard, and on one night a drowned peg. That's at a few moments of each night, to within a few pixels for most things and 20 units for a floating one's height.
-- That on every night the skin swims where its pegs are out, and turns to her at the last, whole, wherever she stops. Its pixels are only read on the first.
-- The tallies and the bills, that the forecast is what letting go would cost, that a quiet moment follows "Hold on", and that a night's bill goes up whatever was pressed before.
-- The keys, the pointer, noticing that the player has left, fast and stalled frames, saving, windows from 320 by 240 up, a canvas that the browser wipes, and the way through to the ending.
+- That the nights are fair to a person. While the current runs, each quiet moment lasts at least 0.7 seconds, and the next is less than 3.6 seconds away. None on the pier lasts a second. "Now. Breathe out" can show for less, if the last peg comes out late in one. A simulated player whose hand is a fifth of a second late wins every night from seven different starts.
+- That night 1 gives two stars for leaning on the button, and three for letting go when first told, from each of the 900 steps of her lap.
+- What reaches the canvas. On all six nights, tests read pixels of the waterline, her hand, every floating thing, every shadow, every peg, and the drowned ground along the yard, and on one or two nights a drowned peg, an outline, things in front of the skin and the lighthouse's rock. That's at a few moments of each night, to within a few pixels for most things and 20 units for a floating one's height.
+- That on every night the skin swims where its pegs are out, turns to her at the last, and comes down to lie beside her, whole, wherever she stops. Its pixels are only read on the first and third.
+- The tallies and the bills, that the forecast is what letting go would cost or else counts the outlines, that a quiet moment follows "Hold on", and that a night's bill goes up whatever was pressed before.
+- The keys, the pointer, noticing that the player has left, fast and stalled frames, saving, windows from 320 by 240 up, a canvas that the browser wipes, and both ways to the ending.
+- The size of the words, and what they cover, on 17 screens in 112 shapes of window. That's with the fonts of the machine that runs the test, and a phone has others.
 
 The rest of the drawing has only been looked at. The sound's code runs in the tests, but nobody has listened to it.
 
