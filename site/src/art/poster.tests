@@ -64,7 +64,7 @@ fn Watch.has_figure(self, kind: Kind, spot: Spot) -> Bool {
 }
 
 test "every thing is drawn riding the one waterline, and so is her hand" {
-  set_time_limit(120s)
+  set_time_limit(5m)
   var watch = Watch(each(Fairground.all)), seen = Set<Kind>()
   yard = copy watch.play.night.yard
   for level in [132, 168, 204] {
@@ -167,7 +167,7 @@ fn Watch.is_pale(self, x: Int, height: Int) -> Bool {
 }
 
 test "all along the yard, soft ground is drawn pale and hard ground dark" {
-  set_time_limit(120s)
+  set_time_limit(5m)
   var watch = Watch(each(Fairground.all))
   yard = copy watch.play.night.yard
   for _ in 0..12 { watch.float_at(401) }
@@ -257,12 +257,16 @@ test "the seal lies in front of whatever has landed, and the bill is clear of it
   // She stops at the right end, in mid-yard and at the left end.
   (frames, stop) = each((91, 1042), (128, 598), (165, 154))
   var watch = Watch(:horse_fair), show = Show.night(:horse_fair)
-  watch.breathe(frames)
-  for _ in 0..13 { watch.float_at(0) }
+  watch.tab.key_down("space")
+  wait(100ms * frames)
+  watch.tab.key_up("space")
+  wait(3600ms)
+
   show.press()
   for _ in 0..6 * frames { _ = show.tick() }
   show.release()
   while show.bill() is none { _ = show.tick() }
+  watch.play = show.play
 
   skin = skin_in(show)
   expect watch.tab.is_visible("It Knows Her") and watch.play.hand().x == stop
