@@ -19,7 +19,29 @@ It's written in Stet, whose pages are experimental, and has only been tried in C
 - In a window of at least 568 by 320, either way up, the words are at least 11 pixels. None covers the yard during a breath, and the opening bill hides neither her nor a peg.
 - Leaning on the button wins night 1, but with a clatter or two. Letting go when told earns all three stars.
 - The middles of any two shadows stay at least 90 units apart.
-- The free seal comes down with the sea, and rests beside her. The bill covers neither of them.
+- The free seal comes down with the sea, and rests beside her. The bill covers neither of them. After any win she turns to face it.
+
+### Her Sisters
+
+He has washed up in Norway with the skins of her twelve sisters.
+
+- An eighth ticket, "Her Sisters", is open just when "The End" is, and the title then leads there too. It shows the most sisters freed in one tour.
+- A tour is twelve nights, and each win frees a sister. Tours are numbered from 1, without end. The game makes up each night, and the same tour and night always give the same one. No backdrop comes twice running.
+
+  | Nights | Pegs | Of which iron | Things | Wind |
+  |-|-|-|-|-|
+  | 1–3 | 4 | 0 | 4 | no |
+  | 4–6 | 5 | 1 | 4 | no |
+  | 7–9 | 6 | 1 | 5 | yes |
+  | 10–12 | 7 | 2 | 6 | yes |
+
+- Every rule for a night applies. Each begins with everything on soft ground, including his one bed, and has at least two pegs too low to brush from the crest in still air. On nights 10 to 12, no quiet moment lasts a second. Each can be won from its start in one breath, silently, with its pearl, changing the button at most six times a second.
+- She has three fresh breaths each night, but clatters carry over.
+- Nights 3, 5, 7, 9 and 11 have a pearl, at least 100 units below the lowest peg and out of reach from the shallows. One brush takes it, and nothing but her may hide it. Winning that night with it makes him forget one clatter, if he has any.
+- Waking him, dawn or the twelfth win ends a tour. The bill gives the sisters freed and the best, and a press begins the next. The twelfth win has a closing picture.
+- The browser keeps the tour, night, clatters, spent breaths and best. Leaving a night comes back to its opening bill, with its yard, pegs and pearl as they began. An unfinished breath isn't spent. "Show me how" plays from a clean slate, and fetches the pearl.
+- Within a tour, sisters only go up by the player's own wins, one for each night, and clatters only go down by a pearl. Tours give no stars and change none.
+- The sisters freed in this tour swim below the waterline, behind everything that matters to play, and the tallies count them.
 
 ## Where the brief was silent
 
