@@ -273,6 +273,11 @@ test "the seal lies in front of whatever has landed, and the bill is clear of it
   expect [10, 20, 30].all(i => watch.has_ink(:silver, nearest(skin.ribs[i].x), -19))
   (paper, bill) = (watch.tab.bounding_box(css("canvas")), watch.tab.bounding_box(css(".bill")))
   expect (bill.y + bill.height - paper.y) / paper.height * 850.0 < 605.0
+
+  // Her cheek is toward the seal, and her hair away from it.
+  way = if skin.ribs[0].x > F64(stop) { 1 } else { -1 }
+  expect watch.has_ink(:paper, stop + 2 * way, 69) and watch.has_ink(:black, stop - 20 * way, 69)
+  expect not watch.has_ink(:black, stop + 20 * way, 69)
 }
 
 test "the lighthouse stands on a rock that shows against the sea" {

@@ -22,7 +22,7 @@ pub fn print_selkie(press: Press, play: Play, is_holding: Bool, time: F64) {
     is_holding,
   }
 
-  way = if play.heading() == :right { 1.0 } else { -1.0 }
+  way = if play.facing() == :right { 1.0 } else { -1.0 }
   press.at(feet.x, feet.y, across: way, () => woman(press, pose))
 }
 

@@ -1,3 +1,4 @@
+import ../rules/night { lap }
 import ../rules/tour { Fairground }
 import ../rules/understudy { Understudy }
 
@@ -56,6 +57,19 @@ test "the skin has a body behind its head when the night is won in the middle of
   while show.bill() is none { _ = show.tick() }
   expect (show.bill(), show.play.hand().x) == (:result(:won), 598)
   expect length(skin_in(show)) > 200.0
+}
+
+test "wherever she wins, she turns to face the seal, and until then she faces the way she walks" {
+  var show = Show.night(:horse_fair)
+  for _ in 0..each(0..lap) { _ = show.tick() }
+  show.press()
+  while show.bill() is none {
+    expect show.play.outcome() == :won or show.play.facing() == show.play.heading()
+    _ = show.tick()
+  }
+
+  her = F64(show.play.hand().x)
+  expect skin_in(show).ribs.all(rib => (rib.x > her) == (show.play.facing() == :right))
 }
 
 fn belly(skin: Seal) -> F64 {

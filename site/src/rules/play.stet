@@ -1,7 +1,7 @@
 // One try at one night, a tick at a time.
 import ./night { Heading, Night, Peg, Step, lap, pacing }
 import ./sea { Sea, ticks_a_second }
-import ./yard { Spot }
+import ./yard { Spot, yard_width }
 
 pub const clatters_to_wake = 3
 pub const breaths_a_night = 3
@@ -45,6 +45,12 @@ pub fn Play.is_skin_free(self) -> Bool { @grips.all(grip => grip == :free) }
 pub fn Play.loud_shadows(self) -> Size { @night.yard.loud_shadows(@sea) }
 pub fn Play.red_shadows(self) -> Size { @night.yard.red_shadows(@sea) }
 pub fn Play.heading(self) -> Heading { pacing(@step).1 }
+
+// After a win she turns to the seal, which lies between her and the middle of the yard.
+pub fn Play.facing(self) -> Heading {
+  if @outcome() != :won { return @heading() }
+  if @hand().x < yard_width / 2 { :right } else { :left }
+}
 
 pub fn Play.hand(self) -> Spot {
   claim if @sea.level >= selkie_draft { result.height - @sea.level == reach - selkie_draft }
