@@ -1,7 +1,7 @@
 import test_tabs { BrowserTab, TestColor, becomes_true, css, wait }
 import ./helpers { ink_at, open_game }
+import ./rules/fairground { Fairground }
 import ./rules/play { Play }
-import ./rules/tour { Fairground }
 import ./rules/understudy { Understudy }
 
 with test_tabs

@@ -1,9 +1,9 @@
 // The row under the poster, with a ticket for each night and one for the ending. The game can be
 // played without it.
 import icons { Icon }
+import ./rules/fairground { Fairground }
 import ./rules/progress { most_stars }
 import ./rules/show { Show }
-import ./rules/tour { Fairground }
 import ./stage
 import ./synth
 import ./words { star_row, story }

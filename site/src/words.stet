@@ -1,7 +1,7 @@
 // The story, and the prompts along the foot of the poster.
+import ./rules/fairground { Fairground }
 import ./rules/play { Play, breaths_a_night }
 import ./rules/progress { Stars, most_stars }
-import ./rules/tour { Fairground }
 
 pub data Story { name: Text, distance: Text, lesson: Text, afterward: Text }
 

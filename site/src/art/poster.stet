@@ -1,7 +1,7 @@
 // Puts the whole poster together, once for each frame.
 import browser
+import ../rules/fairground { Fairground }
 import ../rules/show { Show }
-import ../rules/tour { Fairground }
 import ./clutter { print_clutter, print_kind, print_shadows }
 import ./finale { flood_y, print_last_cast }
 import ./flourishes { print_air_ring, print_flourishes }

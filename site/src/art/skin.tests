@@ -1,5 +1,5 @@
+import ../rules/fairground { Fairground }
 import ../rules/night { lap }
-import ../rules/tour { Fairground }
 import ../rules/understudy { Understudy }
 
 // Holding from the start of the first night frees its pegs at ticks 326, 436 and 546.

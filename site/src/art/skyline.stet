@@ -1,7 +1,7 @@
 // What stands behind each fairground, in dark inks so that it never looks like somewhere to land.
 // Each building has the middle of its foot at the origin.
 import math { tau }
-import ../rules/tour { Fairground }
+import ../rules/fairground { Fairground }
 import ./ground { horizon }
 import ./press { Press, box, circle, scatter, star_path }
 

@@ -1,4 +1,4 @@
-import ./tour { Fairground }
+import ./fairground { Fairground }
 import ./yard { Patch, Thing, Yard }
 
 // At the crest her hand is 470 high. If she holds from the start, she's there from tick 200, and

@@ -1,7 +1,7 @@
 // The best that the player has done at each fairground, which the browser keeps.
 import json { Json }
+import ./fairground { Fairground }
 import ./play { Play }
-import ./tour { Fairground }
 
 pub const most_stars = 3
 

@@ -1,8 +1,8 @@
 // The whole game, as a value: which night is on, and what the one button does just now.
 import ./cue { Cue, cues_between, is_clatter }
+import ./fairground { Fairground }
 import ./play { Outcome, Play }
 import ./sea { ticks_a_second }
-import ./tour { Fairground }
 import ./understudy { Understudy }
 
 // The button does nothing for this many seconds after a night ends, so that someone who's still

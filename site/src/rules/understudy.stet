@@ -1,10 +1,10 @@
 // The understudy plays a night with the same one button. The build has her play them all, and her
 // wins are the proof that each can be won.
+import ./fairground { Fairground }
 import ./night { lap, pacing }
 import ./play { Play, brush_radius }
 import ./sea { crest, rise_speed, ticks_a_second }
 import ./show { Show }
-import ./tour { Fairground }
 
 // She changes her mind six times a second at most, so a person could make the same presses.
 const beat = 10
