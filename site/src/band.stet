@@ -53,6 +53,10 @@ pub fn play_cue(cue: Cue, play: Play) {
       note(4.0, 0.18, 1.2, delay: 0.8, bend: 8.0)
       note(12.0, 0.16, 2.2, delay: 1.4, bend: -3.0)
     }
+    :pearl_taken => {
+      note(33.0, 0.12, 0.6)
+      note(40.0, 0.1, 1.2, delay: 0.12)
+    }
     :landed(kind, shadow) => if shadow.is_loud() { clatter(kind) } else { hiss(700.0, 0.14, 0.35) }
     :gasped => hiss(1500.0, 0.3, 0.8)
     :ended(outcome) => fanfare(outcome)

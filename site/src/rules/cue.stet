@@ -7,6 +7,7 @@ pub type Cue =
   | loosened(peg: Int)
   | freed(peg: Int)
   | skin_freed
+  | pearl_taken
   | landed(kind: Kind, shadow: Shadow)
   | gasped
   | ended(Outcome)
@@ -30,6 +31,7 @@ pub fn cues_between(before: Play, after: Play) -> List<Cue> {
   var cues =
     peg_cues(before.grips, after.grips) + landing_cues(after.night.yard, before.sea, after.sea)
   if after.is_skin_free() and not before.is_skin_free() { cues.push(:skin_freed) }
+  if after.has_pearl and not before.has_pearl { cues.push(:pearl_taken) }
   if after.air == 0 and before.air > 0 { cues.push(:gasped) }
   if before.outcome() is none and after.outcome() is some(outcome) { cues.push(:ended(outcome)) }
   cues

@@ -1,7 +1,7 @@
 // What a night is made of, and the two things in it that the button can't change: her pacing and
 // the wind.
 import ./wave { Swing, wave }
-import ./yard { Across, Yard }
+import ./yard { Across, Spot, Yard }
 
 const left_turn = 150
 const right_turn = 1050
@@ -21,7 +21,8 @@ pub type Heading = left | right
 pub data Peg { x: Across, height: Height, is_stubborn: Bool = false }
 
 // `breath` is how many ticks she can hold each breath for, and `wind` is how far the line heaves.
-pub data Night { yard: Yard, pegs: List<Peg>, breath: Size, wind: Swing = 0 }
+// A pearl hangs still in any wind.
+pub data Night { yard: Yard, pegs: List<Peg>, breath: Size, wind: Swing = 0, pearl: Spot? = none }
 
 // She sets off from the middle of the yard, to the left.
 pub fn pacing(step: Step) -> (Int, Heading) {

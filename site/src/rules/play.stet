@@ -26,7 +26,9 @@ pub type Play {
   pub readonly breaths_spent: Int = 0,
   pub readonly clatters: Int = 0,
   pub readonly grips: List<Grip>,
+  pub readonly has_pearl: Bool = false,
 }
+  claim if @has_pearl { @night.pearl is not none }
   claim @air <= @night.breath
   claim @grips.size == @night.pegs.size
   claim 0 <= @breaths_spent <= breaths_a_night
@@ -34,7 +36,7 @@ pub type Play {
 
 pub fn Play.new(night: Night) -> Play {
   claim result.sea.level == 0 and result.air == night.breath
-  claim result.clatters == 0 and result.breaths_spent == 0
+  claim result.clatters == 0 and result.breaths_spent == 0 and not result.has_pearl
   claim every grip in result.grips { grip == :tight }
 
   Play { night, air: night.breath, grips: List.filled(night.pegs.size, Grip.tight) }
@@ -161,6 +163,10 @@ pub fn Play.tick(edit self, is_pressed: Bool) {
     }
   }
 
+  // One brush takes the pearl, and she keeps it.
+  claim @has_pearl == old @has_pearl or (@has_pearl and @touches_pearl())
+  claim if @outcome() is none and @touches_pearl() { @has_pearl }
+
   // She only gets air back with the yard dry, and then she gets all of it once the button is up.
   claim @air <= old @air or @sea.is_dry()
   claim if @sea.level == 0 and not is_pressed { @air == @night.breath }
@@ -182,6 +188,7 @@ pub fn Play.tick(edit self, is_pressed: Bool) {
   if @outcome() is none {
     @step = (@step + 1) % lap
     @brush_pegs()
+    if @touches_pearl() { @has_pearl = true }
   }
 }
 
@@ -211,9 +218,22 @@ fn Play.touches(self, peg: Peg) -> Bool {
     == (-28 <= pacing(@step).0 - peg.x <= 28
       and -28 <= @hand().height - @night.peg_height(peg, @step) <= 28)
 
+  @touches_spot(Spot { x: peg.x, height: @night.peg_height(peg, @step) })
+}
+
+fn Play.touches_pearl(self) -> Bool {
+  claim result
+    == (@night.pearl is some(spot)
+      and -28 <= pacing(@step).0 - spot.x <= 28
+      and -28 <= @hand().height - spot.height <= 28)
+
+  pearl = @night.pearl else return false
+  @touches_spot(pearl)
+}
+
+fn Play.touches_spot(self, spot: Spot) -> Bool {
   hand = @hand()
-  (hand.x - peg.x).abs() <= brush_radius
-    and (hand.height - @night.peg_height(peg, @step)).abs() <= brush_radius
+  (hand.x - spot.x).abs() <= brush_radius and (hand.height - spot.height).abs() <= brush_radius
 }
 
 fn Play.brush_pegs(edit self) {

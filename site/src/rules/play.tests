@@ -58,6 +58,23 @@ test "a stubborn peg needs a brush from each side" {
   expect play.grips == [:free]
 }
 
+test "one brush takes a pearl, in any wind, and the night can be won without it" {
+  (height, is_taken) = each((442, true), (441, false))
+  var play = Play(Night { ..night_with(3), wind: each(0, 20), pearl: Spot { x: 300, height } })
+  play.press_for(285)
+  expect not play.has_pearl
+  play.press_for(1)
+  expect play.has_pearl == is_taken
+  play.breathe(100)
+  expect (play.outcome(), play.has_pearl) == (:won, is_taken)
+}
+
+test "a pearl doesn't stop three clatters from waking him" {
+  var play = Play(Night { ..night_with(0), pearl: Spot { x: 300, height: 470 } })
+  play.breathe(400)
+  expect play.has_pearl and play.is_skin_free() and play.outcome() == :woken
+}
+
 test "he sleeps through two clatters, and three wake him even if the skin is free" {
   (padded, outcome) = each((1, Outcome.won), (0, Outcome.woken))
   var play = Play(night_with(padded))

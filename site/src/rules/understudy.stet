@@ -26,20 +26,21 @@ pub fn Understudy.presses(edit self, play: Play) -> Bool {
 }
 
 fn wants_to_rise(play: Play) -> Bool {
-  // She saves her air until a climb would bring her up under a peg.
+  // She saves her air until a climb would bring her up under something to brush.
   if play.sea.is_dry() {
-    return play.can_hold() and peg_height_in(play, climb) is not none
+    return play.can_hold() and brush_height_in(play, climb) is not none
   }
 
   for wait in 0..lap by 5 {
-    if peg_height_in(play, wait) is some(height) { return play.hand().height < height + 5 }
+    if brush_height_in(play, wait) is some(height) { return play.hand().height < height + 5 }
   }
 
   play.loud_shadows() > 0
 }
 
-// If she'll be passing a peg that needs a brush after `wait` ticks, this is how high it will hang.
-fn peg_height_in(play: Play, wait: Size) -> Int? {
+// If she'll be passing a peg or a pearl that needs a brush after `wait` ticks, this is how high it
+// will hang.
+fn brush_height_in(play: Play, wait: Size) -> Int? {
   step = (play.step + wait) % lap
   (x, heading) = pacing(step)
   for i, peg in play.night.pegs {
@@ -47,7 +48,8 @@ fn peg_height_in(play: Play, wait: Size) -> Int? {
     if needs_brush and (x - peg.x).abs() < brush_radius { return play.night.peg_height(peg, step) }
   }
 
-  none
+  pearl = try play.night.pearl
+  if not play.has_pearl and (x - pearl.x).abs() < brush_radius { pearl.height } else { none }
 }
 
 // Whether she has the button down, for each tick of a night.

@@ -1,8 +1,25 @@
+import ./cue { Cue, cues_between }
+import ./night { Night }
+import ./yard { Spot }
+
 test "the understudy wins each night in one breath, without a sound" {
   fairground = each(Fairground.all)
   play = each(copied(fairground), rehearsed(fairground))
   expect play.outcome() == :won
   expect (play.breaths_spent, play.clatters) == (1, 0)
+}
+
+test "the understudy dips for a pearl, which is cued once" {
+  pearl = Spot { x: each(160, 1000), height: each(205, 300) }
+  var play = Play(Night { ..Fairground.horse_fair.night(), pearl })
+  var understudy = Understudy(), cues = List<Cue>()
+  while play.outcome() is none {
+    before = copy play
+    play.tick(understudy.presses(play))
+    cues += cues_between(before, play)
+  }
+
+  expect is_flawless(play) and play.has_pearl and cues.count(cue => cue == :pearl_taken) == 1
 }
 
 test "a press or a gap of under a sixth of a second counts as hurrying" {
