@@ -1,7 +1,7 @@
 // The understudy plays a night with the same one button. The build has her play them all, and her
 // wins are the proof that each can be won.
 import ./fairground { Fairground }
-import ./night { lap, pacing }
+import ./night { Night, lap, pacing }
 import ./play { Play, brush_radius }
 import ./sea { crest, rise_speed, ticks_a_second }
 import ./show { Show }
@@ -14,6 +14,8 @@ const climb = crest / rise_speed + 2 * beat
 
 // No night is rehearsed for longer than this.
 const patience = 120 * ticks_a_second
+
+const spare_air = 2 * ticks_a_second
 
 pub type Understudy { is_pressed: Bool = false }
 
@@ -53,8 +55,8 @@ fn brush_height_in(play: Play, wait: Size) -> Int? {
 }
 
 // Whether she has the button down, for each tick of a night.
-fn part_for(fairground: Fairground) -> List<Bool> {
-  var play = Play(fairground.night()), understudy = Understudy(), part = List<Bool>()
+fn part_for(night: Night) -> List<Bool> {
+  var play = Play(night), understudy = Understudy(), part = List<Bool>()
   while play.outcome() is none and part.size < patience {
     is_down = understudy.presses(play)
     part.push(is_down)
@@ -67,7 +69,7 @@ fn part_for(fairground: Fairground) -> List<Bool> {
 // How a night ends for a player who copies her, by the same calls that the page makes.
 fn copied(fairground: Fairground) -> Play {
   var show = Show.night(fairground), was_down = false
-  for is_down in part_for(fairground) {
+  for is_down in part_for(fairground.night()) {
     if is_down and not was_down { show.press() }
     if was_down and not is_down { show.release() }
     was_down = is_down
@@ -106,15 +108,34 @@ fn is_unhurried(part: [Bool]) -> Bool {
   true
 }
 
+// How a night stands for a player who has the button down on just the ticks that `part` says.
+fn played(night: Night, part: [Bool]) -> Play {
+  var play = Play(night)
+  for is_down in part { play.tick(is_down) }
+  play
+}
+
+// Whether she wins in one breath, silently, with any pearl and without hurrying. She also has to
+// leave enough air for someone less practiced.
+pub fn can_win(night: Night) -> Bool {
+  part = part_for(night)
+  end = played(night, part)
+  is_flawless(end)
+    and end.has_pearl == (night.pearl is not none)
+    and is_unhurried(part)
+    and part.count(is_down => is_down) + spare_air <= night.breath
+}
+
 const wins_every_night: Bool = Fairground.all.all(fairground => {
   is_flawless(copied(fairground)) and is_flawless(rehearsed(fairground))
 })
 
 const has_air_to_spare: Bool = Fairground.all.all(fairground => {
-  part_for(fairground).count(is_down => is_down) < fairground.night().breath
+  part_for(fairground.night()).count(is_down => is_down) < fairground.night().breath
 })
 
-const never_hurries: Bool = Fairground.all.all(fairground => is_unhurried(part_for(fairground)))
+const never_hurries: Bool =
+  Fairground.all.all(fairground => is_unhurried(part_for(fairground.night())))
 
 // Every night can be won in a single breath, and without a clatter.
 claim wins_every_night

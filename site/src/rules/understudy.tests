@@ -1,5 +1,6 @@
 import ./cue { Cue, cues_between }
-import ./night { Night }
+import ./made_night { make_night }
+import ./play { Outcome }
 import ./yard { Spot }
 
 test "the understudy wins each night in one breath, without a sound" {
@@ -29,9 +30,9 @@ test "a press or a gap of under a sixth of a second counts as hurrying" {
 }
 
 // This player comes down at a quiet moment once she's short of air.
-test "a careful player whose hand is a fifth of a second late wins, whenever she begins" {
-  var play = Play(each(Fairground.all).night())
-  for _ in 0..each(0, 130, 290, 410, 560, 700, 830) { play.tick(false) }
+fn played_late(night: Night, start: Int) -> Outcome? {
+  var play = Play(night)
+  for _ in 0..start { play.tick(false) }
 
   var on_the_way = List.filled(12, false)
   for _ in 0..patience {
@@ -41,5 +42,16 @@ test "a careful player whose hand is a fifth of a second late wins, whenever she
     play.tick(on_the_way.remove(0))
   }
 
-  expect play.outcome() == :won
+  play.outcome()
+}
+
+const starts = [0, 130, 290, 410, 560, 700, 830]
+
+test "a careful player whose hand is a fifth of a second late wins, whenever she begins" {
+  expect played_late(each(Fairground.all).night(), each(starts)) == :won
+}
+
+test "that player also wins every night of the first 50 tours" {
+  night = make_night(each(1..=50), each(1..=12))
+  for start in starts { expect played_late(night, start) == :won }
 }

@@ -1,0 +1,84 @@
+// Makes up the nights of a tour. A night is only put on once the understudy has won it.
+import random { Rng }
+import ./fairground { Fairground }
+import ./made_yard { Crowd, make_yard }
+import ./night { Night, Peg }
+import ./sea { ticks_a_second }
+import ./understudy { can_win }
+import ./yard { Spot, Yard, yard_width }
+
+pub const nights_a_tour = 12
+
+pub type TourNumber = Int where it >= 1
+pub type NightNumber = Int where 1 <= it <= nights_a_tour
+
+// Each leg of a tour is three nights.
+table Leg | pegs: Size | iron: Size | things: Crowd | is_windy: Bool | longest_quiet: Int {
+  first   | 4          | 0          | 4             | false          | 110
+  second  | 5          | 1          | 4             | false          | 90
+  third   | 6          | 1          | 5             | true           | 75
+  last    | 7          | 2          | 6             | true           | 59
+}
+
+// No wind takes a peg below this, where the opening bill would hide it.
+const lowest_peg = 370
+const highest_peg = 480
+
+// She has to dip for a peg that's no higher than this.
+const sagging_peg = 425
+
+// A pearl hangs no lower than this, which is out of reach from the shallows.
+const lowest_pearl = 210
+const pearl_drop = 100
+
+pub fn has_pearl(night: NightNumber) -> Bool { night > 1 and night % 2 == 1 }
+
+pub fn make_night(tour: TourNumber, night: NightNumber) -> Night {
+  leg = Leg.all[(night - 1) / 3]
+  var rng = random.stream(tour, night)
+  loop {
+    sketch = sketch_night(edit rng, leg, has_pearl(night))
+    if can_win(sketch) { return sketch }
+  }
+}
+
+fn sketch_night(edit rng: Rng, leg: Leg, with_pearl: Bool) -> Night {
+  wind = if leg.is_windy { rng.between(20, 36) } else { 0 }
+  pegs = hang_pegs(edit rng, leg, lowest_peg + wind)
+  pearl = if with_pearl { some(hang_pearl(edit rng, pegs, wind)) } else { none }
+  breath = rng.between(12, 18) * ticks_a_second
+  Night { yard: make_yard(edit rng, leg.things, leg.longest_quiet), pegs, breath, wind, pearl }
+}
+
+fn hang_pegs(edit rng: Rng, leg: Leg, lowest: Int) -> List<Peg> {
+  is_iron = deal(edit rng, leg.iron, leg.pegs)
+  sags = deal(edit rng, 2, leg.pegs)
+  List.filled_by(leg.pegs, i => Peg {
+    x: 300 + 600 * i / (leg.pegs - 1) + rng.between(-12, 12),
+    height: rng.between(lowest, if sags[i] { sagging_peg } else { highest_peg }),
+    is_stubborn: is_iron[i],
+  })
+}
+
+// Chooses `chosen` places out of `count`.
+fn deal(edit rng: Rng, chosen: Size, count: Size) -> List<Bool> {
+  var places = List.filled(chosen, true) + List.filled(count - chosen, false)
+  rng.shuffle(edit places)
+  places
+}
+
+// It hangs at one end of her walk, since a bill would hide it anywhere else.
+fn hang_pearl(edit rng: Rng, pegs: [Peg], wind: Int) -> Spot {
+  lowest = pegs.map(peg => peg.height).min() else panic("a line has pegs")
+  from_edge = rng.between(150, 200)
+  Spot {
+    x: if rng.below(2) == 0 { from_edge } else { yard_width - from_edge },
+    height: rng.between(lowest_pearl, lowest - wind - pearl_drop),
+  }
+}
+
+// A tour can end on any night, so it leaves out the backdrop that the next one opens with.
+pub fn backdrop(tour: TourNumber, night: NightNumber) -> Fairground {
+  count = Fairground.all.size
+  Fairground.all[(tour - (night - 1) % (count - 1)).floor_mod(count)]
+}
