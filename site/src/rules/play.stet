@@ -13,6 +13,10 @@ pub const reach = 146
 // How near her hand has to come to a peg, across and up.
 pub const brush_radius = 28
 
+// A night goes on with this many clatters, and this many breaths spent.
+pub type SleptThrough = Int where 0 <= it < clatters_to_wake
+pub type SpentBreaths = Int where 0 <= it < breaths_a_night
+
 pub type Grip = tight | loosened(Heading) | free
 pub type Outcome = won | woken | dawn
 
@@ -31,15 +35,20 @@ pub type Play {
   claim if @has_pearl { @night.pearl is not none }
   claim @air <= @night.breath
   claim @grips.size == @night.pegs.size
+  claim @clatters >= 0
   claim 0 <= @breaths_spent <= breaths_a_night
   claim if @breaths_spent == breaths_a_night { @sea.is_dry() }
 
-pub fn Play.new(night: Night) -> Play {
+// On a tour, a night can begin with clatters made and breaths spent.
+pub fn Play.new(night: Night, clatters: SleptThrough = 0, breaths_spent: SpentBreaths = 0) -> Play {
   claim result.sea.level == 0 and result.air == night.breath
-  claim result.clatters == 0 and result.breaths_spent == 0 and not result.has_pearl
+  claim result.clatters == clatters
+    and result.breaths_spent == breaths_spent
+    and not result.has_pearl
   claim every grip in result.grips { grip == :tight }
 
-  Play { night, air: night.breath, grips: List.filled(night.pegs.size, Grip.tight) }
+  grips = List.filled(night.pegs.size, Grip.tight)
+  Play { night, air: night.breath, breaths_spent, clatters, grips }
 }
 
 pub fn Play.pegs_freed(self) -> Size { @grips.count(grip => grip == :free) }
@@ -73,6 +82,11 @@ pub fn Play.outcome(self) -> Outcome? {
   if @is_skin_free() { return :won }
   if @breaths_spent == breaths_a_night { return :dawn }
   none
+}
+
+// Winning with the pearl makes him forget one.
+pub fn Play.clatters_remembered(self) -> Int {
+  if @outcome() == :won and @has_pearl and @clatters > 0 { @clatters - 1 } else { @clatters }
 }
 
 // How many breaths will have been spent once the yard is dry.

@@ -1,0 +1,47 @@
+// How far the player has got with her sisters, which the browser keeps.
+import json { Json }
+import ./made_night { NightNumber, TourNumber, make_night, nights_a_tour }
+import ./play { Play, SpentBreaths, SleptThrough }
+
+pub type Sisters = Int where 0 <= it <= nights_a_tour
+
+// This is always a night that's still to be won. The moment that a tour ends, it's the next one.
+pub data Tour {
+  number: TourNumber = 1,
+  night: NightNumber = 1,
+  clatters: SleptThrough = 0,
+  breaths_spent: SpentBreaths = 0,
+  // The most sisters freed in one tour, counting this one.
+  best: Sisters = 0,
+}
+
+pub Tour is Json
+
+// How many were freed before tonight.
+pub fn Tour.sisters(self) -> Sisters { @night - 1 }
+
+// How many have been freed once tonight has got as far as `play`.
+pub fn Tour.sisters_after(self, play: Play) -> Sisters {
+  @sisters() + if play.outcome() == :won { 1 } else { 0 }
+}
+
+// Where the player stands once tonight has got as far as `play`.
+pub fn Tour.after(self, play: Play) -> Tour {
+  outcome = play.outcome()
+    else return Tour { ..self, clatters: play.clatters, breaths_spent: play.breaths_spent }
+
+  best = max(@best, @sisters_after(play))
+  if outcome != :won or @night == nights_a_tour { return Tour { number: @number + 1, best } }
+  Tour { number: @number, night: @night + 1, clatters: play.clatters_remembered(), best }
+}
+
+// Playing only ever moves a tour forward in this order.
+pub fn Tour.is_ahead_of(self, other: Tour) -> Bool {
+  (@number, @night, @clatters, @breaths_spent)
+    > (other.number, other.night, other.clatters, other.breaths_spent)
+}
+
+// Saves a step from `before` to `after`, unless another tab has already gone on from there.
+pub fn Tour.record(edit self, before: Tour, after: Tour) {
+  if not @is_ahead_of(before) { self = Tour { ..after, best: max(@best, after.best) } }
+}
