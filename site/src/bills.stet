@@ -5,7 +5,7 @@ import ./rules/show { Bill, Show }
 import ./words { star_row, story }
 
 pub view PastedBill(bill: Bill, show: Show) {
-  tale = story(show.fairground)
+  tale = story(show.venue.backdrop())
 
   match bill {
     :title => <Notice
@@ -16,7 +16,7 @@ pub view PastedBill(bill: Bill, show: Show) {
       "He has pegged her skin out of reach. He doesn’t know what comes in when she holds her breath."
     </Notice>
     :opening => <Notice
-      kicker="Night {Int(show.fairground) + 1} · {tale.distance}"
+      kicker="Night {Int(show.venue.backdrop()) + 1} · {tale.distance}"
       heading={tale.name}
       prompt="Press and hold to flood the yard"
     >
@@ -60,7 +60,7 @@ view Result(outcome: Outcome, show: Show) {
       heading="It Knows Her"
       prompt="Press to go on"
     >
-      {story(show.fairground).afterward}
+      {story(show.venue.backdrop()).afterward}
     </Notice>
     :woken => <Notice kicker={score} heading="The Showman Wakes!" prompt="Press to try again">
       "A solid red shadow means a clatter. If you let go too soon, hold again before anything lands."

@@ -23,7 +23,7 @@ pub live progress = @saved.value
 live muting = storage.slot("muted", false)
 pub live is_muted = @muting.value
 
-pub var show = Show.title(@progress.frontier() else :horse_fair)
+pub var show = Show.title(:fair(@progress.frontier() else :horse_fair))
 var holders = Set<Holder>()
 
 pub fn put_on(take next: Show) { @show = next }
@@ -56,14 +56,14 @@ task notice_absence {
 }
 
 pub fn run(canvas: HTMLCanvasElement) {
-  var poster = Poster(canvas, @show.fairground, pixels_across())
+  var poster = Poster(canvas, @show, pixels_across())
   var last_frame = await Window.next_frame()
 
   // Starting half a tick ahead keeps a 60 Hz screen at one tick a frame, though its timing wobbles.
   var owed_ms = tick_ms / 2.0
   loop {
-    if not poster.is_fit_for(@show.fairground, pixels_across()) {
-      poster = Poster(canvas, @show.fairground, pixels_across())
+    if not poster.is_fit_for(@show, pixels_across()) {
+      poster = Poster(canvas, @show, pixels_across())
     }
 
     poster.print(@show)
@@ -89,7 +89,8 @@ fn tick() {
 }
 
 fn record_win() {
-  (fairground, stars) = (@show.fairground, stars_for(@show.play))
+  :fair(fairground) = @show.venue else return
+  stars = stars_for(@show.play)
   @saved.change(it => it.record(fairground, stars))
 }
 

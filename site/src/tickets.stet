@@ -34,7 +34,7 @@ pub view Tickets() {
       </button>
     </div>
     <div>
-      <button class="plain tool" on.click={stage.put_on(Show.rehearsal(stage.show.fairground))}>
+      <button class="plain tool" on.click={stage.put_on(Show.rehearsal(stage.show.bookmark()))}>
         <Icon name={icons.eye}/>"Show me how"
       </button>
       <button class="plain tool" on.click={stage.toggle_sound()}>
@@ -53,9 +53,9 @@ view Ticket(fairground: Fairground) {
     class="plain ticket"
     title={story(fairground).name}
     aria-label="Night {number}, {stars} of {most_stars} stars"
-    aria-current={fairground == stage.show.fairground and stage.show.act != :finale}
+    aria-current={stage.show.venue == :fair(fairground) and stage.show.act != :finale}
     disabled={not stage.progress.is_open(fairground)}
-    on.click={stage.put_on(Show.night(fairground))}
+    on.click={stage.put_on(Show.night(:fair(fairground)))}
   >
     <b>{number}</b>
     <span>{star_row(stars)}</span>

@@ -1,7 +1,7 @@
 // Puts the whole poster together, once for each frame.
 import browser
-import ../rules/fairground { Fairground }
 import ../rules/show { Show }
+import ../rules/venue { Venue }
 import ./clutter { print_clutter, print_kind, print_shadows }
 import ./finale { flood_y, print_last_cast }
 import ./flourishes { print_air_ring, print_flourishes }
@@ -19,7 +19,7 @@ import ./wear { print_stains, print_wear, trim }
 
 // Whatever stays still through a night is printed once, on plates that each frame copies.
 pub type Poster {
-  fairground: Fairground,
+  venue: Venue,
   pixels_across: Int,
   press: Press,
   dry_plate: Press,
@@ -27,13 +27,13 @@ pub type Poster {
   wear_plate: Press,
 }
 
-pub fn Poster.new(canvas: HTMLCanvasElement, fairground: Fairground, pixels_across: Int) -> Poster {
+pub fn Poster.new(canvas: HTMLCanvasElement, show: Show, pixels_across: Int) -> Poster {
   Poster {
-    fairground,
+    venue: show.venue,
     pixels_across,
     press: press_for(canvas, pixels_across),
-    dry_plate: plate(pixels_across, :dry, press => print_scenery(press, fairground)),
-    drowned_plate: plate(pixels_across, :drowned, press => print_scenery(press, fairground)),
+    dry_plate: plate(pixels_across, :dry, press => print_scenery(press, show)),
+    drowned_plate: plate(pixels_across, :drowned, press => print_scenery(press, show)),
     wear_plate: plate(pixels_across, :dry, press => {
       print_frame(press)
       print_wear(press)
@@ -47,19 +47,20 @@ fn plate(pixels_across: Int, inking: Inking, print: fn(Press)) -> Press {
   press
 }
 
-pub fn Poster.is_fit_for(self, fairground: Fairground, pixels_across: Int) -> Bool {
-  (@fairground, @pixels_across) == (fairground, pixels_across)
+pub fn Poster.is_fit_for(self, show: Show, pixels_across: Int) -> Bool {
+  (@venue, @pixels_across) == (show.venue, pixels_across)
     and not [@press, @dry_plate, @drowned_plate, @wear_plate].any(press => press.is_wiped())
 }
 
-fn print_scenery(press: Press, fairground: Fairground) {
+fn print_scenery(press: Press, show: Show) {
+  backdrop = show.venue.backdrop()
   print_sheet(press)
   print_stains(press)
   press.inside(picture_box(), () => {
     print_sky(press)
-    print_skyline(press, fairground)
+    print_skyline(press, backdrop)
     print_poles(press)
-    print_ground(press, fairground.night().yard, is_boarded: fairground == :pier)
+    print_ground(press, show.play.night.yard, is_boarded: backdrop == :pier)
   })
 }
 

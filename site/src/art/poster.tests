@@ -1,6 +1,7 @@
 // These read the canvas on all six nights, and compare it with where the rules have everything.
 import test_tabs { BrowserTab, css, role, wait }
 import ../helpers { ink_at, open_game }
+import ../rules/fairground { Fairground }
 import ../rules/play { Play }
 import ../rules/yard { Kind, Mark, Shadow, Spot }
 import ./press { Ink, y_of }
@@ -225,7 +226,7 @@ fn Watch.has_ink_on(self, ink: Ink, skin: Seal, index: Int) -> Bool {
 }
 
 fn Watch.rehearse(edit self, fairground: Fairground, frames: Int) -> Show {
-  var show = Show.rehearsal(fairground)
+  var show = Show.rehearsal(:fair(fairground))
   @tab.click("Show me how")
   wait(100ms * frames)
   for _ in 0..6 * frames { _ = show.tick() }
@@ -256,7 +257,7 @@ test "the seal lies in front of whatever has landed, and the bill is clear of it
 
   // She stops at the right end, in mid-yard and at the left end.
   (frames, stop) = each((91, 1042), (128, 598), (165, 154))
-  var watch = Watch(:horse_fair), show = Show.night(:horse_fair)
+  var watch = Watch(:horse_fair), show = Show.night(:fair(:horse_fair))
   watch.tab.key_down("space")
   wait(100ms * frames)
   watch.tab.key_up("space")

@@ -4,7 +4,7 @@ import ../rules/understudy { Understudy }
 
 // Holding from the start of the first night frees its pegs at ticks 326, 436 and 546.
 fn skin_after(ticks: Int) -> Seal {
-  var show = Show.night(:horse_fair)
+  var show = Show.night(:fair(:horse_fair))
   show.press()
   for _ in 0..ticks { _ = show.tick() }
   skin_in(show)
@@ -29,7 +29,7 @@ fn pegged_ribs(show: Show) -> List<Rib> {
 }
 
 test "on every night, the skin swims just where its pegs are out, and wakes to face her at the last" {
-  var show = Show.rehearsal(each(Fairground.all)), second_ago = copy show.play.grips
+  var show = Show.rehearsal(:fair(each(Fairground.all))), second_ago = copy show.play.grips
   while show.bill() is none {
     for _ in 0..60 { _ = show.tick() }
     for i, rib in pegged_ribs(show) {
@@ -50,7 +50,7 @@ test "on every night, the skin swims just where its pegs are out, and wakes to f
 fn length(skin: Seal) -> F64 { (skin.ribs[rib_count - 1].x - skin.ribs[0].x).abs() }
 
 test "the skin has a body behind its head when the night is won in the middle of the yard" {
-  var show = Show.night(:horse_fair)
+  var show = Show.night(:fair(:horse_fair))
   show.press()
   for _ in 0..768 { _ = show.tick() }
   show.release()
@@ -60,7 +60,7 @@ test "the skin has a body behind its head when the night is won in the middle of
 }
 
 test "wherever she wins, she turns to face the seal, and until then she faces the way she walks" {
-  var show = Show.night(:horse_fair)
+  var show = Show.night(:fair(:horse_fair))
   for _ in 0..each(0..lap) { _ = show.tick() }
   show.press()
   while show.bill() is none {
@@ -87,7 +87,7 @@ test "wherever she ends a night, the free skin comes down beside her, whole, and
   fairground: Fairground,
   lingering: Ticks,
 ) {
-  var show = Show.night(fairground), player = Understudy()
+  var show = Show.night(:fair(fairground)), player = Understudy()
   while not show.play.is_skin_free() {
     if player.presses(show.play) { show.press() } else { show.release() }
     _ = show.tick()

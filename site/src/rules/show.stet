@@ -1,9 +1,9 @@
 // The whole game, as a value: which night is on, and what the one button does just now.
 import ./cue { Cue, cues_between, is_clatter }
-import ./fairground { Fairground }
 import ./play { Outcome, Play }
 import ./sea { ticks_a_second }
 import ./understudy { Understudy }
+import ./venue { Venue }
 
 // The button does nothing for this many seconds after a night ends, so that someone who's still
 // tapping sees how it ended.
@@ -24,7 +24,7 @@ pub type Bill = title | opening | paused | result(Outcome) | rehearsed | last_br
 
 pub type Show {
   pub readonly act: Act,
-  pub readonly fairground: Fairground,
+  pub readonly venue: Venue,
   pub readonly play: Play,
   is_pressed: Bool = false,
   understudy: Understudy = Understudy(),
@@ -35,8 +35,8 @@ pub type Show {
   // Each cue of the night so far, with the age at which it came.
   history: List<(Cue, Int)> = [],
 }
-  // The ground is printed from the fairground, and everything else from the play.
-  claim identical(@play.night, @fairground.night())
+  // The bills and the backdrop go by the venue, and everything else by the play.
+  claim identical(@play.night, @venue.night())
   // The pegs, the skin and the bill are drawn from the history, so it has to agree with the play.
   // The title's tableau has none.
   claim @act == :title or cues_in(@history).has(:skin_freed) == @play.is_skin_free()
@@ -50,38 +50,48 @@ pub type Show {
     not @is_pressed
       and @play.sea.level == 0
       and @play.air == @play.night.breath
-      and @play.clatters == 0
-      and @play.breaths_spent == 0
+      and @play.clatters == @venue.start().clatters
+      and @play.breaths_spent == @venue.start().breaths_spent
   }
 
 spec fn cues_in(history: [(Cue, Int)]) -> [Cue] { history.map(entry => entry.0) }
 
-pub fn Show.night(fairground: Fairground) -> Show {
-  claim result.act == :waiting and result.fairground == fairground
-  claim identical(result.play, Play(fairground.night()))
+pub fn Show.night(venue: Venue) -> Show {
+  claim result.act == :waiting and result.venue == venue
+  claim identical(result.play, venue.start())
 
-  Show { act: :waiting, fairground, play: Play(fairground.night()) }
+  Show { act: :waiting, venue, play: venue.start() }
 }
 
-// The understudy plays the night while the player watches.
-pub fn Show.rehearsal(fairground: Fairground) -> Show {
-  claim result.act == :rehearsal and result.fairground == fairground
+// The understudy plays the night from a clean slate, while the player watches.
+pub fn Show.rehearsal(venue: Venue) -> Show {
+  claim result.act == :rehearsal and result.venue == venue
+  claim identical(result.play, Play(venue.night()))
 
-  Show { ..Show.night(fairground), act: :rehearsal }
+  Show { act: :rehearsal, venue, play: Play(venue.night()) }
 }
 
 // The start of the last flood.
 pub fn Show.ending() -> Show {
   claim result.act == :finale and result.bill() == :last_breath
 
-  Show { ..Show.night(:pier), act: :finale }
+  Show { ..Show.night(:fair(:pier)), act: :finale }
 }
 
 // The title is a tableau of the coming night, stopped with the sea most of the way in.
-pub fn Show.title(fairground: Fairground) -> Show {
-  var play = Play(fairground.night())
+pub fn Show.title(venue: Venue) -> Show {
+  var play = Play(venue.night())
   for tick in 0..380 { play.tick(tick >= 230) }
-  Show { act: :title, fairground, play }
+  Show { act: :title, venue, play }
+}
+
+// Where the player would come back to, if they left now. Only their own play moves it.
+pub fn Show.bookmark(self) -> Venue {
+  if @act is :playing | :paused and @venue is :tour(tour) {
+    :tour(tour.after(@play))
+  } else {
+    @venue
+  }
 }
 
 fn seconds(ticks: Int) -> F64 { F64(ticks) / F64(ticks_a_second) }
@@ -143,35 +153,42 @@ pub fn Show.press(edit self) {
   }
 
   // The title leads to its night, and no press cuts short a night's last moments or the last flood.
-  claim if was.act == :title { identical(self, Show.night(was.fairground)) }
+  claim if was.act == :title { identical(self, Show.night(was.venue)) }
   claim if was.act is :playing | :finale and was.bill() is none | some(:last_breath) {
     identical(self, Show { ..was, is_pressed: true })
   }
 
   // A win leads to the next night, or from the pier to the ending. A loss leads to another try.
-  claim if was.bill() == :result(:won) {
-    if was.fairground == :pier {
+  claim if was.venue is :fair(won) and was.bill() == :result(:won) {
+    if won == :pier {
       identical(self, Show.ending())
     } else {
-      Int(@fairground) == Int(was.fairground) + 1 and identical(self, Show.night(@fairground))
+      @venue is :fair(next) and Int(next) == Int(won) + 1 and identical(self, Show.night(@venue))
     }
   }
 
-  claim if was.bill() is some(:result(:woken | :dawn)) {
-    identical(self, Show.night(was.fairground))
+  claim if was.venue is :fair(_) and was.bill() is some(:result(:woken | :dawn)) {
+    identical(self, Show.night(was.venue))
   }
 
-  // The player can't take over the understudy's night, or get any further without a win.
-  claim if was.act == :rehearsal { identical(self, Show.night(was.fairground)) }
-  claim if was.act != :finale and (@fairground != was.fairground or @act == :finale) {
+  // On a tour there's no second try.
+  claim if was.venue is :tour(tour) and was.bill() is some(:result(_)) {
+    identical(self, Show.night(:tour(tour.after(was.play))))
+  }
+
+  // The player can't take over the understudy's night, or get past a fair without a win.
+  claim if was.act == :rehearsal { identical(self, Show.night(was.venue)) }
+  claim if was.venue is :fair(_)
+      and was.act != :finale
+      and (@venue != was.venue or @act == :finale) {
     was.act == :playing and was.play.outcome() == :won
   }
 
   match @bill() {
-    none if @act == :rehearsal => self = Show.night(@fairground)
-    some(:title | :rehearsed | :result(:woken | :dawn)) => self = Show.night(@fairground)
+    none if @act == :rehearsal => self = Show.night(@venue)
+    some(:title | :rehearsed | :result(:woken | :dawn)) => self = Show.night(@bookmark())
     some(:result(:won)) => self = @sequel()
-    some(:farewell) => self = Show.title(:horse_fair)
+    some(:farewell) => self = Show.title(:fair(:horse_fair))
     some(:opening) => {
       @act = :playing
       @is_pressed = true
@@ -184,7 +201,11 @@ pub fn Show.press(edit self) {
   }
 }
 
-fn Show.sequel(self) -> Show { @fairground.next().map(Show.night) else Show.ending() }
+fn Show.sequel(self) -> Show {
+  :fair(won) = @venue else return Show.night(@bookmark())
+  next = won.next() else return Show.ending()
+  Show.night(:fair(next))
+}
 
 pub fn Show.release(edit self) {
   claim identical(self, Show { ..old self, act: @act, is_pressed: false })
@@ -207,7 +228,7 @@ pub fn Show.interrupt(edit self) {
 pub fn Show.tick(edit self) -> List<Cue> {
   spec is_held_past_a_tap = old (@act == :paused and @is_pressed and @tap_ticks + 1 >= longest_tap)
   claim @act == if is_held_past_a_tap { Act.playing } else { old @act }
-  claim @fairground == old @fairground
+  claim @venue == old @venue
   claim @is_pressed == old @is_pressed or @act == :rehearsal
 
   // A night moves on by just one `Play.tick`, so all that's claimed there holds of the game.

@@ -1,3 +1,5 @@
+import ./fairground { Fairground }
+import ./tour { Tour }
 import ./yard { Shadow, Spot }
 
 fn Show.wait(edit self, ticks: Int) -> List<Cue> {
@@ -10,7 +12,7 @@ fn on_straw(x: Int) -> Shadow { Shadow { spot: Spot { x, height: 12 }, mark: :pl
 fn on_cobbles(x: Int) -> Shadow { Shadow { spot: Spot { x, height: 0 }, mark: :solid } }
 
 test "each peg is cued as it's freed, and the skin with the last" {
-  var show = Show.night(:horse_fair)
+  var show = Show.night(:fair(:horse_fair))
   show.press()
   expect show.wait(545) == [:freed(0), :freed(1)]
   expect show.wait(61) == [:freed(2), :skin_freed]
@@ -19,7 +21,7 @@ test "each peg is cued as it's freed, and the skin with the last" {
 }
 
 test "each landing is cued once, the highest first" {
-  var show = Show.night(:horse_fair)
+  var show = Show.night(:fair(:horse_fair))
   show.press()
   expect show.wait(300) == []
   show.release()
@@ -32,7 +34,7 @@ test "each landing is cued once, the highest first" {
 }
 
 test "a press just after the night ends doesn't skip its bill" {
-  var show = Show.night(:horse_fair)
+  var show = Show.night(:fair(:horse_fair))
   while show.play.outcome() is none {
     if show.play.sea.is_dry() { show.press() }
     if show.play.sea.is_stirred() { show.release() }
@@ -59,10 +61,10 @@ fn Show.win(edit self) {
 }
 
 test "the one button goes through all six nights and the ending, and back to the title" {
-  var show = Show.title(:horse_fair)
+  var show = Show.title(:fair(:horse_fair))
   show.press()
   for fairground in Fairground.all {
-    expect (show.fairground, show.bill()) == (fairground, :opening)
+    expect (show.venue, show.bill()) == (:fair(fairground), :opening)
     show.win()
   }
 
@@ -76,7 +78,34 @@ test "the one button goes through all six nights and the ending, and back to the
   }
 
   show.press()
-  expect (show.fairground, show.bill()) == (:horse_fair, :title)
+  expect (show.venue, show.bill()) == (:fair(:horse_fair), :title)
+}
+
+test "the one button goes through the twelve nights of a tour, and on to the next tour" {
+  var show = Show.title(:tour(Tour { clatters: 2 }))
+  show.press()
+  for night in 1..=12 {
+    // The pearls of nights 3 and 5 each take one away.
+    clatters = if night <= 3 { 2 } else if night <= 5 { 1 } else { 0 }
+    expect (show.venue, show.bill()) == (:tour(Tour { night, clatters, best: night - 1 }), :opening)
+    expect show.play.clatters == clatters
+    show.win()
+  }
+
+  expect (show.venue, show.bill()) == (:tour(Tour { number: 2, best: 12 }), :opening)
+}
+
+test "the understudy starts a tour's night from a clean slate, and changes nothing by winning it" {
+  venue = Venue.tour(Tour { night: each(3, 12), clatters: 1, breaths_spent: 1, best: 11 })
+  var show = Show.rehearsal(venue)
+  while show.bill() is none {
+    _ = show.tick()
+    expect show.play.clatters == 0 and show.bookmark() == venue
+  }
+
+  expect (show.bill(), show.play.outcome(), show.play.breaths_spent) == (:rehearsed, :won, 1)
+  show.press()
+  expect show == Show.night(venue) and (show.play.clatters, show.play.breath_number()) == (1, 2)
 }
 
 type Ticks = Int where 0 <= it <= 400
@@ -86,9 +115,10 @@ type Moves = List<Move> where it.size <= 12
 // The claims say nothing of a call that panics, or of a bill that never goes up.
 test "whatever the player has done, letting go brings a bill or a fresh breath" (
   fairground: Fairground,
+  tour: Tour,
   moves: Moves,
 ) {
-  var show = Show.night(fairground)
+  var show = Show.night(each(Venue.fair(fairground), Venue.tour(tour)))
   for move in moves {
     match move {
       :press => show.press()
@@ -116,7 +146,7 @@ test "whatever the player has done, letting go brings a bill or a fresh breath" 
 
 // She lets go a tenth of a second before the first night's quiet moment ends.
 test "a quiet landing stays quiet when the player is called away and taps to go on" {
-  var show = Show.night(:horse_fair)
+  var show = Show.night(:fair(:horse_fair))
   show.press()
   _ = show.wait(950)
   show.release()
@@ -141,7 +171,7 @@ test "wherever a breath is interrupted, a tap lands everything on the shadows th
   away: Ticks,
   tap: Tap,
 ) {
-  var show = Show.night(fairground)
+  var show = Show.night(:fair(fairground))
   show.press()
   _ = show.wait(30 + 2 * held)
   if sunk > 0 { show.release() }

@@ -1,10 +1,11 @@
-// The understudy plays a night with the same one button. The build has her play them all, and her
-// wins are the proof that each can be won.
+// The understudy plays a night with the same one button. The build has her play the six fairs, and
+// her wins are the proof that each can be won. She plays each night of a tour as it's made up.
 import ./fairground { Fairground }
 import ./night { Night, lap, pacing }
 import ./play { Play, brush_radius }
 import ./sea { crest, rise_speed, ticks_a_second }
 import ./show { Show }
+import ./venue { Venue }
 
 // She changes her mind six times a second at most, so a person could make the same presses.
 const beat = 10
@@ -67,9 +68,9 @@ fn part_for(night: Night) -> List<Bool> {
 }
 
 // How a night ends for a player who copies her, by the same calls that the page makes.
-fn copied(fairground: Fairground) -> Play {
-  var show = Show.night(fairground), was_down = false
-  for is_down in part_for(fairground.night()) {
+fn copied(venue: Venue) -> Play {
+  var show = Show.night(venue), was_down = false
+  for is_down in part_for(venue.night()) {
     if is_down and not was_down { show.press() }
     if was_down and not is_down { show.release() }
     was_down = is_down
@@ -80,8 +81,8 @@ fn copied(fairground: Fairground) -> Play {
 }
 
 // How a night ends for a player who asks to be shown.
-fn rehearsed(fairground: Fairground) -> Play {
-  var show = Show.rehearsal(fairground)
+fn rehearsed(venue: Venue) -> Play {
+  var show = Show.rehearsal(venue)
   for _ in 0..patience {
     if show.play.outcome() is not none { break }
     _ = show.tick()
@@ -127,7 +128,7 @@ pub fn can_win(night: Night) -> Bool {
 }
 
 const wins_every_night: Bool = Fairground.all.all(fairground => {
-  is_flawless(copied(fairground)) and is_flawless(rehearsed(fairground))
+  is_flawless(copied(:fair(fairground))) and is_flawless(rehearsed(:fair(fairground)))
 })
 
 const has_air_to_spare: Bool = Fairground.all.all(fairground => {
