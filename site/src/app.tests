@@ -1,5 +1,5 @@
 import test_tabs { BrowserTab, TestColor, becomes_true, css, wait }
-import ./helpers { ink_at, open_game }
+import ./helpers { breathe, clatters, hold, ink_at, open_game, pegs, text_of }
 import ./rules/fairground { Fairground }
 import ./rules/play { Play }
 import ./rules/understudy { Understudy }
@@ -12,22 +12,7 @@ fn open_night() -> BrowserTab {
   tab
 }
 
-fn hold(tab: BrowserTab, time: Duration) {
-  tab.key_down("space")
-  wait(time)
-  tab.key_up("space")
-}
-
-// Holds, and then waits for the sea to drain and for any bill to go up.
-fn breathe(tab: BrowserTab, time: Duration) {
-  hold(tab, time)
-  wait(3600ms)
-}
-
-fn text_of(tab: BrowserTab, selector: Str) -> Text { tab.texts(css(selector)).join(" / ") }
 fn air(tab: BrowserTab) -> Text? { tab.attribute(css(".air"), "aria-valuenow") }
-fn pegs(tab: BrowserTab) -> Int { tab.count(css("[aria-label^=Pegs] .filled")) }
-fn clatters(tab: BrowserTab) -> Int { tab.count(css("[aria-label^=Clatters] .filled")) }
 
 fn is_drowned(tab: BrowserTab, y: F64) -> Bool {
   color = ink_at(tab, 45.0, y)

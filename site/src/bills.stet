@@ -1,12 +1,12 @@
 // The notices that are pasted across the poster between breaths.
+import ./rules/made_night { nights_a_tour }
 import ./rules/play { Outcome }
 import ./rules/progress { stars_for }
 import ./rules/show { Bill, Show }
-import ./words { star_row, story }
+import ./rules/venue { Venue }
+import ./words { sister, star_row, story, tour_lesson }
 
 pub view PastedBill(bill: Bill, show: Show) {
-  tale = story(show.venue.backdrop())
-
   match bill {
     :title => <Notice
       kicker="Six nights only"
@@ -15,13 +15,7 @@ pub view PastedBill(bill: Bill, show: Show) {
     >
       "He has pegged her skin out of reach. He doesn’t know what comes in when she holds her breath."
     </Notice>
-    :opening => <Notice
-      kicker="Night {Int(show.venue.backdrop()) + 1} · {tale.distance}"
-      heading={tale.name}
-      prompt="Press and hold to flood the yard"
-    >
-      {tale.lesson}
-    </Notice>
+    :opening => <Opening venue={show.venue}/>
     :paused => <Notice
       kicker="Paused"
       heading="Interval"
@@ -47,6 +41,26 @@ pub view PastedBill(bill: Bill, show: Show) {
       "And the sea stays. He will wake somewhere off Norway, with nothing to show."
     </Notice>
     :result(outcome) => <Result outcome={outcome} show={show}/>
+  }
+}
+
+view Opening(venue: Venue) {
+  prompt = "Press and hold to flood the yard"
+
+  match venue {
+    :fair(fairground) => {
+      tale = story(fairground)
+      <Notice kicker="Night {Int(fairground) + 1} · {tale.distance}" heading={tale.name} prompt={prompt}>
+        {tale.lesson}
+      </Notice>
+    }
+    :tour(tour) => <Notice
+      kicker="Tour {tour.number.with_commas()} · Night {tour.night} of {nights_a_tour}"
+      heading="Her Sister {sister(tour.night)}"
+      prompt={prompt}
+    >
+      {tour_lesson(tour.night)}
+    </Notice>
   }
 }
 

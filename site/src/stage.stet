@@ -7,6 +7,7 @@ import ./band
 import ./rules/progress { Progress, stars_for }
 import ./rules/sea { ticks_a_second }
 import ./rules/show { Show }
+import ./rules/tour { Tour }
 import ./synth
 
 const tick_ms = 1000.0 / F64(ticks_a_second)
@@ -20,10 +21,13 @@ pub type Holder = space_bar | pointer(Int)
 live saved = storage.slot("progress", Progress())
 pub live progress = @saved.value
 
+live saved_tour = storage.slot("tour", Tour {})
+pub live tour = @saved_tour.value
+
 live muting = storage.slot("muted", false)
 pub live is_muted = @muting.value
 
-pub var show = Show.title(:fair(@progress.frontier() else :horse_fair))
+pub var show = Show.title(@progress.coming_night(@tour))
 var holders = Set<Holder>()
 
 pub fn put_on(take next: Show) { @show = next }
@@ -33,6 +37,7 @@ pub fn toggle_sound() { @muting.set(not @is_muted) }
 pub fn press(holder: Holder) {
   synth.switch_on()
   @holders.add(holder)
+  @show.catch_up(@progress, @tour)
   @show.press()
 }
 
@@ -62,6 +67,7 @@ pub fn run(canvas: HTMLCanvasElement) {
   // Starting half a tick ahead keeps a 60 Hz screen at one tick a frame, though its timing wobbles.
   var owed_ms = tick_ms / 2.0
   loop {
+    @show.catch_up(@progress, @tour)
     if not poster.is_fit_for(@show, pixels_across()) {
       poster = Poster(canvas, @show, pixels_across())
     }
@@ -85,6 +91,7 @@ fn tick() {
     if cue == :ended(:won) and @show.act == :playing { record_win() }
   }
 
+  record_tour(before)
   band.play_music_box(before, @show)
 }
 
@@ -92,6 +99,13 @@ fn record_win() {
   :fair(fairground) = @show.venue else return
   stars = stars_for(@show.play)
   @saved.change(it => it.record(fairground, stars))
+}
+
+fn record_tour(before: Show) {
+  (:tour(from), :tour(to)) = (before.bookmark(), @show.bookmark()) else return
+  if to == from { return }
+  is_recorded = @saved_tour.change(it => it.record(from, to))
+  if not is_recorded { @show = Show.night(:tour(@tour)) }
 }
 
 // Enough pixels for the largest poster that fits the window. It goes up in steps, so that resizing

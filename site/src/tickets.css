@@ -20,7 +20,7 @@ button {
     radial-gradient(circle at right, transparent 4px, var(--stock) 4.5px) right / 51% no-repeat;
 }
 
-.ticket span { color: #84181b; }
+.ticket span, .ticket small { font-size: 1em; color: #84181b; }
 .ticket[aria-current="true"] { --stock: var(--gold); }
 .ticket:enabled:hover { rotate: -3deg; }
 .ticket:disabled { opacity: 0.3; cursor: default; }

@@ -1,5 +1,5 @@
-// The row under the poster, with a ticket for each night and one for the ending. The game can be
-// played without it.
+// The row under the poster, with a ticket for each night, one for the ending and one for her
+// sisters. The game can be played without it.
 import icons { Icon }
 import ./rules/fairground { Fairground }
 import ./rules/progress { most_stars }
@@ -31,6 +31,15 @@ pub view Tickets() {
         on.click={stage.put_on(Show.ending())}
       >
         "The End"
+      </button>
+      <button
+        class="plain ticket sisters"
+        aria-current={stage.show.venue is :tour(_)}
+        disabled={not stage.progress.is_ending_open()}
+        on.click={stage.put_on(Show.night(:tour(stage.tour)))}
+      >
+        "Her Sisters "
+        <small>"Best {stage.tour.best}"</small>
       </button>
     </div>
     <div>

@@ -2,6 +2,8 @@
 import json { Json }
 import ./fairground { Fairground }
 import ./play { Play }
+import ./tour { Tour }
+import ./venue { Venue }
 
 pub const most_stars = 3
 
@@ -52,4 +54,12 @@ pub fn Progress.is_ending_open(self) -> Bool {
   claim result == every fairground: Fairground { @stars(fairground) > 0 }
 
   @frontier() is none
+}
+
+// Where the title leads.
+pub fn Progress.coming_night(self, tour: Tour) -> Venue {
+  claim (result == :tour(tour)) == @is_ending_open()
+
+  fairground = @frontier() else return :tour(tour)
+  :fair(fairground)
 }

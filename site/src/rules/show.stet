@@ -1,7 +1,9 @@
 // The whole game, as a value: which night is on, and what the one button does just now.
 import ./cue { Cue, cues_between, is_clatter }
 import ./play { Outcome, Play }
+import ./progress { Progress }
 import ./sea { ticks_a_second }
+import ./tour { Tour }
 import ./understudy { Understudy }
 import ./venue { Venue }
 
@@ -91,6 +93,17 @@ pub fn Show.bookmark(self) -> Venue {
     :tour(tour.after(@play))
   } else {
     @venue
+  }
+}
+
+// Follows what's saved, which another tab can change. The title shows the coming night, and a tour
+// that has gone on elsewhere is taken up from there.
+pub fn Show.catch_up(edit self, progress: Progress, saved: Tour) {
+  if @act == :title {
+    coming = progress.coming_night(saved)
+    if @venue != coming { self = Show.title(coming) }
+  } else if @bookmark() is :tour(tour) and saved.is_ahead_of(tour) {
+    self = Show.night(:tour(saved))
   }
 }
 

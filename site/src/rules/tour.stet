@@ -41,7 +41,9 @@ pub fn Tour.is_ahead_of(self, other: Tour) -> Bool {
     > (other.number, other.night, other.clatters, other.breaths_spent)
 }
 
-// Saves a step from `before` to `after`, unless another tab has already gone on from there.
-pub fn Tour.record(edit self, before: Tour, after: Tour) {
-  if not @is_ahead_of(before) { self = Tour { ..after, best: max(@best, after.best) } }
+// Saves a step from `before` to `after`, or returns false if another tab has gone on from there.
+pub fn Tour.record(edit self, before: Tour, after: Tour) -> Bool {
+  if @is_ahead_of(before) { return false }
+  self = Tour { ..after, best: max(@best, after.best) }
+  true
 }

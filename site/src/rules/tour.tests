@@ -54,8 +54,8 @@ test "the twelfth win ends a tour, and so does dawn, which doesn't lower the bes
 test "a tab that's behind can't save over a clatter, and one that's ahead makes up a failed save" {
   (behind, ahead) = (Tour {}, Tour { night: 3, best: 2 })
   var saved = Tour { clatters: 1 }
-  saved.record(behind, behind.breathe(400))
+  expect not saved.record(behind, behind.breathe(400))
   expect saved == Tour { clatters: 1 }
-  saved.record(ahead, ahead.breathe(400))
+  expect saved.record(ahead, ahead.breathe(400))
   expect saved == Tour { night: 4, best: 3 }
 }

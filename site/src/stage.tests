@@ -1,0 +1,130 @@
+// These play Her Sisters on the page. The six nights are in app.tests.
+import json
+import test_tabs { BrowserTab, becomes_true, css, wait }
+import ./helpers { Player, clatters, hold, open_game, open_tour, pegs, six_wins, text_of }
+
+with test_tabs
+
+fn come_back(tab: BrowserTab) {
+  tab.reload()
+  wait(1s / 6)
+  tab.press("space")
+}
+
+test "Her Sisters opens with the sixth star, and the title then leads there" {
+  tab = open_game()
+  tab.store(:local, "progress", six_wins.replace(`,"pier":1`, ""))
+  come_back(tab)
+  expect tab.is_disabled(css(".sisters")) and text_of(tab, "h2") == "The End of the Pier"
+
+  tab.store(:local, "progress", six_wins)
+  come_back(tab)
+  expect not tab.is_disabled(css(".sisters"))
+  expect text_of(tab, "[aria-current=true]") == "Her Sisters Best 0"
+  expect text_of(tab, ".breath, .kicker, h2")
+    == "Breath 1 of 3 / Tour 1 · Night 1 of 12 / Her Sister Aud"
+  expect (tab.count(css("[aria-label^=Pegs] .pip")), pegs(tab), clatters(tab)) == (4, 0, 0)
+}
+
+test "the title that follows the ending leads to the saved tour" {
+  set_time_limit(120s)
+  tab = open_tour(Tour { number: 7, night: 5, best: 9 })
+  tab.click("The End")
+  hold(tab, 5500ms)
+  wait(6s)
+  tab.press("space")
+  expect text_of(tab, "h2") == "The Living Seal-Woman!"
+  tab.press("space")
+  expect text_of(tab, ".kicker, h2, .sisters")
+    == "Tour 7 · Night 5 of 12 / Her Sister Frida / Her Sisters Best 9"
+}
+
+const third_night = Tour { night: 3, best: 2 }
+
+fn standing(tab: BrowserTab) -> (Text, Int) { (text_of(tab, ".breath, .kicker"), clatters(tab)) }
+
+test "leaving a night puts its pegs back, and keeps its clatters and its finished breaths" {
+  set_time_limit(5m)
+  tab = open_tour(third_night)
+  var player = Player(tab, third_night)
+  player.brush_until(play => play.has_pearl and play.pegs_freed() > 0)
+  player.land(1)
+  expect pegs(tab) == 1
+
+  kept = ("Breath 2 of 3 / Tour 1 · Night 3 of 12", 1)
+  tab.key_down("space")
+  wait(2s)
+  tab.reload()
+  tab.key_up("space")
+  tab.press("space")
+  expect standing(tab) == kept and pegs(tab) == 0
+
+  hold(tab, 2s)
+  tab.click("Night 1, 3 of 3 stars")
+  expect clatters(tab) == 0
+  tab.click(css(".sisters"))
+  expect standing(tab) == kept
+
+  hold(tab, 2s)
+  tab.click("Show me how")
+  expect becomes_true(40s, () => tab.is_visible("It Can Be Done"))
+  expect (text_of(tab, ".breath"), pegs(tab), clatters(tab)) == ("Breath 1 of 3", 4, 0)
+  tab.press("space")
+  expect standing(tab) == kept and pegs(tab) == 0
+
+  // The win and its pearl are saved before the press that goes on.
+  player = Player(tab, Tour { ..third_night, clatters: 1, breaths_spent: 1 })
+  player.finish()
+  come_back(tab)
+  expect standing(tab) == ("Breath 1 of 3 / Tour 1 · Night 4 of 12", 0)
+  expect text_of(tab, ".sisters") == "Her Sisters Best 3"
+  expect tab.stored(:local, "progress") == six_wins
+}
+
+test "a ticket or the understudy can't undo a clatter, even if the browser couldn't save it" {
+  set_time_limit(120s)
+  tab = open_tour(Tour {})
+  tab.set_storage_full(true)
+  var player = Player(tab, Tour {})
+  player.land(1)
+  kept = ("Breath 2 of 3 / Tour 1 · Night 1 of 12", 1)
+  tab.press_in("Show me how", "space")
+  tab.press("space")
+  expect standing(tab) == kept
+  tab.press_in("The End", "space")
+  tab.press_in(css(".sisters"), "space")
+  expect standing(tab) == kept
+}
+
+test "two tabs that play at once share one tour, and the first to land is the one that counts" {
+  set_time_limit(120s)
+  other = open_tour(Tour {})
+  tab = open_tour(Tour {})
+  other.key_down("space")
+  var player = Player(tab, Tour {})
+  player.land(1)
+  other.key_up("space")
+  wait(3s)
+  expect standing(other) == ("Breath 2 of 3 / Tour 1 · Night 1 of 12", 1)
+  expect standing(tab) == ("Breath 2 of 3", 1)
+}
+
+test "a tab that hasn't heard of another's clatters doesn't save over them" {
+  set_time_limit(120s)
+  tab = open_tour(Tour {})
+  tab.store(:local, "tour", json.encode(Tour { clatters: 2 }), is_heard: false)
+  var player = Player(tab, Tour {})
+  player.finish()
+  for _ in 0..2 {
+    expect standing(tab) == ("Breath 1 of 3 / Tour 1 · Night 1 of 12", 2)
+    come_back(tab)
+  }
+}
+
+test "a saved tour that makes no sense starts afresh, and leaves the stars alone" {
+  tab = open_tour(third_night)
+  tab.store(:local, "tour", each(`{"night":13}`, `{"clatters":3}`, `{"number":0}`))
+  come_back(tab)
+  expect standing(tab) == ("Breath 1 of 3 / Tour 1 · Night 1 of 12", 0)
+  expect tab.stored(:local, "progress") == six_wins
+}
