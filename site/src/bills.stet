@@ -1,10 +1,12 @@
 // The notices that are pasted across the poster between breaths.
+import ./rules/fairground { Fairground }
 import ./rules/made_night { nights_a_tour }
-import ./rules/play { Outcome }
+import ./rules/play { Outcome, Play }
 import ./rules/progress { stars_for }
 import ./rules/show { Bill, Show }
+import ./rules/tour { Tour }
 import ./rules/venue { Venue }
-import ./words { sister, star_row, story, tour_lesson }
+import ./words { memory, sister, star_row, story, tour_lesson }
 
 pub view PastedBill(bill: Bill, show: Show) {
   match bill {
@@ -28,7 +30,11 @@ pub view PastedBill(bill: Bill, show: Show) {
       heading="It Can Be Done"
       prompt="Press to take your turn"
     >
-      "There’s a star for freeing the skin, one for silence, and one for doing it in a single breath."
+      if show.venue is :fair(_) {
+        "There’s a star for freeing the skin, one for silence, and one for doing it in a single breath."
+      } else {
+        "She had a clean slate, and has pegged the skin back. Only you can free a sister."
+      }
     </Notice>
     :last_breath => <Notice
       kicker="No miles from the sea"
@@ -40,7 +46,10 @@ pub view PastedBill(bill: Bill, show: Show) {
     :farewell => <Notice kicker="The end" heading="She Breathes Out" prompt="Press to begin again">
       "And the sea stays. He will wake somewhere off Norway, with nothing to show."
     </Notice>
-    :result(outcome) => <Result outcome={outcome} show={show}/>
+    :result(outcome) => match show.venue {
+      :fair(fairground) => <Result outcome={outcome} fairground={fairground} play={show.play}/>
+      :tour(tour) => <TourResult outcome={outcome} tour={tour} play={show.play}/>
+    }
   }
 }
 
@@ -64,23 +73,41 @@ view Opening(venue: Venue) {
   }
 }
 
-view Result(outcome: Outcome, show: Show) {
-  breaths = show.play.breath_number().with_noun("breath", "breaths")
-  score = "{breaths} · {show.play.clatters.with_noun("clatter", "clatters")}"
+view Result(outcome: Outcome, fairground: Fairground, play: Play) {
+  breaths = play.breath_number().with_noun("breath", "breaths")
+  score = "{breaths} · {play.clatters.with_noun("clatter", "clatters")}"
 
   match outcome {
     :won => <Notice
-      kicker="{star_row(stars_for(show.play))} {score}"
+      kicker="{star_row(stars_for(play))} {score}"
       heading="It Knows Her"
       prompt="Press to go on"
     >
-      {story(show.venue.backdrop()).afterward}
+      {story(fairground).afterward}
     </Notice>
     :woken => <Notice kicker={score} heading="The Showman Wakes!" prompt="Press to try again">
       "A solid red shadow means a clatter. If you let go too soon, hold again before anything lands."
     </Notice>
     :dawn => <Notice kicker={score} heading="Cock-Crow" prompt="Press to try again">
       "Her three breaths are spent. Rise as she walks toward the pegs, and none of her air is wasted."
+    </Notice>
+  }
+}
+
+view TourResult(outcome: Outcome, tour: Tour, play: Play) {
+  freed = tour.sisters_after(play).with_noun("sister", "sisters")
+  score = "{freed} freed · Best {tour.after(play).best}"
+  again = "Press to begin the next tour"
+
+  match outcome {
+    :won => <Notice kicker={score} heading="{sister(tour.night)} Is Free" prompt="Press to go on">
+      {memory(play)}
+    </Notice>
+    :woken => <Notice kicker={score} heading="The Showman Wakes!" prompt={again}>
+      "That was his third clatter, and the tour is over. He’ll pitch somewhere new tomorrow."
+    </Notice>
+    :dawn => <Notice kicker={score} heading="Cock-Crow" prompt={again}>
+      "Her three breaths are spent, and the tour is over. He’ll pitch somewhere new tomorrow."
     </Notice>
   }
 }

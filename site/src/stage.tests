@@ -24,6 +24,7 @@ test "Her Sisters opens with the sixth star, and the title then leads there" {
   expect text_of(tab, ".breath, .kicker, h2")
     == "Breath 1 of 3 / Tour 1 · Night 1 of 12 / Her Sister Aud"
   expect (tab.count(css("[aria-label^=Pegs] .pip")), pegs(tab), clatters(tab)) == (4, 0, 0)
+  expect text_of(tab, ".kin") == "Sisters 0 of 12"
 }
 
 test "the title that follows the ending leads to the saved tour" {
@@ -42,6 +43,42 @@ test "the title that follows the ending leads to the saved tour" {
 const third_night = Tour { night: 3, best: 2 }
 
 fn standing(tab: BrowserTab) -> (Text, Int) { (text_of(tab, ".breath, .kicker"), clatters(tab)) }
+
+test "he remembers a clatter, and waking him leads to the next tour by a press or a reload" {
+  set_time_limit(5m)
+  tab = open_tour(Tour {})
+  var player = Player(tab, Tour {})
+  player.land(1)
+  player.finish()
+  expect text_of(tab, ".bill *")
+    == "1 sister freed · Best 1 / Aud Is Free / He remembers 1 clatter. / Press to go on"
+  tab.press("space")
+  expect standing(tab) == ("Breath 1 of 3 / Tour 1 · Night 2 of 12", 1)
+  expect text_of(tab, ".kin") == "Sisters 1 of 12"
+
+  is_at_once = each(true, false)
+  player = Player(tab, Tour { night: 2, clatters: 1 })
+  player.land(if is_at_once { 2 } else { 1 })
+  if not is_at_once { player.land(1) }
+  wait(1500ms)
+  expect text_of(tab, ".kicker, h2") == "1 sister freed · Best 1 / The Showman Wakes!"
+  if is_at_once { tab.press("space") } else { come_back(tab) }
+  expect standing(tab) == ("Breath 1 of 3 / Tour 2 · Night 1 of 12", 0)
+  expect text_of(tab, ".kin, .sisters") == "Sisters 0 of 12 / Her Sisters Best 1"
+}
+
+test "with two clatters, a silent win with the pearl leaves one, and a noisy one wakes him" {
+  set_time_limit(5m)
+  (loud, words, left) = each(
+    (0, "3 sisters freed · Best 3 / Dagny Is Free / The pearl makes him forget one clatter.", 1),
+    (1, "2 sisters freed · Best 2 / The Showman Wakes!", 3),
+  )
+
+  saved_game = Tour { ..third_night, clatters: 2 }
+  var player = Player(open_tour(saved_game), saved_game)
+  player.finish(loud: loud)
+  expect text_of(player.tab, ".bill *").starts_with(words) and clatters(player.tab) == left
+}
 
 test "leaving a night puts its pegs back, and keeps its clatters and its finished breaths" {
   set_time_limit(5m)
@@ -69,6 +106,7 @@ test "leaving a night puts its pegs back, and keeps its clatters and its finishe
   tab.click("Show me how")
   expect becomes_true(40s, () => tab.is_visible("It Can Be Done"))
   expect (text_of(tab, ".breath"), pegs(tab), clatters(tab)) == ("Breath 1 of 3", 4, 0)
+  expect text_of(tab, ".kin") == "Sisters 2 of 12"
   tab.press("space")
   expect standing(tab) == kept and pegs(tab) == 0
 
@@ -77,7 +115,7 @@ test "leaving a night puts its pegs back, and keeps its clatters and its finishe
   player.finish()
   come_back(tab)
   expect standing(tab) == ("Breath 1 of 3 / Tour 1 · Night 4 of 12", 0)
-  expect text_of(tab, ".sisters") == "Her Sisters Best 3"
+  expect text_of(tab, ".kin, .sisters") == "Sisters 3 of 12 / Her Sisters Best 3"
   expect tab.stored(:local, "progress") == six_wins
 }
 

@@ -23,6 +23,7 @@ p {
 .advice { min-height: 1.3em; font: italic 1.1em / 1.3 var(--font-sans); letter-spacing: 0; text-transform: none; }
 
 .counts { grid-area: counts; }
+.kin, .kin ~ p { line-height: 1.25; }
 .count { --pip: var(--green); display: flex; justify-content: end; align-items: center; gap: 0.3em; }
 .count:last-child { --pip: var(--red); }
 .pip { flex: none; width: 1.05em; height: 1.05em; border: 0.14em solid; border-radius: 50%; }

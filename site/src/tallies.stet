@@ -1,8 +1,11 @@
 // The foot of the poster, which has her breath, the forecast, and the counts of pegs and clatters.
+// On a tour it counts her sisters too.
+import ./rules/made_night { nights_a_tour }
 import ./rules/play { Play, breaths_a_night, clatters_to_wake }
+import ./rules/tour { Sisters }
 import ./words
 
-pub view Tallies(play: Play, is_rehearsal: Bool) {
+pub view Tallies(play: Play, sisters: Sisters?, is_rehearsal: Bool) {
   percent = (100 * play.air).ceil_div(play.night.breath)
   is_warning = play.red_shadows() > 0 and not play.sea.is_dry()
 
@@ -32,10 +35,11 @@ pub view Tallies(play: Play, is_rehearsal: Bool) {
       </p>
     </div>
     <div class="counts">
+      if sisters is some(freed) { <p class="count kin">"Sisters {freed} of {nights_a_tour}"</p> }
       <Count label="Pegs" count={play.pegs_freed()} total={play.grips.size}/>
       <Count
         label="Clatters"
-        count={min(play.clatters, clatters_to_wake)}
+        count={min(play.clatters_remembered(), clatters_to_wake)}
         total={clatters_to_wake}
       />
     </div>

@@ -48,18 +48,33 @@ pub fn story(fairground: Fairground) -> Story {
 }
 
 const sisters = [
-  "Aud", "Brit", "Dagny", "Embla", "Frida", "Gudrun", "Hedda", "Inga", "Jorunn", "Kari", "Liv", "Mette",
+  "Aud", "Brit", "Dagny", "Embla", "Frida", "Gudrun", "Hedda", "Inga", "Jorunn", "Kari", "Liv",
+  "Mette",
 ]
 
 pub fn sister(night: NightNumber) -> Str { sisters[night - 1] }
 
 pub table tour_lesson(night: NightNumber) -> Str {
-  1 => "He has washed up in Norway with the skins of her twelve sisters. Here he remembers each clatter from night to night."
-  2 or 6 or 8 => "He has moved on up the coast. She has three fresh breaths, but the third clatter of the tour will wake him."
+  1                      => "He has washed up in Norway with the skins of her twelve sisters. Here he remembers each clatter from night to night."
+  2 or 6 or 8            => "He has moved on up the coast. She has three fresh breaths, but the third clatter of the tour will wake him."
   3 or 5 or 7 or 9 or 11 => "A pearl hangs low, at the end of her walk. Brush it and win the night, and he’ll forget one clatter."
-  4 => "He has found an iron peg. Brush it going, and again coming back."
-  10 => "He has unpacked everything he owns. The quiet moments are short, but they always come round."
-  12 => "The youngest is the last on the line. Eleven are waiting in the water."
+  4                      => "He has found an iron peg. Brush it going, and again coming back."
+  10                     => "He has unpacked everything he owns. The quiet moments are short, but they always come round."
+  12                     => "The youngest is the last on the line. Eleven are waiting in the water."
+}
+
+// What a win on a tour leaves him with.
+pub fn memory(play: Play) -> Text {
+  left = play.clatters_remembered()
+  pearl = if left < play.clatters {
+    "The pearl makes him forget one clatter. "
+  } else if play.has_pearl {
+    "The pearl won’t keep, and wasn’t needed. "
+  } else {
+    ""
+  }
+
+  "{pearl}He remembers {if left == 0 { "nothing" } else { left.with_noun("clatter", "clatters") }}."
 }
 
 pub fn star_row(stars: Stars) -> Text { "★".repeat(stars) + "☆".repeat(most_stars - stars) }

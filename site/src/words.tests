@@ -1,6 +1,7 @@
 import ./rules/night { Night, Peg, lap }
 import ./rules/progress { stars_for }
 import ./rules/understudy { Understudy }
+import ./rules/yard { Spot }
 
 fn is_told_to_let_go(play: Play) -> Bool {
   advice(play) is "Now. Breathe out." | "Her breath is going. Let go now."
@@ -128,6 +129,20 @@ test "the forecast counts only the solid shadows while there are any, and then t
   }
 
   expect heard == ["2 will clatter", "1 will clatter", "2 over hard ground", "The circus sleeps"]
+}
+
+test "a bill only says that he forgets a clatter when the pearl has made him" {
+  (clatters, height, words) = each(
+    (2, 470, "The pearl makes him forget one clatter. He remembers 1 clatter."),
+    (1, 470, "The pearl makes him forget one clatter. He remembers nothing."),
+    (0, 470, "The pearl won’t keep, and wasn’t needed. He remembers nothing."),
+    (2, 600, "He remembers 2 clatters."),
+  )
+
+  night = Night { ..Fairground.horse_fair.night(), pearl: Spot { x: 300, height } }
+  var play = Play(night, clatters: clatters)
+  for _ in 0..780 { play.tick(true) }
+  expect memory(play.drained()) == words
 }
 
 fn first_night_from(step: Int) -> Play {

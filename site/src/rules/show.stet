@@ -3,7 +3,7 @@ import ./cue { Cue, cues_between, is_clatter }
 import ./play { Outcome, Play }
 import ./progress { Progress }
 import ./sea { ticks_a_second }
-import ./tour { Tour }
+import ./tour { Sisters, Tour }
 import ./understudy { Understudy }
 import ./venue { Venue }
 
@@ -94,6 +94,12 @@ pub fn Show.bookmark(self) -> Venue {
   } else {
     @venue
   }
+}
+
+// How many the player has freed in the tour that's on the poster.
+pub fn Show.sisters(self) -> Sisters? {
+  :tour(tour) = @venue else return none
+  if @act == :playing { tour.sisters_after(@play) } else { tour.sisters() }
 }
 
 // Follows what's saved, which another tab can change. The title shows the coming night, and a tour
