@@ -35,7 +35,11 @@ view Page() {
           if stage.show.act == :title {
             <Billing/>
           } else {
-            <Tallies play={stage.show.play} sisters={stage.show.sisters()} is_rehearsal={stage.show.act == :rehearsal}/>
+            <Tallies
+              play={stage.show.play}
+              sisters={stage.show.sisters()}
+              is_rehearsal={stage.show.act == :rehearsal}
+            />
           }
         </div>
         <div

@@ -59,7 +59,11 @@ view Opening(venue: Venue) {
   match venue {
     :fair(fairground) => {
       tale = story(fairground)
-      <Notice kicker="Night {Int(fairground) + 1} · {tale.distance}" heading={tale.name} prompt={prompt}>
+      <Notice
+        kicker="Night {Int(fairground) + 1} · {tale.distance}"
+        heading={tale.name}
+        prompt={prompt}
+      >
         {tale.lesson}
       </Notice>
     }

@@ -15,11 +15,12 @@ pub fn open_game(frame_rate: Int = 10) -> BrowserTab {
   tab
 }
 
-pub const six_wins = `{"best":{"horse_fair":3,"market":2,"menagerie":1,"steam_fair":1,"moor":2,"pier":1}}`
+pub const six_wins =
+  `{"best":{"horse_fair":3,"market":2,"menagerie":1,"steam_fair":1,"moor":2,"pier":1}}`
 
 // Comes to the opening bill of a saved tour, by way of the title.
-pub fn open_tour(tour: Tour) -> BrowserTab {
-  tab = open_game(frame_rate: 12)
+pub fn open_tour(tour: Tour, frame_rate: Int = 12) -> BrowserTab {
+  tab = open_game(frame_rate: frame_rate)
   tab.store(:local, "progress", six_wins)
   tab.store(:local, "tour", json.encode(tour))
   tab.press("space")
@@ -76,7 +77,8 @@ pub fn Player.land(edit self, loud: Int) {
     @beat(@play.sea.level < 240)
   }
 
-  expect text_of(@tab, ".forecast") == if loud == 0 { "All will land softly" } else { "{loud} will clatter" }
+  expect text_of(@tab, ".forecast")
+    == if loud == 0 { "All will land softly" } else { "{loud} will clatter" }
   while not @play.sea.is_dry() { @beat(false) }
 }
 

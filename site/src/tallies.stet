@@ -35,7 +35,9 @@ pub view Tallies(play: Play, sisters: Sisters?, is_rehearsal: Bool) {
       </p>
     </div>
     <div class="counts">
-      if sisters is some(freed) { <p class="count kin">"Sisters {freed} of {nights_a_tour}"</p> }
+      if sisters is some(freed) {
+        <p class="count kin">"Sisters {freed} of {nights_a_tour}"</p>
+      }
       <Count label="Pegs" count={play.pegs_freed()} total={play.grips.size}/>
       <Count
         label="Clatters"

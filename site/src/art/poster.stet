@@ -7,6 +7,7 @@ import ./finale { flood_y, print_last_cast }
 import ./flourishes { print_air_ring, print_flourishes }
 import ./ground { print_ground }
 import ./open_sea { print_peeling }
+import ./pearl { print_pearl, print_thread }
 import ./press { Inking, Press, picture_box, poster_height, poster_width, press_for }
 import ./seal { print_body, print_face }
 import ./selkie { print_selkie }
@@ -123,6 +124,7 @@ fn print_cast(press: Press, show: Show) {
 
   skin = skin_in(show)
   is_dry = show.play.sea.is_dry()
+  print_thread(press, show.play)
   print_line(press, show.play, show.time())
   if not is_dry { print_body(press, skin, show.time()) }
   print_shadows(press, show.play)
@@ -133,4 +135,5 @@ fn print_cast(press: Press, show: Show) {
   print_selkie(press, show.play, show.is_holding(), show.time())
   print_pegs(press, show)
   print_flourishes(press, show)
+  print_pearl(press, show)
 }

@@ -1,8 +1,9 @@
 // These read the canvas on all six nights, and compare it with where the rules have everything.
 import test_tabs { BrowserTab, css, role, wait }
-import ../helpers { ink_at, open_game }
+import ../helpers { ink_at, open_game, open_tour }
 import ../rules/fairground { Fairground }
 import ../rules/play { Play }
+import ../rules/tour { Tour }
 import ../rules/yard { Kind, Mark, Shadow, Spot }
 import ./press { Ink, y_of }
 import ./seal { Seal, rib_count }
@@ -18,6 +19,11 @@ fn Watch.new(fairground: Fairground) -> Watch {
   tab.store(:local, "progress", `{"best":{` + wins + "}}")
   tab.click("Night {Int(fairground) + 1}, 1 of 3 stars")
   Watch { tab, play: Play(fairground.night()) }
+}
+
+fn Watch.on_tour(night: Int) -> Watch {
+  tour = Tour { night, best: night - 1 }
+  Watch { tab: open_tour(tour, frame_rate: 10), play: Venue.tour(tour).start() }
 }
 
 // Plays one frame, of six ticks, with the button down if the sea is below `level`.
@@ -188,7 +194,12 @@ test "all along the yard, soft ground is drawn pale and hard ground dark" {
 
 test "every peg is drawn where it has to be brushed, as the wind heaves the line" {
   set_time_limit(120s)
-  var watch = Watch(each(Fairground.all))
+  var watch = if each(true, false) {
+    Watch(each(Fairground.all))
+  } else {
+    Watch.on_tour(each(1, 11))
+  }
+
   night = copy watch.play.night
   for _ in 0..3 {
     for _ in 0..7 { watch.float_at(0) }
@@ -287,4 +298,38 @@ test "the lighthouse stands on a rock that shows against the sea" {
 
   // The tower's foot is 186 above the ground, and runs from x = 988 to 1052.
   expect [985, 1025].all(x => watch.has_ink(:slate, x, 178))
+}
+
+test "a pearl shows in front of what floats by or clatters under it, until she takes it" {
+  set_time_limit(5m)
+  var watch = Watch.on_tour(11), was_passed = false
+  night = copy watch.play.night
+  pearl = night.pearl else panic("night 11 has one")
+  under = night.yard.things[5]
+
+  // She's at the other end of the yard for all of this.
+  while watch.play.sea.level < 260 or not night.yard.shadow(under, watch.play.sea).is_loud() {
+    watch.float_at(260)
+    spot = night.yard.spot(under, watch.play.sea)
+    if (spot.x - pearl.x).abs() < 30 and 15 < pearl.height - spot.height < 55 { was_passed = true }
+    expect watch.has_ink(:foam, pearl.x, pearl.height)
+  }
+
+  for _ in 0..20 {
+    watch.float_at(0)
+    expect watch.has_ink(:foam, pearl.x, pearl.height)
+  }
+
+  expect was_passed and watch.play.clatters > 0 and not watch.play.has_pearl
+}
+
+test "a pearl that's taken is gone from its thread, and is back after leaving the night" {
+  set_time_limit(5m)
+  var watch = Watch.on_tour(3)
+  pearl = watch.play.night.pearl else panic("night 3 has one")
+  while not watch.play.has_pearl or watch.play.hand().x < 300 { watch.float_at(pearl.height - 70) }
+  expect not watch.has_ink(:foam, pearl.x, pearl.height)
+  watch.tab.click(css(".sisters"))
+  wait(100ms)
+  expect watch.has_ink(:foam, pearl.x, pearl.height)
 }

@@ -23,7 +23,10 @@ pub fn print_selkie(press: Press, play: Play, is_holding: Bool, time: F64) {
   }
 
   way = if play.facing() == :right { 1.0 } else { -1.0 }
-  press.at(feet.x, feet.y, across: way, () => woman(press, pose))
+  press.at(feet.x, feet.y, across: way, () => {
+    woman(press, pose)
+    if play.has_pearl { press.shape(:foam, circle(-1.0, -78.0, 7.5)) }
+  })
 }
 
 pub fn woman(press: Press, pose: Pose) {

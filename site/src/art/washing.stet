@@ -25,6 +25,8 @@ pub fn peg_points(play: Play) -> List<Point> {
   })
 }
 
+pub fn line_points(play: Play) -> List<Point> { [left_pole] + peg_points(play) + [right_pole] }
+
 // The y at `x` of the straight lines that join some points, which go on level past both ends.
 pub fn y_along(points: [Point], x: F64) -> F64 {
   next = points.find_where(point => point.x > x) else return points[points.size - 1].y
@@ -46,7 +48,7 @@ pub fn print_poles(press: Press) {
 
 pub fn print_line(press: Press, play: Play, time: F64) {
   print_hitches(press, play)
-  line = [left_pole] + peg_points(play) + [right_pole]
+  line = line_points(play)
   press.limb(:gold, 1.6, path_through(line))
   gale = F64(play.night.wind) / 100.0
   for (x, ink) in tights {
@@ -117,8 +119,13 @@ pub fn print_pegs(press: Press, show: Show) {
   }
 }
 
-fn gripping_peg(press: Press, is_iron: Bool, grip: Grip, time: F64) {
+// This marks how near her hand has to come.
+pub fn brush_ring(press: Press, time: F64) {
   press.at(0.0, 0.0, turn: time * 0.5, () => press.dots(:foam, 2.6, 8.8, circle(0.0, 0.0, 28.0)))
+}
+
+fn gripping_peg(press: Press, is_iron: Bool, grip: Grip, time: F64) {
+  brush_ring(press, time)
   :loosened(heading) = grip else return peg(press, is_iron)
 
   // The arrow shows which way she has to be going to finish the job.
@@ -143,7 +150,7 @@ fn peg(press: Press, is_iron: Bool) {
   }
 }
 
-fn sparks(press: Press, age: F64) {
+pub fn sparks(press: Press, age: F64) {
   press.faded(1.0 - age / 0.7, () => {
     for i in 0..9 {
       press.at(0.0, 0.0, turn: 0.7 * F64(i), () => {
