@@ -11,6 +11,7 @@ import ./pearl { print_pearl, print_thread }
 import ./press { Inking, Press, picture_box, poster_height, poster_width, press_for }
 import ./seal { print_body, print_face }
 import ./selkie { print_selkie }
+import ./sisters { print_sisters }
 import ./sky { print_frame, print_sheet, print_sky }
 import ./skin { skin_in }
 import ./skyline { print_skyline }
@@ -124,6 +125,10 @@ fn print_cast(press: Press, show: Show) {
 
   skin = skin_in(show)
   is_dry = show.play.sea.is_dry()
+  if press.inking == :drowned and not is_dry and show.sisters() is some(count) {
+    print_sisters(press, count, show.time())
+  }
+
   print_thread(press, show.play)
   print_line(press, show.play, show.time())
   if not is_dry { print_body(press, skin, show.time()) }

@@ -7,6 +7,7 @@ import ../rules/tour { Tour }
 import ../rules/yard { Kind, Mark, Shadow, Spot }
 import ./press { Ink, y_of }
 import ./seal { Seal, rib_count }
+import ./sisters { station }
 
 with test_tabs
 
@@ -332,4 +333,29 @@ test "a pearl that's taken is gone from its thread, and is back after leaving th
   watch.tab.click(css(".sisters"))
   wait(100ms)
   expect watch.has_ink(:foam, pearl.x, pearl.height)
+}
+
+// Counts the stations that have a seal's pale belly, in either inking. No bubble or dot is as wide.
+fn Watch.seals(self) -> Int {
+  List.filled_by(12, i => station(i, F64(@play.step) / 60.0)).count(place => {
+    [-8, 0, 8].count(across => @color(nearest(place.x) + across, 694 - nearest(place.y))[2] > 180)
+      >= 2
+  })
+}
+
+test "the sisters freed in this tour can be counted at the crest, and are never out of the water" {
+  set_time_limit(5m)
+  night = each(1, 4, 12)
+  var watch = Watch.on_tour(night)
+  for _ in 0..7 { watch.float_at(401) }
+  expect watch.seals() == 0
+  for _ in 0..28 { watch.float_at(401) }
+  expect watch.play.sea.level == 400 and watch.seals() == night - 1
+
+  (yard, hand) = (copy watch.play.night.yard, watch.play.hand())
+  expect yard.things.all(thing => watch.has_shadow(yard.shadow(thing, watch.play.sea)))
+  expect watch.has_ink(:foam, hand.x, hand.height)
+  watch.tab.click(css(".sisters"))
+  wait(100ms)
+  expect watch.seals() == 0
 }
