@@ -64,6 +64,7 @@ canvas {
 /* A bill covers neither the pegs nor her. The first and last sit lower, under what's afloat. */
 .notices { position: absolute; inset: auto 21% 30%; }
 .notices.low { bottom: 15%; }
+.notices.lowest { bottom: 3%; }
 .foot { position: absolute; inset: 89.4% 8.5% auto; }
 .foot.gone { visibility: hidden; }
 

@@ -6,6 +6,8 @@ import ./tallies { Billing, Tallies }
 import ./tickets { Tickets }
 
 view Page() {
+  live is_reunion = stage.show.since_reunion() is not none
+
   <main
     on.keydown={
       if event.key != " " { return }
@@ -31,7 +33,7 @@ view Page() {
           aria-label="A circus poster, in which a selkie paces under her pegged-up skin"
           on.mount={await stage.run(element)}
         ></canvas>
-        <div class="foot" class.gone={stage.show.act == :finale}>
+        <div class="foot" class.gone={stage.show.act == :finale or @is_reunion}>
           if stage.show.act == :title {
             <Billing/>
           } else {
@@ -45,6 +47,7 @@ view Page() {
         <div
           class="notices"
           class.low={stage.show.bill() is some(:title | :farewell)}
+          class.lowest={@is_reunion}
           role="status"
         >
           if stage.show.bill() is some(bill) { <PastedBill bill={bill} show={stage.show}/> }

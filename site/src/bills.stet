@@ -104,6 +104,13 @@ view TourResult(outcome: Outcome, tour: Tour, play: Play) {
   again = "Press to begin the next tour"
 
   match outcome {
+    :won if tour.night == nights_a_tour => <Notice
+      kicker={score}
+      heading="All Her Sisters"
+      prompt={again}
+    >
+      "They go out together on the ebb. He’ll wake to a bare line, and a great many pegs."
+    </Notice>
     :won => <Notice kicker={score} heading="{sister(tour.night)} Is Free" prompt="Press to go on">
       {memory(play)}
     </Notice>

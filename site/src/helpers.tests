@@ -2,7 +2,7 @@ import json
 import test_tabs { BrowserTab, TestColor, css, open_blank_tab, wait }
 import ./rules/play { Play }
 import ./rules/tour { Tour }
-import ./rules/understudy { Understudy }
+import ./rules/understudy { wants_to_rise }
 import ./rules/venue { Venue }
 
 // A small window, and few frames, keep the tests quick.
@@ -19,8 +19,8 @@ pub const six_wins =
   `{"best":{"horse_fair":3,"market":2,"menagerie":1,"steam_fair":1,"moor":2,"pier":1}}`
 
 // Comes to the opening bill of a saved tour, by way of the title.
-pub fn open_tour(tour: Tour, frame_rate: Int = 12) -> BrowserTab {
-  tab = open_game(frame_rate: frame_rate)
+pub fn open_tour(tour: Tour) -> BrowserTab {
+  tab = open_game()
   tab.store(:local, "progress", six_wins)
   tab.store(:local, "tour", json.encode(tour))
   tab.press("space")
@@ -56,30 +56,29 @@ pub fn Player.new(tab: BrowserTab, tour: Tour) -> Player {
   Player { tab, play: Venue.tour(tour).start() }
 }
 
-// Plays a sixth of a second.
-pub fn Player.beat(edit self, is_down: Bool) {
+// Plays one frame, of six ticks.
+fn Player.frame(edit self, is_down: Bool) {
   if is_down and not @is_down { @tab.key_down("space") }
   if @is_down and not is_down { @tab.key_up("space") }
   @is_down = is_down
-  for _ in 0..10 { @play.tick(is_down) }
-  wait(1s / 6)
+  for _ in 0..6 { @play.tick(is_down) }
+  wait(100ms)
 }
 
 pub fn Player.brush_until(edit self, is_done: fn(Play) -> Bool) {
-  var understudy = Understudy()
-  while not is_done(@play) { @beat(understudy.presses(@play)) }
+  while not is_done(@play) { @frame(wants_to_rise(@play)) }
 }
 
 // Floats below the pegs until letting go will make just this many clatters, and lets go.
 pub fn Player.land(edit self, loud: Int) {
   while @play.sea.level <= 100 or @play.loud_shadows() != loud {
     expect @play.can_hold()
-    @beat(@play.sea.level < 240)
+    @frame(@play.sea.level < 240)
   }
 
   expect text_of(@tab, ".forecast")
     == if loud == 0 { "All will land softly" } else { "{loud} will clatter" }
-  while not @play.sea.is_dry() { @beat(false) }
+  while not @play.sea.is_dry() { @frame(false) }
 }
 
 // Frees every peg, takes any pearl, lands, and waits for as long as a bill takes to go up.

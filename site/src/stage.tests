@@ -1,13 +1,14 @@
 // These play Her Sisters on the page. The six nights are in app.tests.
 import json
 import test_tabs { BrowserTab, becomes_true, css, wait }
-import ./helpers { Player, clatters, hold, open_game, open_tour, pegs, six_wins, text_of }
+import ./art/reunion { place_in_ring }
+import ./helpers { Player, clatters, hold, ink_at, open_game, open_tour, pegs, six_wins, text_of }
 
 with test_tabs
 
 fn come_back(tab: BrowserTab) {
   tab.reload()
-  wait(1s / 6)
+  wait(200ms)
   tab.press("space")
 }
 
@@ -116,6 +117,39 @@ test "leaving a night puts its pegs back, and keeps its clatters and its finishe
   come_back(tab)
   expect standing(tab) == ("Breath 1 of 3 / Tour 1 · Night 4 of 12", 0)
   expect text_of(tab, ".kin, .sisters") == "Sisters 3 of 12 / Her Sisters Best 3"
+  expect tab.stored(:local, "progress") == six_wins
+}
+
+test "the twelfth win has a closing picture of all twelve, and the next tour can end at dawn" {
+  set_time_limit(10m)
+  last_night = Tour { night: 12, best: 11 }
+  tab = open_tour(last_night)
+  var player = Player(tab, last_night)
+  player.finish()
+
+  // A press doesn't cut it short.
+  tab.press("space")
+  expect text_of(tab, ".kin, h2") == "Sisters 12 of 12"
+  wait(5s)
+  expect text_of(tab, ".kicker, h2") == "12 sisters freed · Best 12 / All Her Sisters"
+  (paper, bill) = (tab.bounding_box(css("canvas")), tab.bounding_box(css(".bill")))
+  for i in 0..12 {
+    place = place_in_ring(i, 0.0)
+    expect [-8.0, 0.0, 8.0].count(across => ink_at(tab, place.x + across, place.y + 4.0).b > 180)
+      >= 2
+    expect place.y + 35.0 < (bill.y - paper.y) / paper.height * 850.0
+  }
+
+  // This is her dress, and the night sky is where the paper's margin was.
+  expect ink_at(tab, 590.0, 432.0).b > 180 and ink_at(tab, 15.0, 150.0).r < 40
+
+  tab.press("space")
+  expect standing(tab) == ("Breath 1 of 3 / Tour 2 · Night 1 of 12", 0)
+  player = Player(tab, Tour { number: 2 })
+  for _ in 0..3 { player.land(0) }
+  wait(1500ms)
+  expect text_of(tab, ".kicker, h2, .sisters")
+    == "0 sisters freed · Best 12 / Cock-Crow / Her Sisters Best 12"
   expect tab.stored(:local, "progress") == six_wins
 }
 

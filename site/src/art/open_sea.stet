@@ -1,4 +1,5 @@
 // What was under the poster all along.
+import ../rules/show { peeling_time }
 import ./animals
 import ./clutter { snores }
 import ./finale { meeting }
@@ -15,9 +16,9 @@ const surface = 250.0
 const depths: List<Ink> = [:red, :crimson, :wine, :maroon]
 
 // The soaked poster comes away from the right. `age` is how many seconds ago it began to.
-pub fn print_peeling(press: Press, age: F64, time: F64) {
-  peeled = ease(age, 0.0, 4.0)
-  press.inside(beyond_fold(peeled), () => print_open_sea(press, age, time))
+pub fn print_peeling(press: Press, age: F64, print_beneath: fn()) {
+  peeled = ease(age, 0.0, peeling_time)
+  press.inside(beyond_fold(peeled), print_beneath)
   if peeled < 1.0 { curl(press.inked(:drowned), flap(peeled)) }
 }
 
@@ -29,29 +30,34 @@ fn flap(peeled: F64) -> Text {
   "{fold(peeled)}q{-200.0 - 0.3 * width} -380 {-400.0 - width} {0.5 * width - poster_height}Z"
 }
 
-fn print_open_sea(press: Press, age: F64, time: F64) {
+pub fn print_open_sea(press: Press, age: F64, time: F64) {
   sea = press.inked(:drowned)
   line = water.waterline(surface, time)
-  sea.fill(:black, box(0.0, 0.0, poster_width, poster_height))
-  press.at(0.0, -100.0, () => print_stars(press))
+  print_night_sky(press)
   press.at(600.0, 112.0, size: 1.3, () => print_moon(press))
   print_castaways(press, time)
   press.inside(water.below(line), () => {
-    for i, ink in depths {
-      sea.fill(
-        ink,
-        water.below(water.waterline(surface - 10.0 + 130.0 * F64(i), 0.4 * time + F64(i))),
-      )
-    }
-
-    water.print_depths(sea, surface, time)
+    print_deep(sea, surface, time)
     print_castaways(sea, time)
-    for i in 0..22 { kelp(sea, i, time) }
     print_kin(sea, age, time)
   })
 
   water.print_surface(sea, line)
   press.at(meeting.x, meeting.y, () => print_swimmer(sea, 1.0, time))
+}
+
+pub fn print_night_sky(press: Press) {
+  press.inked(:drowned).fill(:black, box(0.0, 0.0, poster_width, poster_height))
+  press.at(0.0, -100.0, () => print_stars(press))
+}
+
+pub fn print_deep(sea: Press, top: F64, time: F64) {
+  for i, ink in depths {
+    sea.fill(ink, water.below(water.waterline(top - 10.0 + 130.0 * F64(i), 0.4 * time + F64(i))))
+  }
+
+  water.print_depths(sea, top, time)
+  for i in 0..22 { kelp(sea, i, time) }
 }
 
 // The circus sleeps on, as it drifts out to sea.

@@ -6,9 +6,10 @@ import ./clutter { print_clutter, print_kind, print_shadows }
 import ./finale { flood_y, print_last_cast }
 import ./flourishes { print_air_ring, print_flourishes }
 import ./ground { print_ground }
-import ./open_sea { print_peeling }
+import ./open_sea { print_open_sea, print_peeling }
 import ./pearl { print_pearl, print_thread }
 import ./press { Inking, Press, picture_box, poster_height, poster_width, press_for }
+import ./reunion { print_reunion }
 import ./seal { print_body, print_face }
 import ./selkie { print_selkie }
 import ./sisters { print_sisters }
@@ -72,7 +73,14 @@ fn Poster.stamp(self, source: Press) {
 
 pub fn Poster.print(self, show: Show) {
   // Every figure of a night is in the cast, which is printed once for each side of the waterline.
-  claim never uses Press.color except [print_cast, Poster.print_flooded, Poster.print_finale, trim]
+  claim never uses Press.color except [
+    print_cast,
+    Poster.print_flooded,
+    Poster.print_finale,
+    Poster.print_closing,
+    trim,
+  ]
+  claim before Poster.print_closing(_, _, _) { show.sisters() == 12 }
 
   @stamp(@dry_plate)
   if show.act == :finale {
@@ -80,6 +88,7 @@ pub fn Poster.print(self, show: Show) {
   } else {
     @press.inside(picture_box(), () => @print_yard(show))
     @stamp(@wear_plate)
+    if show.since_reunion() is some(age) { @print_closing(age, show.time()) }
   }
 
   trim(@press)
@@ -97,7 +106,13 @@ fn Poster.print_finale(self, show: Show) {
     print_last_cast(press, show)
   })
 
-  if show.since_overflow() is some(age) { print_peeling(@press, age, show.time()) }
+  if show.since_overflow() is some(age) {
+    print_peeling(@press, age, () => print_open_sea(@press, age, show.time()))
+  }
+}
+
+fn Poster.print_closing(self, age: F64, time: F64) {
+  print_peeling(@press, age, () => print_reunion(@press, time))
 }
 
 // Brings the sea up to `surface`, and prints some figures in the inks of each side of it.

@@ -24,7 +24,7 @@ fn Watch.new(fairground: Fairground) -> Watch {
 
 fn Watch.on_tour(night: Int) -> Watch {
   tour = Tour { night, best: night - 1 }
-  Watch { tab: open_tour(tour, frame_rate: 10), play: Venue.tour(tour).start() }
+  Watch { tab: open_tour(tour), play: Venue.tour(tour).start() }
 }
 
 // Plays one frame, of six ticks, with the button down if the sea is below `level`.

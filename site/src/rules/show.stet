@@ -1,5 +1,6 @@
 // The whole game, as a value: which night is on, and what the one button does just now.
 import ./cue { Cue, cues_between, is_clatter }
+import ./made_night { nights_a_tour }
 import ./play { Outcome, Play }
 import ./progress { Progress }
 import ./sea { ticks_a_second }
@@ -18,6 +19,10 @@ const longest_tap = 18
 // After this many ticks, the last flood is over the top of the poster and will never drain.
 const overflow = 5 * ticks_a_second
 const farewell = overflow + 6 * ticks_a_second
+
+// After a tour's twelfth win, she has this many seconds with the seal before the poster peels.
+const greeting = 2.0
+pub const peeling_time = 4.0
 
 pub type Act = title | waiting | playing | paused | rehearsal | finale
 
@@ -124,6 +129,13 @@ pub fn Show.since_overflow(self) -> F64? {
   if @flood_ticks >= overflow { seconds(@flood_ticks - overflow) } else { none }
 }
 
+// How many seconds ago the poster began to peel off the closing picture of a tour.
+pub fn Show.since_reunion(self) -> F64? {
+  if @sisters() != nights_a_tour { return none }
+  won_for = try @since(:ended(:won))
+  if won_for >= greeting { won_for - greeting } else { none }
+}
+
 // Each cue of the night so far, with how many seconds ago it came.
 pub fn Show.past(self) -> List<(Cue, F64)> {
   @history.map(((cue, at)) => (cue, seconds(@age - at)))
@@ -154,7 +166,8 @@ pub fn Show.bill(self) -> Bill? {
 
 fn Show.outcome_after_curtain(self) -> Outcome? {
   outcome = try @play.outcome()
-  if try @since(:ended(outcome)) >= curtain { outcome } else { none }
+  delay = if @sisters() == nights_a_tour { greeting + peeling_time } else { curtain }
+  if try @since(:ended(outcome)) >= delay { outcome } else { none }
 }
 
 // A press that turns to a new night isn't also its first breath.

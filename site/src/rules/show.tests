@@ -55,7 +55,7 @@ fn Show.win(edit self) {
     _ = @tick()
   }
 
-  _ = @wait(72)
+  _ = @wait(if @sisters() == 12 { 360 } else { 72 })
   expect @bill() == :result(:won)
   @press()
 }

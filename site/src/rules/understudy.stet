@@ -28,7 +28,7 @@ pub fn Understudy.presses(edit self, play: Play) -> Bool {
   @is_pressed
 }
 
-fn wants_to_rise(play: Play) -> Bool {
+pub fn wants_to_rise(play: Play) -> Bool {
   // She saves her air until a climb would bring her up under something to brush.
   if play.sea.is_dry() {
     return play.can_hold() and brush_height_in(play, climb) is not none
