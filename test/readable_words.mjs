@@ -1,124 +1,8 @@
 #!/usr/bin/env node
-// A page test can't ask how large a word is, or where its lines fall. So this plays the built site
-// to each kind of bill, forecast and advice, and measures every word in many shapes of window.
-import assert from "node:assert/strict";
-import { withSite } from "./chromium.mjs";
+// Measures the words of the title, the six nights and the ending.
+import { checkWords } from "./word_checks.mjs";
 
-// The sizes are closest together where the layout changes.
-const widths = [320, 360, 430, 568, 620, 679, 680, 780, 826, 930, 1400];
-const heights = [320, 360, 430, 490, 525, 540, 568, 600, 730, 860, 1400];
-const windows = widths
-  .flatMap((width) => heights.map((height) => ({ width, height })))
-  .filter(({ width, height }) => Math.max(width, height) >= 568);
-
-// This runs before the page does. Frames then only come when they're asked for, and print nothing.
-function takeOver() {
-  const best = { horse_fair: 1, market: 1, menagerie: 1, steam_fair: 1, moor: 1, pier: 1 };
-  localStorage.progress = JSON.stringify({ best });
-  for (const name of ["fill", "stroke", "clip", "drawImage", "fillText", "strokeText"]) {
-    CanvasRenderingContext2D.prototype[name] = () => {};
-  }
-
-  const waiting = [];
-  let now = 0;
-  window.requestAnimationFrame = (callback) => waiting.push(callback);
-  window.pass = async (seconds) => {
-    for (let frame = 0; frame < Math.round(seconds * 10); frame++) {
-      while (waiting.length === 0) await new Promise((resolve) => setTimeout(resolve));
-      now += 100;
-      for (const callback of waiting.splice(0)) callback(now);
-      await new Promise((resolve) => setTimeout(resolve));
-    }
-  };
-}
-
-// This runs in the page, and returns what's wrong with it.
-function measure() {
-  for (const animation of document.getAnimations()) animation.finish();
-  const boxes = (selector) =>
-    [...document.querySelectorAll(selector)].map((part) => part.getBoundingClientRect());
-  const overlaps = (a, b) =>
-    a.left < b.right && b.left < a.right && a.top < b.bottom && b.top < a.bottom;
-  const isInside = (a, b) =>
-    a.left >= b.left && a.right <= b.right && a.top >= b.top && a.bottom <= b.bottom;
-
-  const faults = [];
-  const lines = [];
-  const texts = document.createTreeWalker(document.querySelector("main"), NodeFilter.SHOW_TEXT);
-  while (texts.nextNode()) {
-    const { data, parentElement } = texts.currentNode;
-    const paper = parentElement.closest(".bill, .foot:not(.gone), button");
-    if (!paper || !data.trim()) continue;
-    const size = parseFloat(getComputedStyle(parentElement).fontSize);
-    if (size < 11) faults.push(`"${data}" is ${size} pixels`);
-
-    const range = new Range();
-    range.selectNode(texts.currentNode);
-    for (const { x, y, width, height } of range.getClientRects()) {
-      // A line's box is taller than its letters, and taller again on a tilted bill.
-      const line = new DOMRect(x + 0.1, y + (height - size) / 2, width - 0.2, size);
-      if (!isInside(line, paper.getBoundingClientRect())) faults.push(`"${data}" is cut off`);
-      if ([...lines, ...boxes(".pip, .air")].some((other) => overlaps(line, other))) {
-        faults.push(`"${data}" overlaps something`);
-      }
-      lines.push(line);
-    }
-  }
-
-  // In the poster's units, the picture runs from 112 to 742. No peg's ring hangs below 365, and
-  // neither she nor the seal stands above 605.
-  const [canvas] = boxes("canvas");
-  const unit = canvas.width / 1200;
-  const band = (from, to) =>
-    new DOMRect(canvas.x, canvas.y + from * unit, canvas.width, (to - from) * unit);
-  const covers = (selector, part) => boxes(selector).some((paper) => overlaps(paper, part));
-  if (covers(".foot:not(.gone), button", band(112, 742))) faults.push("words cover the yard");
-  if (covers(".notices:not(.low) .bill", band(112, 365))) faults.push("the bill hides a peg");
-  if (covers(".notices:not(.low) .bill", band(605, 742))) faults.push("the bill hides her");
-
-  const papers = boxes(".bill, .foot:not(.gone), button");
-  const view = new DOMRect(0, 0, innerWidth, innerHeight);
-  if (![canvas, ...papers].every((part) => isInside(part, view))) faults.push("a part is cut off");
-  const isCrowded = papers.some((a) => papers.some((b) => a !== b && overlaps(a, b)));
-  if (isCrowded) faults.push("parts overlap");
-  if (boxes(".ticket").length !== 7) faults.push("a ticket is missing");
-  if (canvas.width < 300) faults.push("the poster is too small");
-  return faults;
-}
-
-await withSite(async ({ ask, open, run }) => {
-  const wait = (seconds) => run((time) => pass(time), seconds);
-  const key = (type) =>
-    run((name) => wall.dispatchEvent(new KeyboardEvent(name, { key: " ", bubbles: true })), type);
-  const hold = async (seconds, afterward = 0) => {
-    await key("keydown");
-    await wait(seconds);
-    await key("keyup");
-    await wait(afterward);
-  };
-  const click = async (label) => {
-    await run((start) => {
-      const buttons = [...document.querySelectorAll("button")];
-      buttons.find((it) => it.textContent.startsWith(start)).click();
-    }, label);
-    await wait(0.1);
-  };
-
-  const faults = [];
-  const check = async (words) => {
-    const shown = await run(() => wall.textContent);
-    assert(shown.includes(words), `"${words}" isn't in "${shown}"`);
-    for (const { width, height } of windows) {
-      const device = { deviceScaleFactor: 1, mobile: false, dontSetVisibleSize: true };
-      await ask("Emulation.setDeviceMetricsOverride", { width, height, ...device });
-      for (const fault of await run(measure)) faults.push(`${words}, ${width}x${height}: ${fault}`);
-    }
-  };
-
-  await ask("Page.enable");
-  await ask("Page.addScriptToEvaluateOnNewDocument", { source: `(${takeOver})()` });
-  await open();
-  await wait(0.2);
+await checkWords(async ({ run, wait, hold, click, check }) => {
   await check("The Living Seal-Woman!");
   for (const night of ["1", "2", "3", "4", "5", "6"]) {
     await click(night);
@@ -153,5 +37,4 @@ await withSite(async ({ ask, open, run }) => {
   await check("High Water");
   await hold(5.5, 6);
   await check("She Breathes Out");
-  assert.deepEqual(faults, []);
 });

@@ -25,7 +25,7 @@ test "Her Sisters opens with the sixth star, and the title then leads there" {
   expect text_of(tab, ".breath, .kicker, h2")
     == "Breath 1 of 3 / Tour 1 · Night 1 of 12 / Her Sister Aud"
   expect (tab.count(css("[aria-label^=Pegs] .pip")), pegs(tab), clatters(tab)) == (4, 0, 0)
-  expect text_of(tab, ".kin") == "Sisters 0 of 12"
+  expect text_of(tab, ".kin") == "Sisters 0"
 }
 
 test "the title that follows the ending leads to the saved tour" {
@@ -55,7 +55,7 @@ test "he remembers a clatter, and waking him leads to the next tour by a press o
     == "1 sister freed · Best 1 / Aud Is Free / He remembers 1 clatter. / Press to go on"
   tab.press("space")
   expect standing(tab) == ("Breath 1 of 3 / Tour 1 · Night 2 of 12", 1)
-  expect text_of(tab, ".kin") == "Sisters 1 of 12"
+  expect text_of(tab, ".kin") == "Sisters 1"
 
   is_at_once = each(true, false)
   player = Player(tab, Tour { night: 2, clatters: 1 })
@@ -65,7 +65,7 @@ test "he remembers a clatter, and waking him leads to the next tour by a press o
   expect text_of(tab, ".kicker, h2") == "1 sister freed · Best 1 / The Showman Wakes!"
   if is_at_once { tab.press("space") } else { come_back(tab) }
   expect standing(tab) == ("Breath 1 of 3 / Tour 2 · Night 1 of 12", 0)
-  expect text_of(tab, ".kin, .sisters") == "Sisters 0 of 12 / Her Sisters Best 1"
+  expect text_of(tab, ".kin, .sisters") == "Sisters 0 / Her Sisters Best 1"
 }
 
 test "with two clatters, a silent win with the pearl leaves one, and a noisy one wakes him" {
@@ -107,7 +107,7 @@ test "leaving a night puts its pegs back, and keeps its clatters and its finishe
   tab.click("Show me how")
   expect becomes_true(40s, () => tab.is_visible("It Can Be Done"))
   expect (text_of(tab, ".breath"), pegs(tab), clatters(tab)) == ("Breath 1 of 3", 4, 0)
-  expect text_of(tab, ".kin") == "Sisters 2 of 12"
+  expect text_of(tab, ".kin") == "Sisters 2"
   tab.press("space")
   expect standing(tab) == kept and pegs(tab) == 0
 
@@ -116,7 +116,7 @@ test "leaving a night puts its pegs back, and keeps its clatters and its finishe
   player.finish()
   come_back(tab)
   expect standing(tab) == ("Breath 1 of 3 / Tour 1 · Night 4 of 12", 0)
-  expect text_of(tab, ".kin, .sisters") == "Sisters 3 of 12 / Her Sisters Best 3"
+  expect text_of(tab, ".kin, .sisters") == "Sisters 3 / Her Sisters Best 3"
   expect tab.stored(:local, "progress") == six_wins
 }
 
@@ -129,7 +129,7 @@ test "the twelfth win has a closing picture of all twelve, and the next tour can
 
   // A press doesn't cut it short.
   tab.press("space")
-  expect text_of(tab, ".kin, h2") == "Sisters 12 of 12"
+  expect text_of(tab, ".kin, h2") == "Sisters 12"
   wait(5s)
   expect text_of(tab, ".kicker, h2") == "12 sisters freed · Best 12 / All Her Sisters"
   (paper, bill) = (tab.bounding_box(css("canvas")), tab.bounding_box(css(".bill")))

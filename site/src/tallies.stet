@@ -1,6 +1,5 @@
 // The foot of the poster, which has her breath, the forecast, and the counts of pegs and clatters.
 // On a tour it counts her sisters too.
-import ./rules/made_night { nights_a_tour }
 import ./rules/play { Play, breaths_a_night, clatters_to_wake }
 import ./rules/tour { Sisters }
 import ./words
@@ -36,7 +35,7 @@ pub view Tallies(play: Play, sisters: Sisters?, is_rehearsal: Bool) {
     </div>
     <div class="counts">
       if sisters is some(freed) {
-        <p class="count kin">"Sisters {freed} of {nights_a_tour}"</p>
+        <p class="count kin">"Sisters {freed}"</p>
       }
       <Count label="Pegs" count={play.pegs_freed()} total={play.grips.size}/>
       <Count

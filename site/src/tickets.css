@@ -30,10 +30,21 @@ button {
 button:focus-visible { outline: 2px solid var(--gold); outline-offset: 2px; }
 
 /* These are small enough to share one row on a phone that's turned sideways. */
-@media (width < 58rem) {
+@media (width < 68rem) {
   nav { gap: 0.2rem 2vw; padding: 0.2rem 0.3rem 0.4rem; }
   nav div { gap: 0.25rem; }
-  button { padding: 0 max(0.3rem, 3vw - 0.8rem); font-size: clamp(11px, 1.55vw, 0.8rem); }
+  button { padding: 0 max(0.3rem, 2.5vw - 0.7rem); font-size: clamp(11px, 1.55vw, 0.8rem); }
   .ticket { flex-direction: column; gap: 0; padding-block: 0.35rem; }
-  .ending { width: min-content; padding-inline: max(0.55rem, 3vw - 0.55rem); }
+  .ending { width: min-content; }
+  .ending, .sisters { padding-inline: max(0.55rem, 2.5vw - 0.5rem); }
+
+  /* The tools' words break before the row does. */
+  nav div:last-child { flex: 1 1 9rem; max-width: max-content; }
+  .tool { flex: 0 1 auto; white-space: normal; }
+}
+
+/* On an upright phone, the last ticket shares a second row with the tools. */
+@media (width < 26rem) {
+  nav { column-gap: 0.25rem; }
+  nav div { display: contents; }
 }

@@ -21,6 +21,9 @@ fn check_line(night: Night, number: Int) {
   // Her hand is 470 high at the crest and 170 in the shallows, and reaches 28 further.
   expect night.pegs.count(peg => peg.height < 442) >= 2
   expect (night.pearl is not none) == [3, 5, 7, 9, 11].has(number)
+
+  // A bill runs from x = 252 to 948.
+  if night.pearl is some(pearl) { expect pearl.x + 28 <= 228 or pearl.x - 28 >= 972 }
   for peg in night.pegs {
     // A bill reaches up to 335, and a peg's ring hangs 28 below it.
     expect peg.height - night.wind - 28 >= 335
