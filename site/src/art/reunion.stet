@@ -3,7 +3,7 @@ import math { tau }
 import ../rules/made_night { nights_a_tour }
 import ./open_sea { print_deep, print_night_sky }
 import ./press { Point, Press, poster_width }
-import ./seal { print_swimmer }
+import ./seal { print_sister }
 import ./selkie { Pose, woman }
 import ./water
 
@@ -24,7 +24,7 @@ pub fn print_reunion(press: Press, time: F64) {
   for i in 0..nights_a_tour {
     place = place_in_ring(i, time)
     facing = if place.x < middle.x { 1.0 } else { -1.0 }
-    sea.at(place.x, place.y, size: 0.5, () => print_swimmer(sea, facing, time + F64(i)))
+    sea.at(place.x, place.y, size: 0.5, () => print_sister(sea, facing, time + F64(i)))
   }
 
   sea.at(middle.x, middle.y + 100.0 + 6.0 * time.sin(), size: 1.4, () => {

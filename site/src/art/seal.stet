@@ -54,6 +54,30 @@ pub fn print_swimmer(press: Press, facing: F64, time: F64) {
   print_face(press, seal, time)
 }
 
+// A dozen seals with ribs would take longer than all the rest of a frame, so this one has none.
+// It's printed small, and only its flippers bend.
+pub fn print_sister(press: Press, facing: F64, time: F64) {
+  stroke = (time * 3.2).sin()
+  back = "M-132 -10Q-70 -44 -10 -50Q50 -54 88 -44"
+  paddle = "M-8 0Q-17 26 -14 46L0 42L13 46Q16 22 8 0"
+  press.at(0.0, 0.0, turn: 0.05 * stroke, across: facing, () => {
+    for spread in [1.25, 1.9] {
+      press.at(-128.0, 0.0, turn: spread - 0.3 * stroke, () => press.shape(:silver, paddle))
+    }
+
+    press.shape(:silver, "{back}V12Q50 42 -10 40Q-70 34 -132 10Z")
+    press.fill(:slate, "{back}V-32Q-30 -48 -132 -10Z")
+    press.dots(:slate, 7.0, 23.0, "M-90 -8Q-30 -30 40 -20M-56 0Q-10 -10 36 -4")
+    press.at(32.0, 16.0, turn: 0.8 + 0.4 * stroke, () => press.shape(:silver, paddle))
+    press.at(88.0, -18.0, () => {
+      press.shape(:silver, oval(0.0, 0.0, 38.0, 33.0))
+      press.fill(:black, oval(-4.0, -6.0, 7.0, 9.0) + oval(21.0, -6.0, 7.0, 9.0) + "M6 6h10l-5 7Z")
+      press.fill(:foam, circle(-6.0, -9.0, 3.0) + circle(19.0, -9.0, 3.0))
+      press.line(:black, 1.8, "M1 17Q10 22 11 12Q12 22 21 17M-2 12H-22M24 12H44")
+    })
+  })
+}
+
 // The face is printed apart from the body, so that things can float between them.
 pub fn print_body(press: Press, seal: Seal, time: F64) {
   Seal { ribs, facing, resting, .. } = seal

@@ -1,6 +1,6 @@
 // The sisters that she has freed on this tour, who come in with the phantom sea.
 import ./press { Point, Press }
-import ./seal { print_swimmer }
+import ./seal { print_sister }
 
 // They keep to two rows, above the ground and below whatever floats at the crest, so that each can
 // be counted there. The first are in the middle.
@@ -17,6 +17,6 @@ pub fn print_sisters(press: Press, count: Size, time: F64) {
   for i in 0..count {
     place = station(i, time)
     facing = if i % 2 == 0 { -1.0 } else { 1.0 }
-    press.at(place.x, place.y, size: 0.38, () => print_swimmer(press, facing, time + F64(i)))
+    press.at(place.x, place.y, size: 0.38, () => print_sister(press, facing, time + F64(i)))
   }
 }
