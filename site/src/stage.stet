@@ -68,10 +68,9 @@ pub fn run(canvas: HTMLCanvasElement) {
   var owed_ms = tick_ms / 2.0
   loop {
     @show.catch_up(@progress, @tour)
-    if not poster.is_fit_for(@show, pixels_across()) {
-      poster = Poster(canvas, @show, pixels_across())
-    }
+    if not poster.is_fit_for(pixels_across()) { poster = Poster(canvas, @show, pixels_across()) }
 
+    poster.follow(@show)
     poster.print(@show)
     synth.set_levels(if @is_muted { 0.0 } else { 0.8 }, band.surf_volume(@show))
     now = await Window.next_frame()

@@ -50,8 +50,16 @@ fn plate(pixels_across: Int, inking: Inking, print: fn(Press)) -> Press {
   press
 }
 
-pub fn Poster.is_fit_for(self, show: Show, pixels_across: Int) -> Bool {
-  (@venue, @pixels_across) == (show.venue, pixels_across)
+// The wear is the slowest plate to print, and is the same on every night.
+pub fn Poster.follow(edit self, show: Show) {
+  if @venue == show.venue { return }
+  @venue = show.venue
+  @dry_plate = plate(@pixels_across, :dry, press => print_scenery(press, show))
+  @drowned_plate = plate(@pixels_across, :drowned, press => print_scenery(press, show))
+}
+
+pub fn Poster.is_fit_for(self, pixels_across: Int) -> Bool {
+  @pixels_across == pixels_across
     and not [@press, @dry_plate, @drowned_plate, @wear_plate].any(press => press.is_wiped())
 }
 
