@@ -34,6 +34,10 @@ const pearl_drop = 100
 pub fn has_pearl(night: NightNumber) -> Bool { night > 1 and night % 2 == 1 }
 
 pub fn make_night(tour: TourNumber, night: NightNumber) -> Night {
+  claim result.pegs.size == 4 + (night - 1) / 3
+  claim 12 * 60 <= result.breath <= 18 * 60
+  claim every peg in result.pegs { peg.height - result.wind >= lowest_peg }
+
   leg = Leg.all[(night - 1) / 3]
   var rng = random.stream(tour, night)
   loop {

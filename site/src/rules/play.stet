@@ -171,6 +171,10 @@ pub fn Play.tick(edit self, is_pressed: Bool) {
 
   // A peg only shifts if her hand is at it, and then it's always brushed.
   claim every i, peg in @night.pegs { @grips[i] == (old @grips)[i] or @touches(peg) }
+  claim every i, peg in @night.pegs {
+    @grips[i] == (old @grips)[i] or peg.height - @night.wind <= @hand().height + 28
+  }
+
   claim if @outcome() is none {
     every i, peg in @night.pegs {
       if @touches(peg) { @grips[i] == brushed((old @grips)[i], peg, @heading()) }

@@ -1,7 +1,7 @@
 // The whole game, as a value: which night is on, and what the one button does just now.
 import ./cue { Cue, cues_between, is_clatter }
 import ./made_night { nights_a_tour }
-import ./play { Outcome, Play }
+import ./play { Outcome, Play, brush_radius, reach }
 import ./progress { Progress }
 import ./sea { ticks_a_second }
 import ./tour { Sisters, Tour }
@@ -52,13 +52,26 @@ pub type Show {
   claim @act == :title or every end: Outcome {
     cues_in(@history).has(:ended(end)) == (@play.outcome() == end)
   }
+  claim @act != :finale or @venue == :fair(:pier)
+  // The player's night on a tour has all the clatters and spent breaths that it opened with.
+  claim if @venue is :tour(tour) and @act is :waiting | :playing | :paused {
+    @play.clatters >= tour.clatters and @play.breaths_spent >= tour.breaths_spent
+  }
   // She can wait for the right step for as long as she likes, and it costs her nothing.
   claim if @act == :waiting {
     not @is_pressed
       and @play.sea.level == 0
       and @play.air == @play.night.breath
-      and @play.clatters == @venue.start().clatters
-      and @play.breaths_spent == @venue.start().breaths_spent
+      and (@play.clatters, @play.breaths_spent) == match @venue {
+        :fair(_) => (0, 0)
+        :tour(tour) => (Int(tour.clatters), Int(tour.breaths_spent))
+      }
+  }
+  // Nor does it gain her anything, since she can't reach a peg on foot.
+  claim not @play.night.pegs.is_empty()
+  claim every peg in @play.night.pegs { peg.height - @play.night.wind > reach + brush_radius }
+  claim if @act == :waiting {
+    every grip in @play.grips { grip == :tight }
   }
 
 spec fn cues_in(history: [(Cue, Int)]) -> [Cue] { history.map(entry => entry.0) }
@@ -66,6 +79,7 @@ spec fn cues_in(history: [(Cue, Int)]) -> [Cue] { history.map(entry => entry.0) 
 pub fn Show.night(venue: Venue) -> Show {
   claim result.act == :waiting and result.venue == venue
   claim identical(result.play, venue.start())
+  claim result.bookmark() == venue
 
   Show { act: :waiting, venue, play: venue.start() }
 }
@@ -74,6 +88,7 @@ pub fn Show.night(venue: Venue) -> Show {
 pub fn Show.rehearsal(venue: Venue) -> Show {
   claim result.act == :rehearsal and result.venue == venue
   claim identical(result.play, Play(venue.night()))
+  claim result.bookmark() == venue
 
   Show { act: :rehearsal, venue, play: Play(venue.night()) }
 }
@@ -87,6 +102,8 @@ pub fn Show.ending() -> Show {
 
 // The title is a tableau of the coming night, stopped with the sea most of the way in.
 pub fn Show.title(venue: Venue) -> Show {
+  claim result.act == :title and result.bookmark() == venue
+
   var play = Play(venue.night())
   for tick in 0..380 { play.tick(tick >= 230) }
   Show { act: :title, venue, play }
@@ -110,6 +127,14 @@ pub fn Show.sisters(self) -> Sisters? {
 // Follows what's saved, which another tab can change. The title shows the coming night, and a tour
 // that has gone on elsewhere is taken up from there.
 pub fn Show.catch_up(edit self, progress: Progress, saved: Tour) {
+  claim if old @act == :title {
+    @act == :title and @venue == progress.coming_night(saved)
+  } else if old @bookmark() is :tour(was) and saved.is_ahead_of(was) {
+    identical(self, Show.night(:tour(saved)))
+  } else {
+    identical(self, old self)
+  }
+
   if @act == :title {
     coming = progress.coming_night(saved)
     if @venue != coming { self = Show.title(coming) }
@@ -203,7 +228,8 @@ pub fn Show.press(edit self) {
     identical(self, Show.night(was.venue))
   }
 
-  // On a tour there's no second try.
+  // No press changes where a tour stands, so there's no second try.
+  claim if was.venue is :tour(_) { @bookmark() == was.bookmark() }
   claim if was.venue is :tour(tour) and was.bill() is some(:result(_)) {
     identical(self, Show.night(:tour(tour.after(was.play))))
   }
@@ -222,8 +248,10 @@ pub fn Show.press(edit self) {
     some(:result(:won)) => self = @sequel()
     some(:farewell) => self = Show.title(:fair(:horse_fair))
     some(:opening) => {
+      prove @play.grips[0] == :tight and @play.outcome() is none
       @act = :playing
       @is_pressed = true
+      prove @bookmark() == @venue
     }
     some(:paused) => {
       @tap_ticks = 0
@@ -240,6 +268,7 @@ fn Show.sequel(self) -> Show {
 }
 
 pub fn Show.release(edit self) {
+  claim @bookmark() == old @bookmark()
   claim identical(self, Show { ..old self, act: @act, is_pressed: false })
   claim @act == if old (@act == :paused and @is_pressed) { Act.playing } else { old @act }
 
@@ -251,6 +280,7 @@ pub fn Show.release(edit self) {
 pub fn Show.interrupt(edit self) {
   spec is_in_a_breath = old (@act == :playing and @play.sea.level > 0 and @play.clatters < 3)
   claim @act == if is_in_a_breath { Act.paused } else { old @act }
+  claim @bookmark() == old @bookmark()
   claim identical(self, Show { ..old self, act: @act, is_pressed: false })
 
   @is_pressed = false
@@ -272,6 +302,24 @@ pub fn Show.tick(edit self) -> List<Cue> {
 
   // The player is shown, and hears, just the clatters that count against her.
   claim result.count(is_clatter) == @play.clatters - old @play.clatters
+
+  // Within a tour, a sister is only freed by the player's own win, on the tick that it comes, and a
+  // clatter is only forgotten by winning with a pearl.
+  spec was_playing = old (@act == :playing and @play.outcome() is none)
+  claim if old @bookmark() is :tour(was)
+      and @bookmark() is :tour(now)
+      and now.number == was.number {
+    has_just_won = was_playing and @play.outcome() == :won
+    now.sisters() == was.sisters() + (if has_just_won { 1 } else { 0 })
+      and now.clatters >= was.clatters - (if has_just_won and @play.has_pearl { 1 } else { 0 })
+  }
+
+  // A tour never goes back, and only the player's own night moves it on.
+  claim if old @bookmark() is :tour(was) {
+    @bookmark() is :tour(now) and not was.is_ahead_of(now) and now.best >= was.best
+  }
+
+  claim old @act == :playing or @bookmark() == old @bookmark()
 
   @age += 1
   match @act {

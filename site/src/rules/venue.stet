@@ -2,13 +2,19 @@
 import ./fairground { Fairground }
 import ./made_night { backdrop, make_night }
 import ./night { Night }
-import ./play { Play }
+import ./play { Play, brush_radius, reach }
 import ./tour { Tour }
 
 pub type Venue = fair(Fairground) | tour(Tour)
 
 // Making up a night takes some milliseconds, so this isn't for every frame.
 pub fn Venue.night(self) -> Night {
+  claim 12 * 60 <= result.breath <= 18 * 60
+  claim not result.pegs.is_empty()
+
+  // She can't reach a peg on foot.
+  claim every peg in result.pegs { peg.height - result.wind > reach + brush_radius }
+
   match self {
     :fair(fairground) => fairground.night()
     :tour(tour) => make_night(tour.number, tour.night)
