@@ -1,7 +1,7 @@
 // The pearl, which hangs from the line on a long thread until she takes it.
 import ../rules/play { Play }
 import ../rules/show { Show }
-import ./press { Press, circle, star_path, y_of }
+import ./press { Press, circle, has_moved_to, star_path, y_of }
 import ./washing { brush_ring, line_points, sparks, y_along }
 
 pub fn print_thread(press: Press, play: Play) {
@@ -11,6 +11,9 @@ pub fn print_thread(press: Press, play: Play) {
 }
 
 pub fn print_pearl(press: Press, show: Show) {
+  claim (pearl called) == (show.play.night.pearl is not none and not show.play.has_pearl)
+  claim if show.play.night.pearl is some(place) { has_moved_to(place.x, place.height) }
+
   spot = show.play.night.pearl else return
   press.at(F64(spot.x), y_of(spot.height), () => {
     if not show.play.has_pearl { pearl(press, show.time()) }

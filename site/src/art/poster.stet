@@ -146,6 +146,18 @@ fn print_cast(press: Press, show: Show) {
   claim before print_shadows(_, _) { (print_body called) == (show.play.sea.level > 0) }
   claim before print_kind(_, _, _, _) { (print_body called) == (show.play.sea.level > 0) }
 
+  // Her sisters are only in the sea, and behind every other figure.
+  claim before print_sisters(_, count, _) {
+    press.inking == :drowned
+      and show.play.sea.level > 0
+      and show.sisters() == count
+      and Press.color never called
+  }
+
+  // No figure comes after the pearl.
+  claim print_pearl.calls.size == 1
+  claim after print_pearl(_, _) returned _ { Press.color never called }
+
   skin = skin_in(show)
   is_dry = show.play.sea.is_dry()
   if press.inking == :drowned and not is_dry and show.sisters() is some(count) {

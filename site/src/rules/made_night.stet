@@ -1,7 +1,7 @@
 // Makes up the nights of a tour. A night is only put on once the understudy has won it.
 import random { Rng }
 import ./fairground { Fairground }
-import ./made_yard { Crowd, make_yard }
+import ./made_yard { Crowd, is_well_laid, make_yard }
 import ./night { Night, Peg }
 import ./sea { ticks_a_second }
 import ./understudy { can_win }
@@ -31,12 +31,27 @@ const sagging_peg = 425
 const lowest_pearl = 210
 const pearl_drop = 100
 
-pub fn has_pearl(night: NightNumber) -> Bool { night > 1 and night % 2 == 1 }
+fn has_pearl(night: NightNumber) -> Bool { night > 1 and night % 2 == 1 }
 
 pub fn make_night(tour: TourNumber, night: NightNumber) -> Night {
   claim result.pegs.size == 4 + (night - 1) / 3
+  claim result.yard.things.size == if night <= 6 { 4 } else if night <= 9 { 5 } else { 6 }
+  claim result.pegs.count(peg => peg.is_stubborn)
+    == if night <= 3 { 0 } else if night <= 9 { 1 } else { 2 }
+  claim (result.wind > 0) == (night >= 7)
   claim 12 * 60 <= result.breath <= 18 * 60
   claim every peg in result.pegs { peg.height - result.wind >= lowest_peg }
+  claim is_well_laid(result.yard)
+
+  // Her hand is 470 high at the crest and 170 in the shallows, and reaches 28 further.
+  claim result.pegs.count(peg => peg.height < 442) >= 2
+  claim (result.pearl is not none) == (night is 3 | 5 | 7 | 9 | 11)
+  claim if result.pearl is some(pearl) {
+    pearl.height > 198
+      and every peg in result.pegs { pearl.height <= peg.height - result.wind - 100 }
+  }
+
+  claim can_win(result)
 
   leg = Leg.all[(night - 1) / 3]
   var rng = random.stream(tour, night)
@@ -55,17 +70,31 @@ fn sketch_night(edit rng: Rng, leg: Leg, with_pearl: Bool) -> Night {
 }
 
 fn hang_pegs(edit rng: Rng, leg: Leg, lowest: Int) -> List<Peg> {
+  claim result.size == leg.pegs and every peg in result { peg.height >= lowest }
+  claim result.count(peg => peg.is_stubborn) == leg.iron
+  claim result.count(peg => peg.height < 442) >= 2
+
   is_iron = deal(edit rng, leg.iron, leg.pegs)
   sags = deal(edit rng, 2, leg.pegs)
-  List.filled_by(leg.pegs, i => Peg {
-    x: 300 + 600 * i / (leg.pegs - 1) + rng.between(-12, 12),
-    height: rng.between(lowest, if sags[i] { sagging_peg } else { highest_peg }),
-    is_stubborn: is_iron[i],
-  })
+  var pegs = List<Peg>()
+  for i in 0..leg.pegs {
+    invariant pegs.count(peg => peg.height < 442) >= sags[..i].count(is_chosen => is_chosen)
+    invariant pegs.count(peg => peg.is_stubborn) == is_iron[..i].count(is_chosen => is_chosen)
+
+    pegs.push(Peg {
+      x: 300 + 600 * i / (leg.pegs - 1) + rng.between(-12, 12),
+      height: rng.between(lowest, if sags[i] { sagging_peg } else { highest_peg }),
+      is_stubborn: is_iron[i],
+    })
+  }
+
+  pegs
 }
 
 // Chooses `chosen` places out of `count`.
 fn deal(edit rng: Rng, chosen: Size, count: Size) -> List<Bool> {
+  claim result.size == count and result.count(is_chosen => is_chosen) == chosen
+
   var places = List.filled(chosen, true) + List.filled(count - chosen, false)
   rng.shuffle(edit places)
   places

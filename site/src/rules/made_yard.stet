@@ -20,8 +20,20 @@ data Span { from: Int, to: Int }
 
 fn Span.length(self) -> Int { @to - @from }
 
+// The night begins with everything on soft ground, and no two shadows ever merge.
+pub spec fn is_well_laid(yard: Yard) -> Bool {
+  things = yard.things
+  every thing in things { yard.surface_under(thing, 0).is_soft } and every right in 0..things.size {
+    every left in 0..right {
+      every tide in 0..tide_cycle { things[right].x_at(tide) - things[left].x_at(tide) >= 90 }
+    }
+  }
+}
+
 // `longest_quiet` is in ticks.
 pub fn make_yard(edit rng: Rng, count: Crowd, longest_quiet: Int) -> Yard {
+  claim result.things.size == count and is_well_laid(result)
+
   loop {
     yard = sketch_yard(edit rng, count, longest_quiet) else continue
     if keeps_time(yard, longest_quiet) { return yard }
@@ -34,6 +46,10 @@ fn is_quiet(yard: Yard, tide: Int) -> Bool {
 
 // A sketch can have quiet moments that nobody planned, and planned ones that run on.
 fn keeps_time(yard: Yard, longest_quiet: Int) -> Bool {
+  claim if result {
+    every thing in yard.things { yard.surface_under(thing, 0).is_soft }
+  }
+
   quiet = List.filled_by(tide_cycle, tide => is_quiet(yard, tide))
   var turns = List<Int>()
   for tide in 1..=tide_cycle {
@@ -55,8 +71,23 @@ fn keeps_time(yard: Yard, longest_quiet: Int) -> Bool {
   quiet[0]
 }
 
+spec fn are_apart(things: [Thing]) -> Bool {
+  every right in 0..things.size {
+    every left in 0..right {
+      things[left].home + things[left].swing + shadow_gap
+        <= things[right].home - things[right].swing
+    }
+  }
+}
+
+spec fn stays_in(thing: Thing, from: Int, to: Int) -> Bool {
+  from + shadow_gap / 2 + thing.swing <= thing.home <= to - shadow_gap / 2 - thing.swing
+}
+
 // Each thing has a pitch of its own, and stays far enough inside it that shadows can't meet.
 fn sketch_yard(edit rng: Rng, count: Crowd, longest_quiet: Int) -> Yard? {
+  claim if result is some(yard) { yard.things.size == count and are_apart(yard.things) }
+
   moments = plan_quiet(edit rng, longest_quiet)
   var kinds = rng.sample(Kind.all.filter(kind => kind != :bed), count - 1)
   kinds.insert(rng.below(count), :bed)
@@ -64,6 +95,9 @@ fn sketch_yard(edit rng: Rng, count: Crowd, longest_quiet: Int) -> Yard? {
   width = (yard_width - 80) / count
   var patches = List<Patch>(), things = List<Thing>()
   for i, kind in kinds {
+    invariant things.size == i and are_apart(things)
+    invariant every earlier in things { stays_in(earlier, 40, 40 + i * width) }
+
     pitch = Span { from: 40 + i * width, to: 40 + (i + 1) * width }
     (thing, ground) = try furnish(edit rng, kind, pitch, moments)
     things.push(thing)
@@ -86,6 +120,8 @@ fn plan_quiet(edit rng: Rng, longest_quiet: Int) -> List<Span> {
 // A thing and its ground. It's on something soft in the quiet moments, and well off it at others.
 // Long moments can leave no way to do that, so this gives up.
 fn furnish(edit rng: Rng, kind: Kind, pitch: Span, moments: [Span]) -> (Thing, List<Patch>)? {
+  claim if result is some((thing, _)) { stays_in(thing, pitch.from, pitch.to) }
+
   for _ in 0..20 {
     thing = sketch_thing(edit rng, kind, pitch)
     soft = widened(edit rng, places_in(moments, thing), pitch)
