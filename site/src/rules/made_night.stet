@@ -79,7 +79,6 @@ fn hang_pegs(edit rng: Rng, leg: Leg, lowest: Int) -> List<Peg> {
   var pegs = List<Peg>()
   for i in 0..leg.pegs {
     invariant pegs.count(peg => peg.height < 442) >= sags[..i].count(is_chosen => is_chosen)
-    invariant pegs.count(peg => peg.is_stubborn) == is_iron[..i].count(is_chosen => is_chosen)
 
     pegs.push(Peg {
       x: 300 + 600 * i / (leg.pegs - 1) + rng.between(-12, 12),

@@ -95,6 +95,7 @@ fn sketch_yard(edit rng: Rng, count: Crowd, longest_quiet: Int) -> Yard? {
   width = (yard_width - 80) / count
   var patches = List<Patch>(), things = List<Thing>()
   for i, kind in kinds {
+    // The things so far are apart, and all keep to the left of this pitch.
     invariant things.size == i and are_apart(things)
     invariant every earlier in things { stays_in(earlier, 40, 40 + i * width) }
 

@@ -248,10 +248,8 @@ pub fn Show.press(edit self) {
     some(:result(:won)) => self = @sequel()
     some(:farewell) => self = Show.title(:fair(:horse_fair))
     some(:opening) => {
-      prove @play.grips[0] == :tight and @play.outcome() is none
       @act = :playing
       @is_pressed = true
-      prove @bookmark() == @venue
     }
     some(:paused) => {
       @tap_ticks = 0

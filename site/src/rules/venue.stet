@@ -22,6 +22,10 @@ pub fn Venue.night(self) -> Night {
 }
 
 pub fn Venue.start(self) -> Play {
+  claim if self is :fair(fairground) { identical(result, Play(fairground.night())) }
+  claim result.sea.level == 0 and not result.has_pearl
+  claim every grip in result.grips { grip == :tight }
+
   :tour(tour) = self else return Play(@night())
   Play(@night(), clatters: tour.clatters, breaths_spent: tour.breaths_spent)
 }
