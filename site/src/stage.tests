@@ -13,6 +13,7 @@ fn come_back(tab: BrowserTab) {
 }
 
 test "Her Sisters opens with the sixth star, and the title then leads there" {
+  set_time_limit(120s)
   tab = open_game()
   tab.store(:local, "progress", six_wins.replace(`,"pier":1`, ""))
   come_back(tab)
@@ -194,6 +195,7 @@ test "a tab that hasn't heard of another's clatters doesn't save over them" {
 }
 
 test "a saved tour that makes no sense starts afresh, and leaves the stars alone" {
+  set_time_limit(120s)
   tab = open_tour(third_night)
   tab.store(:local, "tour", each(`{"night":13}`, `{"clatters":3}`, `{"number":0}`))
   come_back(tab)

@@ -1,5 +1,7 @@
 import ./fairground { Fairground }
 import ./tour { Tour }
+import ./night { Night }
+import ./understudy { wants_to_rise }
 import ./yard { Shadow, Spot }
 
 fn Show.wait(edit self, ticks: Int) -> List<Cue> {
@@ -93,6 +95,29 @@ test "the one button goes through the twelve nights of a tour, and on to the nex
   }
 
   expect (show.venue, show.bill()) == (:tour(Tour { number: 2, best: 12 }), :opening)
+}
+
+test "on the first tour's third night, he only forgets a clatter if she wins with the pearl" {
+  (brought, made, has_pearl, left) =
+    each((2, 0, true, 1), (2, 0, false, 2), (0, 0, true, 0), (0, 1, true, 0), (0, 2, true, 1))
+  var show = Show.night(:tour(Tour { night: 3, clatters: brought, best: 2 }))
+
+  // A player who doesn't want the pearl plays as if it weren't there.
+  var plan =
+    Play(Night { ..show.play.night, pearl: if has_pearl { show.play.night.pearl } else { none } })
+  var is_landing = false
+  while show.bill() is not some(:result(_)) {
+    is_done = plan.is_skin_free() and plan.has_pearl == has_pearl
+    if is_done and plan.loud_shadows() == made { is_landing = true }
+    is_down = if is_done { not is_landing } else { wants_to_rise(plan) }
+    if is_down { show.press() } else { show.release() }
+    plan.tick(is_down)
+    _ = show.tick()
+  }
+
+  expect (show.play.has_pearl, show.play.clatters) == (has_pearl, brought + made)
+  show.press()
+  expect (show.sisters(), show.play.clatters, show.bill()) == (3, left, :opening)
 }
 
 test "the understudy starts a tour's night from a clean slate, and changes nothing by winning it" {
