@@ -1,6 +1,6 @@
 # The Sea She Holds In
 
-A one-button game, drawn as a peeling circus poster. A captive selkie holds her breath to flood the sleeping fairground, and floats up to her stolen skin. There are six nights, each nearer the sea, and an ending.
+A one-button game, drawn as a peeling circus poster. A captive selkie holds her breath to flood the sleeping fairground, and floats up to her stolen skin. There are six nights, each nearer the sea, and an ending. After that there are her twelve sisters to free, on tours that the game makes up.
 
 **Hold** Space, the mouse or a finger, and the sea rises. **Let go,** and it drains. Brush every peg loose with her hand, and then let go while all the shadows lie on straw or canvas. A solid red shadow will clatter, a red outline turns solid once the sea is out of the shallows, and three clatters wake the showman. "Show me how" has an understudy play the night for you.
 
@@ -10,6 +10,8 @@ It's written in Stet, whose pages are experimental, and has only been tried in C
     stet prove             # proves the claims
     stet test --scripts    # runs the tests
     stet release           # writes the site to site/dist
+
+slow/opening_bills.mjs is run by hand, and says how.
 
 ## What the owner has added to the brief
 
@@ -50,10 +52,15 @@ He has washed up in Norway with the skins of her twelve sisters.
 - A thing lands on whatever is under its middle, which its shadow marks. A floating thing counts as over the place where it will land, though in deep water it trails behind.
 - While the skin is free and an outline shows, the advice is "Hold on", if her air will last until every shadow is plain. Letting the sea drain would win too.
 - In a dry yard the seal lies in front of everything but her, so it can hide a thing and its outline once the night is over.
-- Iron pegs need a brush from each side, and on the last two nights the wind moves the line.
+- Iron pegs need a brush from each side, and on the last two of the six nights the wind moves the line.
 - A win opens the next night. It earns a star, with one more for silence and one for needing only one breath. The browser keeps the stars.
 - Warnings stay red under the sea, and the frame stays gold until the last flood.
 - Leaving the page in the middle of a breath pauses the game. A tap then lets the sea drain onto the shadows that are showing, and a hold raises it after 0.3 seconds.
+- A reload still shows the title first, and one press there leads to the tour's opening bill.
+- A pearl hangs at one end of her walk, where no bill can hide it, and the wind doesn't move it. It's printed in front of her too, and she wears it once it's taken. The advice doesn't wait for it.
+- Once a tour's night is over, "Show me how" plays the coming night, since the last can't be played again.
+- The best counts the tour that's under way. The twelfth win leads to the closing picture by itself, and its bill is up after six seconds.
+- Tabs share one tour. When one makes a clatter, spends a breath or ends a night, any other goes to the opening bill of what was saved.
 
 ## The rules that it keeps
 
@@ -66,15 +73,29 @@ These are **proved** of a night's rules, in site/src/rules:
 - **A clatter comes on the very tick that its thing touches down.** A thing is adrift from when the sea leaves the shallows until it touches the ground, and only moves sideways in that time.
 - **Shadows never merge.** On all six nights, the middles of any two are always at least 90 units apart. The build tries every tide.
 - **Three clatters wake him,** and fewer don't. A night is won just when every peg is free, the yard is dry and he's asleep. Once it's over, no tick changes how it ended.
-- **A peg only shifts when her hand is within 28 units of it,** across and up, and while the night goes on that always counts as a brush. A wooden peg needs one, an iron one needs one from each side, and a free one stays free.
-- **Every night can be won within the breath she has:** from its start, in a single breath and with no clatter, changing the button at most six times a second. The proof is that the build plays all six, by the calls that the page makes. It also sees "Show me how" win each one. A player who wastes breaths can still lose.
-- **Stars are counted as above, and recording a result never takes one away.** A night is open just when each one before it has a star, and "The End" just when all six have.
+- **A peg only shifts when her hand is within 28 units of it,** across and up, and while the night goes on that always counts as a brush. A wooden peg needs one, an iron one needs one from each side, and a free one stays free. A pearl is taken in the same way, by one brush, and she keeps it.
+- **Each of the six nights can be won within the breath she has:** from its start, in a single breath and with no clatter, changing the button at most six times a second. The proof is that the build plays all six, by the calls that the page makes. It also sees "Show me how" win each one. A player who wastes breaths can still lose.
+- **Stars are counted as above, and recording a result never takes one away.** A night is open just when each one before it has a star, and "The End" just when all six have. That's also just when the coming night is a tour's.
+
+These are **proved** of every night that's made up, on any tour:
+
+- **It matches the table,** has a breath of 12 to 18 seconds, and has at least two pegs too low to brush from the crest in still air. Its shadows stay 90 units apart at every tide.
+- **It has a pearl just on nights 3, 5, 7, 9 and 11,** out of reach from the shallows, and at least 100 units below the lowest that the wind takes any peg.
+
+Some rules are **checked each time that a night is made up,** and a sketch that fails is thrown away. It's proved that every night has passed these two:
+
+- It begins with everything on soft ground.
+- The understudy's presses win it from its start in one breath, silently, with its pearl and two seconds of air to spare, changing the button at most six times a second.
+
+Its quiet moments are checked in the same way, but that check is only tested. So is that the search ends. In the first 10,000 tours, the understudy never had to try more than 13 sketches of a night.
 
 These are **proved** of `Show`, the whole game that the page runs:
 
 - **A night only moves on by those rules,** one tick at a time, in its own fairground. While the player's night goes on, a press only holds her breath or ends a pause. Waiting to begin costs no air, breath or clatter.
 - **An interruption in the middle of a breath pauses the night,** and nothing in it changes until a press has ended, or lasted longer than a tap.
-- **A press at the bill goes on after a win, and tries again after a loss.** No press gets to a later night or the ending without a win, or takes over the understudy's.
+- **On the six nights, a press at the bill goes on after a win, and tries again after a loss.** No press gets to a later one or the ending without a win. On any night, none takes over the understudy's.
+- **Within a tour, sisters only go up by the player's own wins,** by one on the tick of each, **and clatters only go down by winning with a pearl,** by one. A win gives three fresh breaths. Waking him, dawn and the twelfth win each begin the next tour with only the best, which never goes down.
+- **Nothing but the player's own night moves a tour on:** not a press, a pause, the title or the understudy. Opening a saved tour brings back its clatters and spent breaths, with every peg and the pearl in place. Recording a step never takes a save back, however stale the tab. That the page saves each step, and gives no stars for it, is only tested.
 - **There's one loud cue for each clatter,** on the same tick. The record that the pegs and the skin are drawn from says that they're free just when they are.
 
 It's **proved** of the advice in words.stet that letting the sea drain on the tick that it says "Let go now" or "Now. Breathe out" never loses the night. It says neither while anything is on or over hard ground. It says the second whenever the skin is free, every shadow is plain and she could still hold. The forecast is "All will land softly" just when the night goes on, the yard is wet and every shadow is plain.
@@ -82,30 +103,32 @@ It's **proved** of the advice in words.stet that letting the sea drain on the ti
 These are **proved** of the calls that site/src/art and band.stet make:
 
 - Each thing, shadow and patch of ground has its turn to be printed, as its own kind, and that turn moves the pen to where the rules have it. A shadow is filled with the warning red just when it's solid, and edged with it just when it's an outline.
-- In each printing of the figures, no thing comes after the skin's face, her or the pegs. In a wet yard the things and their shadows come after its body, and in a dry one they don't. The last flood keeps a wet yard's order.
+- In each printing of the figures, her sisters come first, and only in the drowned inks of a wet yard. The pearl comes last, at its place, just until it's taken. No thing comes after the skin's face, her or the pegs. In a wet yard the things and their shadows come after its body, and in a dry one they don't. The last flood keeps a wet yard's order.
 - The pen goes to each peg at the height that the wind has it, and a peg is printed gripping the line just while it isn't free.
 - Once anything can float, the height that's worked out for the waterline is the sea's level.
-- A night's frame inks no figure outside `print_cast`. That this is printed in green below the waterline is only tested.
+- A night's frame inks no figure outside `print_cast`, but for the closing picture once twelve sisters are free. That this is printed in green below the waterline is only tested.
 - A cue sounds a clatter just when it's a loud landing.
 
-**Where the proofs stop.** They're about calls that return, so they don't rule out a panic. Indexes and sums that aren't proved safe are checked at run time. The claims on drawing end at the calls, and say nothing of the shapes. They leave out the rest of the ending, and which pegs are out on the title. No claim covers stage.stet or a view.
+**Where the proofs stop.** They're about calls that return, so they don't rule out a panic. Indexes and sums that aren't proved safe are checked at run time. The claims on drawing end at the calls, and say nothing of the shapes. They leave out the rest of the ending, the closing picture, and which pegs are out on the title. No claim covers stage.stet or a view.
 
 These are only **tested:**
 
 - How far the current swings each thing, and how the wind moves within its limit.
-- That the nights are fair to a person. While the current runs, each quiet moment lasts at least 0.7 seconds, and the next is less than 3.6 seconds away. None on the pier lasts a second. "Now. Breathe out" can show for less, if the last peg comes out late in one. A simulated player whose hand is a fifth of a second late wins every night from seven different starts.
+- That the nights are fair to a person. While the current runs, each quiet moment lasts at least 0.7 seconds, and the next is less than 3.6 seconds away. None on the pier lasts a second. "Now. Breathe out" can show for less, if the last peg comes out late in one. A simulated player whose hand is a fifth of a second late wins every night from seven different starts. That covers the six nights and the first 50 tours.
+- That no two nights of those tours have the same pegs or ground, that each has one bed, and that "Show me how" and a player on their last breath both win each. The limits on quiet moments are also tried on tour 10,000, and on others at random. No backdrop comes twice running, on whichever night a tour ends.
+- That an opening bill is painted within half a second of the press, on the nights of those 51 tours. Without a GPU, it typically takes an eighth of a second.
 - That night 1 gives two stars for leaning on the button, and three for letting go when first told, from each of the 900 steps of her lap.
-- What reaches the canvas. On all six nights, tests read pixels of the waterline, her hand, every floating thing, every shadow, every peg, and the drowned ground along the yard, and on one or two nights a drowned peg, an outline, things in front of the skin and the lighthouse's rock. That's at a few moments of each night, to within a few pixels for most things and 20 units for a floating one's height.
-- That on every night the skin swims where its pegs are out, turns to her at the last, and comes down to lie beside her, whole, wherever she stops. Its pixels are only read on the first and third.
+- What reaches the canvas. On all six nights, tests read pixels of the waterline, her hand, every floating thing, every shadow, every peg, and the drowned ground along the yard, and on one or two nights a drowned peg, an outline, things in front of the skin and the lighthouse's rock. On a few nights of the first tour, they read the pegs, the shadows, the pearl, the sisters and the closing picture. That's at a few moments of each night, to within a few pixels for most things and 20 units for a floating one's height.
+- That on all six nights the skin swims where its pegs are out, turns to her at the last, and comes down to lie beside her, whole, wherever she stops. Its pixels are only read on the first and third. That she turns to face it is tried on the first, from all 900 starts.
 - The tallies and the bills, that the forecast is what letting go would cost or else counts the outlines, that a quiet moment follows "Hold on", and that a night's bill goes up whatever was pressed before.
-- The keys, the pointer, noticing that the player has left, fast and stalled frames, saving, windows from 320 by 240 up, a canvas that the browser wipes, and both ways to the ending.
-- The size of the words, and what they cover, on 17 screens in 112 shapes of window. That's with the fonts of the machine that runs the test, and a phone has others.
+- The keys, the pointer, noticing that the player has left, fast and stalled frames, saving, two tabs at once, windows from 320 by 240 up, a canvas that the browser wipes, and both ways to the ending.
+- The size of the words, and what they cover, on 30 screens in 113 shapes of window. That's with the fonts of the machine that runs the test, and a phone has others.
 
 The rest of the drawing has only been looked at. The sound's code runs in the tests, but nobody has listened to it.
 
 ## The code
 
-- site/src/rules is the whole game as plain values, with no browser in it. A night runs on whole numbers, sixty ticks a second. Start at sea.stet, yard.stet and play.stet. The fairgrounds are in tour.stet.
+- site/src/rules is the whole game as plain values, with no browser in it. A night runs on whole numbers, sixty ticks a second. Start at sea.stet, yard.stet and play.stet. The six fairgrounds are in fairground.stet. made_night.stet makes up a tour's, and tour.stet carries a tour from night to night.
 - site/src/art prints a game on the canvas, once in dry inks and once in drowned ones. Start at poster.stet.
 - stage.stet has the page's state and its loop, app.stet hears the button, and band.stet has the sound.
 
