@@ -45,9 +45,17 @@ He has washed up in Norway with the skins of her twelve sisters.
 - Within a tour, sisters only go up by the player's own wins, one for each night, and clatters only go down by a pearl. Tours give no stars and change none.
 - The sisters freed in this tour swim below the waterline, behind everything that matters to play, and the tallies count them.
 
+### Fright
+
+- On a tour, each breath is two seconds shorter for each clatter that he remembers when she draws it, from tonight or before. That can take it below twelve seconds. The six nights and "Show me how" have no fright.
+- She draws a breath when a night opens, and whenever she gets her air back in a dry yard. A clatter never takes air from the breath that she's holding. A pearl gives its two seconds back from the next night on, and leaving and coming back changes nothing.
+- The air bar keeps the scale of the night's full breath, and shows the air that she really has, as her ring does. What fright has taken from this breath is hatched at its right end, and a screen reader is told the seconds. Each tour's first bill says that clatters shorten her breath.
+
+**A question for the owner.** Four seconds off would leave a few nights that can't be won in one breath, such as night 5 of tour 40. The brief says that every night can be won within the breath she has, so that rule has been kept: fright takes no more whole seconds than the understudy can spare. On a few nights, two clatters therefore cost two or three seconds. One always costs two. Should it be four on those nights too, even if she then needs a second breath, and can't win on her last?
+
 ## Where the brief was silent
 
-- She has three breaths a night, of 12 to 18 seconds each, and then dawn comes. A breath ends when the yard is dry again, so she can dip and rise within one.
+- She has three breaths a night, of 12 to 18 seconds each before any fright, and then dawn comes. A breath ends when the yard is dry again, so she can dip and rise within one.
 - Things only drift once the sea is out of the shallows, which takes most of a second. A shorter press from dry ground spends no breath and makes no noise.
 - A thing lands on whatever is under its middle, which its shadow marks. A floating thing counts as over the place where it will land, though in deep water it trails behind.
 - While the skin is free and an outline shows, the advice is "Hold on", if her air will last until every shadow is plain. Letting the sea drain would win too.
