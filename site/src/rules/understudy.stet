@@ -18,6 +18,9 @@ const patience = 120 * ticks_a_second
 
 const spare_air = 2 * ticks_a_second
 
+// To save air, she brings her hand up to this far below a peg, which is still near enough.
+const thrifty_aim = -15
+
 pub type Understudy { is_pressed: Bool = false }
 
 pub fn Understudy.new() -> Understudy { Understudy {} }
@@ -28,14 +31,15 @@ pub fn Understudy.presses(edit self, play: Play) -> Bool {
   @is_pressed
 }
 
-pub fn wants_to_rise(play: Play) -> Bool {
+// `aim` is how far above each peg she tries to have her hand.
+pub fn wants_to_rise(play: Play, aim: Int = 5) -> Bool {
   // She saves her air until a climb would bring her up under something to brush.
   if play.sea.is_dry() {
     return play.can_hold() and brush_height_in(play, climb) is not none
   }
 
   for wait in 0..lap by 5 {
-    if brush_height_in(play, wait) is some(height) { return play.hand().height < height + 5 }
+    if brush_height_in(play, wait) is some(height) { return play.hand().height < height + aim }
   }
 
   play.loud_shadows() > 0
@@ -116,15 +120,54 @@ fn played(night: Night, part: [Bool]) -> Play {
   play
 }
 
-// Whether she wins in one breath, silently, with any pearl and without hurrying. She also has to
-// leave enough air for someone less practiced.
+// Whether `part` wins in one breath, silently, with any pearl and without hurrying.
+pub fn wins(night: Night, part: [Bool]) -> Bool {
+  end = played(night, part)
+  is_flawless(end) and end.has_pearl == (night.pearl is not none) and is_unhurried(part)
+}
+
+pub fn air_used(part: [Bool]) -> Size { part.count(is_down => is_down) }
+
+// She also has to leave enough air for someone less practiced.
 pub fn can_win(night: Night) -> Bool {
   part = part_for(night)
-  end = played(night, part)
-  is_flawless(end)
-    and end.has_pearl == (night.pearl is not none)
-    and is_unhurried(part)
-    and part.count(is_down => is_down) + spare_air <= night.breath
+  wins(night, part) and air_used(part) + spare_air <= night.breath
+}
+
+// Her presses if she sets off from `start` at once, and only just reaches each peg. This is none
+// unless they win with less than `air`.
+fn thrifty_try(start: Play, air: Size) -> List<Bool>? {
+  var play = start, part = List<Bool>(), is_down = true
+  while play.outcome() is none {
+    if play.breaths_spent > 0 or start.air - play.air >= air or part.size >= patience {
+      return none
+    }
+
+    part.push(is_down)
+    play.tick(is_down)
+    if play.step % beat == 0 { is_down = wants_to_rise(play, aim: thrifty_aim) }
+  }
+
+  part
+}
+
+// The winning presses that use the least air, of those that she finds by setting off from one step
+// after another. She stops looking once she has `wanted` to spare.
+pub fn thrifty_part(night: Night, wanted: Size) -> List<Bool> {
+  claim if can_win(night) {
+    wins(night, result) and air_used(result) + spare_air <= night.breath
+  }
+
+  var best = part_for(night), start = Play(night)
+  for wait in 0..lap by 2 * beat {
+    if air_used(best) + wanted <= night.breath { break }
+    while start.step < wait { start.tick(false) }
+    presses = thrifty_try(start, air_used(best)) else continue
+    part = List.filled(wait, false) + presses
+    if air_used(part) < air_used(best) and wins(night, part) { best = part }
+  }
+
+  best
 }
 
 const wins_every_night: Bool = Fairground.all.all(fairground => {

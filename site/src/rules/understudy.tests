@@ -20,6 +20,21 @@ test "she wins every night of 50 tours with its pearl, and so does a player on t
   expect (theirs.outcome(), theirs.clatters, theirs.has_pearl) == (:won, 2, has_pearl)
 }
 
+test "she only looks for thriftier presses while she's short of the air that's wanted" {
+  // Her usual presses leave 220 ticks of this night's 720.
+  night = make_night(1, 2)
+  expect thrifty_part(night, 220) == part_for(night)
+  part = thrifty_part(night, 240)
+  expect air_used(part) <= 480 and played(night, part).outcome() == :won
+}
+
+test "if no presses leave the air that's wanted, she keeps the thriftiest that win" {
+  night = make_night(40, 5)
+  part = thrifty_part(night, 240)
+  expect 480 < air_used(part) < air_used(part_for(night))
+  expect played(night, part).outcome() == :won
+}
+
 test "the understudy dips for a pearl, which is cued once" {
   pearl = Spot { x: each(160, 1000), height: each(205, 300) }
   var play = Play(Night { ..Fairground.horse_fair.night(), pearl })
