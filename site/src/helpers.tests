@@ -65,6 +65,10 @@ fn Player.frame(edit self, is_down: Bool) {
   wait(100ms)
 }
 
+pub fn Player.pace_to(edit self, step: Int) {
+  while @play.step < step { @frame(false) }
+}
+
 pub fn Player.brush_until(edit self, is_done: fn(Play) -> Bool) {
   while not is_done(@play) { @frame(wants_to_rise(@play)) }
 }

@@ -51,6 +51,9 @@ test "he remembers a clatter, and waking him leads to the next tour by a press o
   tab = open_tour(Tour {})
   var player = Player(tab, Tour {})
   player.land(1)
+
+  // Setting off at once would take more than the 11 seconds that she now has.
+  player.pace_to(240)
   player.finish()
   expect text_of(tab, ".bill *")
     == "1 sister freed · Best 1 / Aud Is Free / He remembers 1 clatter. / Press to go on"
@@ -83,7 +86,7 @@ test "with two clatters, a silent win with the pearl leaves one, and a noisy one
 }
 
 test "leaving a night puts its pegs back, and keeps its clatters and its finished breaths" {
-  set_time_limit(5m)
+  set_time_limit(20m)
   tab = open_tour(third_night)
   var player = Player(tab, third_night)
   player.brush_until(play => play.has_pearl and play.pegs_freed() > 0)

@@ -6,6 +6,9 @@ import ./yard { Spot, yard_width }
 pub const clatters_to_wake = 3
 pub const breaths_a_night = 3
 
+// On a tour, each clatter takes this many ticks from every breath that she draws after it.
+pub const fright_a_clatter = 2 * ticks_a_second
+
 // She floats with the water up to her chest, and her raised hand is `reach` above her feet.
 pub const selkie_draft = 76
 pub const reach = 146
@@ -26,6 +29,9 @@ pub type Play {
   pub readonly step: Step = 0,
   // How many more ticks she can hold this breath for.
   pub readonly air: Size,
+  // How many ticks fright took from this breath as she drew it, and the most that it may tonight.
+  pub readonly fright: Size,
+  pub readonly most_fright: Size,
   // A breath is spent once the sea that it stirred has drained away.
   pub readonly breaths_spent: Int = 0,
   pub readonly clatters: Int = 0,
@@ -33,22 +39,39 @@ pub type Play {
   pub readonly has_pearl: Bool = false,
 }
   claim if @has_pearl { @night.pearl is not none }
-  claim @air <= @night.breath
+  claim @air + @fright <= @night.breath
+  claim @fright <= @most_fright <= @night.breath
+  claim @fright <= 2 * 60 * @clatters
   claim @grips.size == @night.pegs.size
   claim @clatters >= 0
   claim 0 <= @breaths_spent <= breaths_a_night
   claim if @breaths_spent == breaths_a_night { @sea.is_dry() }
 
-// On a tour, a night can begin with clatters made and breaths spent.
-pub fn Play.new(night: Night, clatters: SleptThrough = 0, breaths_spent: SpentBreaths = 0) -> Play {
-  claim result.sea.level == 0 and result.air == night.breath
+// On a tour, a night can begin with clatters made and breaths spent, and clatters frighten her.
+pub fn Play.new(
+  night: Night,
+  clatters: SleptThrough = 0,
+  breaths_spent: SpentBreaths = 0,
+  most_fright: Size = 0,
+) -> Play {
+  proved require most_fright <= night.breath
+
+  claim result.sea.level == 0 and result.most_fright == most_fright and result.is_breath_fresh()
   claim result.clatters == clatters
     and result.breaths_spent == breaths_spent
     and not result.has_pearl
   claim every grip in result.grips { grip == :tight }
 
   grips = List.filled(night.pegs.size, Grip.tight)
-  Play { night, air: night.breath, breaths_spent, clatters, grips }
+  fright = fright_from(clatters, most_fright)
+  Play { night, air: night.breath - fright, fright, most_fright, breaths_spent, clatters, grips }
+}
+
+fn fright_from(clatters: Size, most: Size) -> Size { min(clatters * fright_a_clatter, most) }
+
+// She has all of a breath that's two seconds short for each clatter, within tonight's limit.
+pub spec fn Play.is_breath_fresh(self) -> Bool {
+  @fright == min(2 * 60 * @clatters, @most_fright) and @air == @night.breath - @fright
 }
 
 pub fn Play.pegs_freed(self) -> Size { @grips.count(grip => grip == :free) }
@@ -118,7 +141,7 @@ pub fn Play.can_hold(self) -> Bool { @air > 0 and @outcome() is none }
 pub fn Play.tick(edit self, is_pressed: Bool) {
   spec is_holding = is_pressed and old @air > 0 and old @outcome() is none
   spec yard = old @night.yard
-  claim identical(@night, old @night)
+  claim identical(@night, old @night) and @most_fright == old @most_fright
 
   // A held breath raises the sea, uses air and makes no noise. Otherwise the sea drains.
   claim if is_holding {
@@ -185,9 +208,14 @@ pub fn Play.tick(edit self, is_pressed: Bool) {
   claim @has_pearl == old @has_pearl or (@has_pearl and @touches_pearl())
   claim if @outcome() is none and @touches_pearl() { @has_pearl }
 
-  // She only gets air back with the yard dry, and then she gets all of it once the button is up.
+  // She only gets air back with the yard dry, and then she draws a breath once the button is up.
   claim @air <= old @air or @sea.is_dry()
-  claim if @sea.level == 0 and not is_pressed { @air == @night.breath }
+  claim if @sea.level == 0 and not is_pressed { @is_breath_fresh() }
+
+  // Until then, whatever clatters, nothing but holding takes air from the breath that she has.
+  claim if @sea.level > 0 or is_pressed {
+    @fright == old @fright and @air == old @air - (if is_holding { 1 } else { 0 })
+  }
 
   // A breath counts from when the sea leaves the shallows, and is spent when the yard is dry again.
   claim @sea.is_stirred() == (@sea.level > 100 or (old @sea.is_stirred() and @sea.level > 0))
@@ -201,7 +229,7 @@ pub fn Play.tick(edit self, is_pressed: Bool) {
   if is_pressed and @can_hold() { @hold() } else { @breathe_out() }
 
   // The button has to come up first, or leaning on it would spend one breath after another.
-  if @sea.is_dry() and not is_pressed { @air = @night.breath }
+  if @sea.is_dry() and not is_pressed { @draw_breath() }
 
   if @outcome() is none {
     @step = (@step + 1) % lap
@@ -222,6 +250,12 @@ fn Play.hold(edit self) {
 
   @air -= 1
   @sea.rise()
+}
+
+// A pearl's two seconds only come back on the next night, so this counts every clatter.
+fn Play.draw_breath(edit self) {
+  @fright = fright_from(@clatters, @most_fright)
+  @air = @night.breath - @fright
 }
 
 fn Play.breathe_out(edit self) {

@@ -122,6 +122,31 @@ test "letting go while she's afloat saves air, but gives none back" {
   expect (play.air, play.sea.level, play.breaths_spent) == (1090, 160, 0)
 }
 
+test "each clatter takes two seconds from the breaths that she draws after it, if she can fear" {
+  (most_fright, breaths) = each((240, [1200, 1080, 960]), (180, [1200, 1080, 1020]), (0, [1200; 3]))
+  var play = Play(night_with(2), most_fright: most_fright)
+  for breath in breaths {
+    expect (play.air, play.fright) == (breath, 1200 - breath)
+    play.breathe(60)
+  }
+
+  expect play.outcome() == :woken
+}
+
+test "a breath that ran out isn't drawn again, or shortened, until the button is up" {
+  var play = Play(night_with(2, pegs: [Peg { x: 400, height: 600 }]), most_fright: 240)
+  play.press_for(1500)
+  expect play.sea.is_dry() and (play.clatters, play.air, play.fright) == (1, 0, 0)
+  play.tick(false)
+  expect (play.air, play.fright) == (1080, 120)
+}
+
+test "more clatters than wake him leave her no less air than two" {
+  var play = Play(Night { ..night_with(0), breath: 480 }, clatters: 2, most_fright: 240)
+  play.breathe(60)
+  expect (play.outcome(), play.clatters, play.air) == (:woken, 5, 240)
+}
+
 test "taps spend no breath, and dawn comes after the third real one" {
   var play = Play(night_with(3))
   for _ in 0..5 { play.breathe(50) }

@@ -57,11 +57,17 @@ pub type Show {
   claim if @venue is :tour(tour) and @act is :waiting | :playing | :paused {
     @play.clatters >= tour.clatters and @play.breaths_spent >= tour.breaths_spent
   }
+  // Only the player is frightened, and only on a tour.
+  claim if @venue is :tour(_) and @act is :waiting | :playing | :paused {
+    @play.most_fright == @venue.start().most_fright
+  } else {
+    @play.most_fright == 0
+  }
   // She can wait for the right step for as long as she likes, and it costs her nothing.
   claim if @act == :waiting {
     not @is_pressed
       and @play.sea.level == 0
-      and @play.air == @play.night.breath
+      and @play.is_breath_fresh()
       and (@play.clatters, @play.breaths_spent) == match @venue {
         :fair(_) => (0, 0)
         :tour(tour) => (Int(tour.clatters), Int(tour.breaths_spent))

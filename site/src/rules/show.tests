@@ -1,7 +1,7 @@
 import ./fairground { Fairground }
 import ./tour { Tour }
 import ./night { Night }
-import ./understudy { wants_to_rise }
+import ./understudy { thrifty_part, wants_to_rise }
 import ./yard { Shadow, Spot }
 
 fn Show.wait(edit self, ticks: Int) -> List<Cue> {
@@ -49,11 +49,11 @@ test "a press just after the night ends doesn't skip its bill" {
   expect show.bill() == :result(:dawn)
 }
 
-// Plays a night through the button, as the understudy would, and presses on past its bill.
+// Plays a night through the button, as the understudy would with as little air, and presses on
+// past its bill.
 fn Show.win(edit self) {
-  var player = Understudy()
-  while @play.outcome() is none {
-    if player.presses(@play) { @press() } else { @release() }
+  for is_down in thrifty_part(@play.night, @play.fright) {
+    if is_down { @press() } else { @release() }
     _ = @tick()
   }
 
@@ -165,7 +165,8 @@ test "whatever the player has done, letting go brings a bill or a fresh breath" 
   if show.play.outcome() is some(outcome) {
     expect show.bill() == :result(outcome)
   } else if show.bill() is none {
-    expect show.play.sea.is_dry() and show.play.air == show.play.night.breath
+    lost = min(120 * show.play.clatters, show.venue.start().most_fright)
+    expect show.play.sea.is_dry() and show.play.air == show.play.night.breath - lost
   }
 }
 

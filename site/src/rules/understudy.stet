@@ -74,7 +74,7 @@ fn part_for(night: Night) -> List<Bool> {
 // How a night ends for a player who copies her, by the same calls that the page makes.
 fn copied(venue: Venue) -> Play {
   var show = Show.night(venue), was_down = false
-  for is_down in part_for(venue.night()) {
+  for is_down in thrifty_part(show.play.night, show.play.fright) {
     if is_down and not was_down { show.press() }
     if was_down and not is_down { show.release() }
     was_down = is_down

@@ -2,8 +2,10 @@
 import ./fairground { Fairground }
 import ./made_night { backdrop, make_night }
 import ./night { Night }
-import ./play { Play, brush_radius, reach }
+import ./play { Play, brush_radius, clatters_to_wake, fright_a_clatter, reach }
+import ./sea { ticks_a_second }
 import ./tour { Tour }
+import ./understudy { air_used, can_win, thrifty_part, wins }
 
 pub type Venue = fair(Fairground) | tour(Tour)
 
@@ -25,9 +27,37 @@ pub fn Venue.start(self) -> Play {
   claim if self is :fair(fairground) { identical(result, Play(fairground.night())) }
   claim result.sea.level == 0 and not result.has_pearl
   claim every grip in result.grips { grip == :tight }
+  claim result.is_breath_fresh()
+  claim if self is :tour(_) { result.most_fright == most_fright(@night()) }
 
-  :tour(tour) = self else return Play(@night())
-  Play(@night(), clatters: tour.clatters, breaths_spent: tour.breaths_spent)
+  // However frightened she is, any breath that she draws is long enough to win the night in.
+  claim if self is :tour(_) {
+    part = thrifty_part(result.night, 4 * 60)
+    wins(result.night, part) and air_used(part) <= result.night.breath - result.most_fright
+  }
+
+  night = @night()
+  :tour(tour) = self else return Play(night)
+  Play(
+    night,
+    clatters: tour.clatters,
+    breaths_spent: tour.breaths_spent,
+    most_fright: most_fright(night),
+  )
+}
+
+// Every night can be won within the breath she has, so fright only takes the whole seconds that the
+// understudy can do without.
+fn most_fright(night: Night) -> Size {
+  proved require can_win(night)
+
+  spec needed = air_used(thrifty_part(night, 4 * 60))
+  claim result is 120 | 180 | 240
+  claim result == 240 or needed + result + 60 > night.breath
+
+  wanted = (clatters_to_wake - 1) * fright_a_clatter
+  spare = night.breath - air_used(thrifty_part(night, wanted))
+  min(wanted, spare - spare % ticks_a_second)
 }
 
 pub fn Venue.backdrop(self) -> Fairground {

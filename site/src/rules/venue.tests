@@ -1,0 +1,98 @@
+// These try how long her breaths are, at each kind of venue.
+import ./show { Show }
+import ./understudy { wants_to_rise }
+
+// Floats below the pegs until letting go will make just this many clatters.
+fn Play.float_until(edit self, loud: Int) {
+  while @sea.level <= 100 or @loud_shadows() != loud {
+    expect @can_hold()
+    @tick(@sea.level < 240)
+  }
+}
+
+fn Play.land(edit self, loud: Int) {
+  @float_until(loud)
+  self = @drained()
+}
+
+fn Play.brush_until(edit self, is_done: fn(Play) -> Bool) {
+  while not is_done(self) {
+    expect @can_hold()
+    @tick(wants_to_rise(self))
+  }
+}
+
+// How many ticks she can hold for before her air is gone.
+fn Play.length(self) -> Int {
+  var play = self, ticks = 0
+  while play.can_hold() {
+    play.tick(true)
+    ticks += 1
+  }
+
+  ticks
+}
+
+test "on the first night of a tour, a clatter a breath takes her from 13 seconds to 11 and 9" {
+  var play = Venue.tour(Tour {}).start()
+  for (breath, seconds) in [(1, 13), (2, 11), (3, 9)] {
+    expect (play.breath_number(), play.length()) == (breath, seconds * 60)
+    play.land(1)
+  }
+}
+
+test "a pearl gives two seconds back, but only from the next night on" {
+  tour = Tour { night: 3, clatters: 2, best: 2 }
+  var play = Venue.tour(tour).start()
+  expect (play.night.breath, play.length()) == (17 * 60, 13 * 60)
+  play.brush_until(now => now.has_pearl)
+  play.land(0)
+  expect (play.breath_number(), play.length()) == (2, 13 * 60)
+
+  play.brush_until(now => now.is_skin_free())
+  play.land(0)
+  expect (play.outcome(), play.air) == (:won, 13 * 60)
+  next = Venue.tour(tour.after(play)).start()
+  expect (next.night.breath, next.length()) == (17 * 60, 15 * 60)
+}
+
+test "without the pearl, the next night's breath is just as short" {
+  tour = Tour { night: 3, clatters: 2, best: 2 }
+  var play = Venue.tour(tour).start()
+  play = Play(Night { ..play.night, pearl: none }, clatters: 2, most_fright: play.most_fright)
+  play.brush_until(now => now.is_skin_free())
+  play.land(0)
+  expect tour.after(play).night == 4 and Venue.tour(tour.after(play)).start().length() == 13 * 60
+}
+
+test "a clatter takes nothing from a breath that she holds on to, and two seconds from the next" {
+  var play = Venue.tour(Tour { night: 9, best: 8 }).start()
+  play.float_until(1)
+  held = 18 * 60 - play.air
+  while play.clatters == 0 { play.tick(false) }
+  expect not play.sea.is_dry() and held + play.length() == 18 * 60
+  play.land(0)
+  expect (play.clatters, play.breath_number(), play.length()) == (1, 2, 16 * 60)
+}
+
+test "the six nights have no fright, and nor has the understudy" {
+  var play = Venue.fair(:horse_fair).start()
+  play.land(2)
+  expect (play.clatters, play.fright, play.length()) == (2, 0, 18 * 60)
+  play = Show.rehearsal(:tour(Tour { night: 12, clatters: 2, best: 11 })).play
+  expect (play.fright, play.length()) == (0, 17 * 60)
+}
+
+// Each has a full breath of 12 seconds, and the understudy's usual presses need more than 8.
+test "two clatters take four seconds if the understudy can still win, and less if she can't" {
+  (number, night, seconds) = each((1, 2, [12, 10, 8]), (4, 8, [12, 10, 9]), (40, 5, [12, 10, 10]))
+  for clatters in 0..3 {
+    expect Venue.tour(Tour { number, night, clatters }).start().length() == seconds[clatters] * 60
+  }
+}
+
+test "few nights of the first 50 tours spare her any fright" {
+  set_time_limit(120s)
+  limits = List.filled_by(600, i => most_fright(make_night(i / 12 + 1, i % 12 + 1)))
+  expect [4, 3, 2].map(seconds => limits.count(limit => limit == seconds * 60)) == [569, 27, 4]
+}
