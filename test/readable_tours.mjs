@@ -36,7 +36,7 @@ await checkWords(async ({ open, run, wait, hold, click, check }) => {
   await hold(1, 3);
   await check("Her three breaths are spent, and the tour is over");
   await openTour(11, 2);
-  await hold(13.1);
+  await hold(9.1);
   await check("Let go now.Sisters 10");
   await run(() => dispatchEvent(new Event("blur")));
   await wait(0.1);

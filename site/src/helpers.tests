@@ -33,6 +33,12 @@ pub fn ink_at(tab: BrowserTab, x: F64, y: F64) -> TestColor {
   tab.color_at(css("canvas"), x * scale, y * scale)
 }
 
+pub fn come_back(tab: BrowserTab) {
+  tab.reload()
+  wait(200ms)
+  tab.press("space")
+}
+
 pub fn hold(tab: BrowserTab, time: Duration) {
   tab.key_down("space")
   wait(time)
@@ -57,7 +63,7 @@ pub fn Player.new(tab: BrowserTab, tour: Tour) -> Player {
 }
 
 // Plays one frame, of six ticks.
-fn Player.frame(edit self, is_down: Bool) {
+pub fn Player.frame(edit self, is_down: Bool) {
   if is_down and not @is_down { @tab.key_down("space") }
   if @is_down and not is_down { @tab.key_up("space") }
   @is_down = is_down
@@ -73,8 +79,8 @@ pub fn Player.brush_until(edit self, is_done: fn(Play) -> Bool) {
   while not is_done(@play) { @frame(wants_to_rise(@play)) }
 }
 
-// Floats below the pegs until letting go will make just this many clatters, and lets go.
-pub fn Player.land(edit self, loud: Int) {
+// Floats below the pegs until letting go will make just this many clatters.
+pub fn Player.float_until(edit self, loud: Int) {
   while @play.sea.level <= 100 or @play.loud_shadows() != loud {
     expect @play.can_hold()
     @frame(@play.sea.level < 240)
@@ -82,6 +88,10 @@ pub fn Player.land(edit self, loud: Int) {
 
   expect text_of(@tab, ".forecast")
     == if loud == 0 { "All will land softly" } else { "{loud} will clatter" }
+}
+
+pub fn Player.land(edit self, loud: Int) {
+  @float_until(loud)
   while not @play.sea.is_dry() { @frame(false) }
 }
 

@@ -13,9 +13,15 @@ p {
 }
 
 .breath { grid-area: breath; }
-.air { height: 1.1em; padding: 0.12em; border: 0.12em solid; border-radius: 1em; }
+.air { display: flex; height: 1.1em; padding: 0.12em; border: 0.12em solid; border-radius: 1em; }
 .air div { height: 100%; border-radius: 1em; background: var(--green); transition: width 0.2s linear; }
 .air.short div { background: var(--red); }
+.fright {
+  flex: none;
+  margin-left: auto;
+  border-radius: 0 1em 1em 0;
+  background: repeating-linear-gradient(-45deg, var(--black) 0 0.12em, transparent 0 0.3em);
+}
 
 .prompter { grid-area: prompter; text-align: center; }
 .forecast { font-size: 1.45em; line-height: 1.15; color: var(--green); }

@@ -5,7 +5,7 @@ import ./rules/tour { Sisters }
 import ./words
 
 pub view Tallies(play: Play, sisters: Sisters?, is_rehearsal: Bool) {
-  percent = (100 * play.air).ceil_div(play.night.breath)
+  percent = play.air_percent()
   is_warning = play.red_shadows() > 0 and not play.sea.is_dry()
 
   <div class="tallies">
@@ -17,8 +17,12 @@ pub view Tallies(play: Play, sisters: Sisters?, is_rehearsal: Bool) {
         role="progressbar"
         aria-label="Air"
         aria-valuenow={percent}
+        aria-valuetext={words.frightened_air(play)}
       >
         <div style.width="{percent}%"></div>
+        if play.fright > 0 {
+          <span class="fright" style.width="{play.fright_percent()}%"></span>
+        }
       </div>
     </div>
     <div class="prompter">

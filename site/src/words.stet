@@ -3,6 +3,7 @@ import ./rules/fairground { Fairground }
 import ./rules/made_night { NightNumber }
 import ./rules/play { Play, breaths_a_night }
 import ./rules/progress { Stars, most_stars }
+import ./rules/sea { ticks_a_second }
 
 pub data Story { name: Text, distance: Text, lesson: Text, afterward: Text }
 
@@ -55,7 +56,7 @@ const sisters = [
 pub fn sister(night: NightNumber) -> Str { sisters[night - 1] }
 
 pub table tour_lesson(night: NightNumber) -> Str {
-  1                      => "He has washed up in Norway with the skins of her twelve sisters. Here he remembers each clatter from night to night."
+  1                      => "He has washed up in Norway with the skins of her twelve sisters. He remembers clatters from night to night, and they shorten her breath."
   2 or 6 or 8            => "He has moved on up the coast. She has three fresh breaths, but the third clatter of the tour will wake him."
   3 or 5 or 7 or 9 or 11 => "A pearl hangs low, at the end of her walk. Brush it and win the night, and he’ll forget one clatter."
   4                      => "He has found an iron peg. Brush it going, and again coming back."
@@ -75,6 +76,12 @@ pub fn memory(play: Play) -> Text {
   }
 
   "{pearl}He remembers {if left == 0 { "nothing" } else { left.with_noun("clatter", "clatters") }}."
+}
+
+// What a screen reader says of the air bar while part of it is hatched.
+pub fn frightened_air(play: Play) -> Text? {
+  if play.fright == 0 { return none }
+  "{play.air_percent()}%, with {play.fright / ticks_a_second} seconds lost to fright"
 }
 
 pub fn star_row(stars: Stars) -> Text { "★".repeat(stars) + "☆".repeat(most_stars - stars) }

@@ -81,6 +81,7 @@ test "the six nights have no fright, and nor has the understudy" {
   expect (play.clatters, play.fright, play.length()) == (2, 0, 18 * 60)
   play = Show.rehearsal(:tour(Tour { night: 12, clatters: 2, best: 11 })).play
   expect (play.fright, play.length()) == (0, 17 * 60)
+  expect Venue.tour(Tour { number: 2, best: 11 }).start().length() == 17 * 60
 }
 
 // Each has a full breath of 12 seconds, and the understudy's usual presses need more than 8.
