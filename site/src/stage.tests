@@ -2,7 +2,9 @@
 import json
 import test_tabs { BrowserTab, becomes_true, css, wait }
 import ./art/reunion { place_in_ring }
-import ./helpers { Player, clatters, come_back, hold, ink_at, open_game, open_tour, pegs, six_wins, text_of }
+import ./helpers {
+  Player, clatters, come_back, hold, ink_at, open_game, open_tour, pegs, six_wins, text_of,
+}
 
 with test_tabs
 

@@ -67,7 +67,9 @@ pub fn Play.new(
   Play { night, air: night.breath - fright, fright, most_fright, breaths_spent, clatters, grips }
 }
 
-fn fright_from(clatters: Size, most: Size) -> Size { min(clatters * fright_a_clatter, most) }
+fn fright_from(clatters: Int, most: Size) -> Size {
+  if clatters > most / fright_a_clatter { most } else { clatters * fright_a_clatter }
+}
 
 // She has all of a breath that's two seconds short for each clatter, within tonight's limit.
 pub spec fn Play.is_breath_fresh(self) -> Bool {

@@ -28,7 +28,10 @@ pub fn Venue.start(self) -> Play {
   claim result.sea.level == 0 and not result.has_pearl
   claim every grip in result.grips { grip == :tight }
   claim result.is_breath_fresh()
-  claim if self is :tour(_) { result.most_fright == most_fright(@night()) }
+  claim if self is :tour(tour) {
+    result.most_fright == most_fright(@night())
+      and (tour.clatters > 1 or result.air == result.night.breath - 2 * 60 * tour.clatters)
+  }
 
   // However frightened she is, any breath that she draws is long enough to win the night in.
   claim if self is :tour(_) {
