@@ -51,7 +51,7 @@ He has washed up in Norway with the skins of her twelve sisters.
 - She draws a breath when a night opens, and whenever she gets her air back in a dry yard. A clatter never takes air from the breath that she's holding. A pearl gives its two seconds back from the next night on, and leaving and coming back changes nothing.
 - The air bar keeps the scale of the night's full breath, and shows the air that she really has, as her ring does. What fright has taken from this breath is hatched at its right end, and a screen reader is told the seconds. Each tour's first bill says that clatters shorten her breath.
 
-**A question for the owner.** Four seconds off would leave a few nights that can't be won in one breath, such as night 5 of tour 40. The brief says that every night can be won within the breath she has, so that rule has been kept: fright takes no more whole seconds than the understudy can spare. On a few nights, two clatters therefore cost two or three seconds. One always costs two. Should it be four on those nights too, even if she then needs a second breath, and can't win on her last?
+**A question for the owner.** Four seconds off would leave some nights that can't be won in one breath, such as night 5 of tour 40. The brief says that every night can be won within the breath she has, so that rule has been kept: fright takes no more whole seconds than the understudy can spare. On about one night in sixteen, two clatters therefore cost three seconds, or seldom two. In tour 1 that's only night 5. One clatter always costs two. Her search is quick and not complete, so a perfect player could spare four on some of those nights. Should it be four on them all, even where she then needs a second breath, and can't win on her last?
 
 ## Where the brief was silent
 
@@ -67,6 +67,7 @@ He has washed up in Norway with the skins of her twelve sisters.
 - A reload still shows the title first, and one press there leads to the tour's opening bill.
 - A pearl hangs at one end of her walk, where no bill can hide it, and the wind doesn't move it. It's printed in front of her too, and she wears it once it's taken. The advice doesn't wait for it.
 - Once a tour's night is over, "Show me how" plays the coming night, since the last can't be played again.
+- A breath that she draws once the night is over is hatched like any other, so a pearl changes the count of clatters before it changes the bar. The title's picture has no fright.
 - The best counts the tour that's under way. The twelfth win leads to the closing picture by itself, and its bill is up after six seconds.
 - Tabs share one tour. When one makes a clatter, spends a breath or ends a night, any other goes to the opening bill of what was saved.
 
@@ -75,7 +76,9 @@ He has washed up in Norway with the skins of her twelve sisters.
 These are **proved** of a night's rules, in site/src/rules:
 
 - **Holding raises the sea, and letting go drains it.** It also drains when her air runs out or the night is over, and she only gets air back when the yard is dry.
-- **She has three breaths,** of 12 to 18 seconds. One is spent when a sea that left the shallows has drained, so a shorter press costs no breath and makes no noise.
+- **She has three breaths,** of 12 to 18 seconds before any fright. One is spent when a sea that left the shallows has drained, so a shorter press costs no breath and makes no noise.
+- **A clatter never takes air from a breath that she's holding.** Only holding does, until the yard is dry and the button is up. She then draws the full breath less two seconds for each clatter, within the night's limit on fright, as she does when a night opens. With no clatter she draws all of it.
+- **The shares that are worked out for the air bar** are within a hundredth of the air that she has, and of what fright took. That the bar and the ring show them is only tested.
 - **Everything rides the same water.** Each piece of clutter either floats at the one level or lies exactly on its shadow. Afloat, her hand is a fixed height above that level.
 - **A noise is always foreseeable.** From the moment that she lets go, no shadow moves. If she lets the sea drain, each thing lands on its shadow, and there's one clatter for each solid red one. A shadow is plain just when it's on straw or canvas. Any other is solid just when its thing is adrift, and is otherwise an outline. Whatever the player does, nothing clatters while no shadow is solid. How long it has been red isn't proved.
 - **A clatter comes on the very tick that its thing touches down.** A thing is adrift from when the sea leaves the shallows until it touches the ground, and only moves sideways in that time.
@@ -87,8 +90,9 @@ These are **proved** of a night's rules, in site/src/rules:
 
 These are **proved** of every night that's made up, on any tour:
 
-- **It matches the table,** has a breath of 12 to 18 seconds, and has at least two pegs too low to brush from the crest in still air. Its shadows stay 90 units apart at every tide.
+- **It matches the table,** has a full breath of 12 to 18 seconds, and has at least two pegs too low to brush from the crest in still air. Its shadows stay 90 units apart at every tide.
 - **It has a pearl just on nights 3, 5, 7, 9 and 11,** out of reach from the shallows, and at least 100 units below the lowest that the wind takes any peg.
+- **Fright never leaves her too little air to win it.** Its limit is two, three or four seconds, and what's left covers presses that win in one breath, silently, with its pearl, changing the button at most six times a second. Those presses are checked with a full breath each time that the night opens. The limit is only under four seconds if the thriftiest that the understudy found need the rest. That they win in the same way for a frightened player is only tested.
 
 Some rules are **checked each time that a night is made up,** and a sketch that fails is thrown away. It's proved that every night has passed these two:
 
@@ -100,6 +104,7 @@ Its quiet moments are checked in the same way, but that check is only tested. So
 These are **proved** of `Show`, the whole game that the page runs:
 
 - **A night only moves on by those rules,** one tick at a time, in its own fairground. While the player's night goes on, a press only holds her breath or ends a pause. Waiting to begin costs no air, breath or clatter.
+- **Only the player's night on a tour has any fright,** and its limit is that night's own.
 - **An interruption in the middle of a breath pauses the night,** and nothing in it changes until a press has ended, or lasted longer than a tap.
 - **On the six nights, a press at the bill goes on after a win, and tries again after a loss.** No press gets to a later one or the ending without a win. On any night, none takes over the understudy's.
 - **Within a tour, sisters only go up by the player's own wins,** by one on the tick of each, **and clatters only go down by winning with a pearl,** by one. A win gives three fresh breaths. Waking him, dawn and the twelfth win each begin the next tour with only the best, which never goes down.
@@ -122,12 +127,13 @@ These are **proved** of the calls that site/src/art and band.stet make:
 These are only **tested:**
 
 - How far the current swings each thing, and how the wind moves within its limit.
-- That the nights are fair to a person. While the current runs, each quiet moment lasts at least 0.7 seconds, and the next is less than 3.6 seconds away. None on the pier lasts a second. "Now. Breathe out" can show for less, if the last peg comes out late in one. A simulated player whose hand is a fifth of a second late wins every night from seven different starts. That covers the six nights and the first 50 tours.
-- That no two nights of those tours have the same pegs or ground, that each has one bed, and that "Show me how" and a player on their last breath both win each. The limits on quiet moments are also tried on tour 10,000, and on others at random. No backdrop comes twice running, on whichever night a tour ends.
+- That the nights are fair to a person. While the current runs, each quiet moment lasts at least 0.7 seconds, and the next is less than 3.6 seconds away. None on the pier lasts a second. "Now. Breathe out" can show for less, if the last peg comes out late in one. A simulated player whose hand is a fifth of a second late wins every night from seven different starts. That covers the six nights and the first 50 tours, with no fright.
+- That no two nights of those tours have the same pegs or ground, that each has one bed, and that "Show me how" and a player on their last breath with two clatters both win each. Two clatters cost the whole four seconds on 569 of those 600. The limits on quiet moments are also tried on tour 10,000, and on others at random. No backdrop comes twice running, on whichever night a tour ends.
 - That an opening bill is painted within half a second of the press, on the nights of those 51 tours. Without a GPU, it typically takes an eighth of a second.
 - That night 1 gives two stars for leaning on the button, and three for letting go when first told, from each of the 900 steps of her lap.
 - What reaches the canvas. On all six nights, tests read pixels of the waterline, her hand, every floating thing, every shadow, every peg, and the drowned ground along the yard, and on one or two nights a drowned peg, an outline, things in front of the skin and the lighthouse's rock. On a few nights of the first tour, they read the pegs, the shadows, the pearl, the sisters and the closing picture. That's at a few moments of each night, to within a few pixels for most things and 20 units for a floating one's height.
 - That on all six nights the skin swims where its pegs are out, turns to her at the last, and comes down to lie beside her, whole, wherever she stops. Its pixels are only read on the first and third. That she turns to face it is tried on the first, from all 900 starts.
+- The air bar's hatching, what a screen reader is given, and on one night that her ring agrees with the bar.
 - The tallies and the bills, that the forecast is what letting go would cost or else counts the outlines, that a quiet moment follows "Hold on", and that a night's bill goes up whatever was pressed before.
 - The keys, the pointer, noticing that the player has left, fast and stalled frames, saving, two tabs at once, windows from 320 by 240 up, a canvas that the browser wipes, and both ways to the ending.
 - The size of the words, and what they cover, on 30 screens in 113 shapes of window. That's with the fonts of the machine that runs the test, and a phone has others.
@@ -136,7 +142,7 @@ The rest of the drawing has only been looked at. The sound's code runs in the te
 
 ## The code
 
-- site/src/rules is the whole game as plain values, with no browser in it. A night runs on whole numbers, sixty ticks a second. Start at sea.stet, yard.stet and play.stet. The six fairgrounds are in fairground.stet. made_night.stet makes up a tour's, and tour.stet carries a tour from night to night.
+- site/src/rules is the whole game as plain values, with no browser in it. A night runs on whole numbers, sixty ticks a second. Start at sea.stet, yard.stet and play.stet. The six fairgrounds are in fairground.stet. made_night.stet makes up a tour's, tour.stet carries a tour from night to night, and venue.stet sets each night's limit on fright.
 - site/src/art prints a game on the canvas, once in dry inks and once in drowned ones. Start at poster.stet.
 - stage.stet has the page's state and its loop, app.stet hears the button, and band.stet has the sound.
 
