@@ -77,8 +77,8 @@ These are **proved** of a night's rules, in site/src/rules:
 
 - **Holding raises the sea, and letting go drains it.** It also drains when her air runs out or the night is over, and she only gets air back when the yard is dry.
 - **She has three breaths,** of 12 to 18 seconds before any fright. One is spent when a sea that left the shallows has drained, so a shorter press costs no breath and makes no noise.
-- **A clatter never takes air from a breath that she's holding.** Only holding does, until the yard is dry and the button is up. She then draws the full breath less two seconds for each clatter, within the night's limit on fright, as she does when a night opens. With no clatter she draws all of it.
-- **The shares that are worked out for the air bar** are within a hundredth of the air that she has, and of what fright took. That the bar and the ring show them is only tested.
+- **A clatter never takes air from a breath that she's holding.** Only holding does, until the yard is dry and the button is up. She then draws a new breath, as she does when a night opens. Fright takes two seconds from it for each clatter, up to a limit that's set for the night. With no clatter she draws all of it.
+- **The air bar's two numbers are right to within 1% of a full breath:** the air that she has, and what fright took. That the bar and the ring show them is only tested.
 - **Everything rides the same water.** Each piece of clutter either floats at the one level or lies exactly on its shadow. Afloat, her hand is a fixed height above that level.
 - **A noise is always foreseeable.** From the moment that she lets go, no shadow moves. If she lets the sea drain, each thing lands on its shadow, and there's one clatter for each solid red one. A shadow is plain just when it's on straw or canvas. Any other is solid just when its thing is adrift, and is otherwise an outline. Whatever the player does, nothing clatters while no shadow is solid. How long it has been red isn't proved.
 - **A clatter comes on the very tick that its thing touches down.** A thing is adrift from when the sea leaves the shallows until it touches the ground, and only moves sideways in that time.
@@ -92,37 +92,38 @@ These are **proved** of every night that's made up, on any tour:
 
 - **It matches the table,** has a full breath of 12 to 18 seconds, and has at least two pegs too low to brush from the crest in still air. Its shadows stay 90 units apart at every tide.
 - **It has a pearl just on nights 3, 5, 7, 9 and 11,** out of reach from the shallows, and at least 100 units below the lowest that the wind takes any peg.
-- **Fright never leaves her too little air to win it.** Its limit is two, three or four seconds, and what's left covers presses that win in one breath, silently, with its pearl, changing the button at most six times a second. Those presses are checked with a full breath each time that the night opens. The limit is only under four seconds if the thriftiest that the understudy found need the rest. That they win in the same way for a frightened player is only tested.
+- **Fright leaves enough air to win it from its start.** Fright's limit is two, three or four seconds, and is only under four if the understudy found no way to spare more. What's left is as much air as she needs to win in one breath, silently, with any pearl, changing the button at most six times a second. She plays with a full breath, so it's only tested that the same presses win for a frightened player. Once a breath has moved the clutter, a later one can be too short to win with.
 
 Some rules are **checked each time that a night is made up,** and a sketch that fails is thrown away. It's proved that every night has passed these two:
 
 - It begins with everything on soft ground.
-- The understudy's presses win it from its start in one breath, silently, with its pearl and two seconds of air to spare, changing the button at most six times a second.
+- The understudy's presses win it from its start in one breath, silently, with its pearl and two seconds of the full breath to spare, changing the button at most six times a second.
 
 Its quiet moments are checked in the same way, but that check is only tested. So is that the search ends. In the first 10,000 tours, the understudy never had to try more than 13 sketches of a night.
 
 These are **proved** of `Show`, the whole game that the page runs:
 
 - **A night only moves on by those rules,** one tick at a time, in its own fairground. While the player's night goes on, a press only holds her breath or ends a pause. Waiting to begin costs no air, breath or clatter.
-- **Only the player's night on a tour has any fright,** and its limit is that night's own.
+- **Only the player's night on a tour has any fright,** up to the limit that was set for that night.
 - **An interruption in the middle of a breath pauses the night,** and nothing in it changes until a press has ended, or lasted longer than a tap.
-- **On the six nights, a press at the bill goes on after a win, and tries again after a loss.** No press gets to a later one or the ending without a win. On any night, none takes over the understudy's.
+- **On the six nights, a press at the bill goes on after a win, and tries again after a loss.** No press gets to a later one or the ending without a win. A press during "Show me how" goes back to the opening bill, so the player can't take over from the understudy.
 - **Within a tour, sisters only go up by the player's own wins,** by one on the tick of each, **and clatters only go down by winning with a pearl,** by one. A win gives three fresh breaths. Waking him, dawn and the twelfth win each begin the next tour with only the best, which never goes down.
-- **Nothing but the player's own night moves a tour on:** not a press, a pause, the title or the understudy. Opening a saved tour brings back its clatters and spent breaths, with every peg and the pearl in place. Recording a step never takes a save back, however stale the tab. That the page saves each step, and gives no stars for it, is only tested.
-- **There's one loud cue for each clatter,** on the same tick. The record that the pegs and the skin are drawn from says that they're free just when they are.
+- **Nothing but the player's own night moves a tour on:** not a press, a pause, the title or the understudy. Opening a saved tour brings back its clatters and spent breaths, with every peg and the pearl in place. A tab that has fallen behind never saves over later progress. That the page saves each change, and gives no stars on a tour, is only tested.
+- **Each clatter is reported once to the drawing and the sound,** on the tick that it comes. The drawing is told that a peg or the skin is free just when it is.
 
-It's **proved** of the advice in words.stet that letting the sea drain on the tick that it says "Let go now" or "Now. Breathe out" never loses the night. It says neither while anything is on or over hard ground. It says the second whenever the skin is free, every shadow is plain and she could still hold. The forecast is "All will land softly" just when the night goes on, the yard is wet and every shadow is plain.
+It's **proved** of the advice in words.stet that letting the sea drain on the tick that it says "Let go now" or "Now. Breathe out" never wakes him or brings the dawn, though she can still lose on a later breath. It says neither while anything is on or over hard ground. It says the second whenever the skin is free, every shadow is plain and she could still hold. The forecast is "All will land softly" just when the night goes on, the yard is wet and every shadow is plain.
 
-These are **proved** of the calls that site/src/art and band.stet make:
+These are **proved** of the drawing and the sound, in site/src/art and band.stet:
 
-- Each thing, shadow and patch of ground has its turn to be printed, as its own kind, and that turn moves the pen to where the rules have it. A shadow is filled with the warning red just when it's solid, and edged with it just when it's an outline.
-- In each printing of the figures, her sisters come first, and only in the drowned inks of a wet yard. The pearl comes last, at its place, just until it's taken. No thing comes after the skin's face, her or the pegs. In a wet yard the things and their shadows come after its body, and in a dry one they don't. The last flood keeps a wet yard's order.
-- The pen goes to each peg at the height that the wind has it, and a peg is printed gripping the line just while it isn't free.
+- When the things, the shadows or the ground are drawn, none is skipped or drawn as another kind, and the pen goes to where the rules have each. A shadow is filled with the warning red just when it's solid, and edged with it just when it's an outline.
+- When the pegs are drawn, the pen goes to each at the height that the wind has it. A peg is drawn gripping the line just while it isn't free.
+- Her sisters are behind every other figure, and only in the drowned inks of a wet yard. The pearl is in front of every other figure, at its place, just until it's taken.
+- No thing is in front of the skin's face, her or the pegs. The things and their shadows are in front of its body in a wet yard, and behind it in a dry one. In the last flood, too, things pass between its body and its face.
+- No other figure is drawn on a night's frame, but for the closing picture once twelve sisters are free.
 - Once anything can float, the height that's worked out for the waterline is the sea's level.
-- A night's frame inks no figure outside `print_cast`, but for the closing picture once twelve sisters are free. That this is printed in green below the waterline is only tested.
-- A cue sounds a clatter just when it's a loud landing.
+- A clatter is sounded just for a landing that's reported as loud.
 
-**Where the proofs stop.** They're about calls that return, so they don't rule out a panic. Indexes and sums that aren't proved safe are checked at run time. The claims on drawing end at the calls, and say nothing of the shapes. They leave out the rest of the ending, the closing picture, and which pegs are out on the title. No claim covers stage.stet or a view.
+**Where the proofs stop.** They're about calls that return, so they don't rule out a panic. Indexes and sums that aren't proved safe are checked at run time. The claims on drawing don't say that every frame draws the things, shadows, ground and pegs, or what anything looks like. That, and the green below the waterline, are only tested. They also leave out the rest of the ending, what's in the closing picture, and which pegs are out on the title. No claim covers stage.stet or a view, so the bills' words aren't proved true.
 
 These are only **tested:**
 
