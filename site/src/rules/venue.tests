@@ -97,3 +97,22 @@ test "few nights of the first 50 tours spare her any fright" {
   limits = List.filled_by(600, i => most_fright(make_night(i / 12 + 1, i % 12 + 1)))
   expect [4, 3, 2].map(seconds => limits.count(limit => limit == seconds * 60)) == [569, 27, 4]
 }
+
+fn Play.breathe(edit self, ticks: Int) {
+  for _ in 0..ticks { @tick(true) }
+  self = @drained()
+}
+
+const twelfth_tour = Tour { number: 12, night: 6, best: 5 }
+
+test "two clatters on tour 12's night 6 leave her the nine seconds that her last breath needs" {
+  var play = Venue.tour(twelfth_tour).start()
+  play.breathe(54)
+  play.breathe(126)
+  expect (play.night.breath, play.breath_number(), play.clatters) == (12 * 60, 3, 2)
+  expect play.pegs_freed() == 0 and play.length() >= 9 * 60
+
+  // Coming back puts the yard as it began, where eight will do.
+  play = Venue.tour(twelfth_tour.after(play)).start()
+  expect (play.breath_number(), play.clatters, play.length()) == (3, 2, 8 * 60)
+}
