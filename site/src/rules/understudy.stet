@@ -32,14 +32,14 @@ pub fn Understudy.presses(edit self, play: Play) -> Bool {
 }
 
 // `aim` is how far above each peg she tries to have her hand.
-pub fn wants_to_rise(play: Play, aim: Int = 5) -> Bool {
+pub fn wants_to_rise(play: Play, aim: Int = 5, wants_pearl: Bool = true) -> Bool {
   // She saves her air until a climb would bring her up under something to brush.
   if play.sea.is_dry() {
-    return play.can_hold() and brush_height_in(play, climb) is not none
+    return play.can_hold() and brush_height_in(play, climb, wants_pearl) is not none
   }
 
   for wait in 0..lap by 5 {
-    if brush_height_in(play, wait) is some(height) { return play.hand().height < height + aim }
+    if brush_height_in(play, wait, wants_pearl) is some(height) { return play.hand().height < height + aim }
   }
 
   play.loud_shadows() > 0
@@ -47,7 +47,7 @@ pub fn wants_to_rise(play: Play, aim: Int = 5) -> Bool {
 
 // If she'll be passing a peg or a pearl that needs a brush after `wait` ticks, this is how high it
 // will hang.
-fn brush_height_in(play: Play, wait: Size) -> Int? {
+fn brush_height_in(play: Play, wait: Size, wants_pearl: Bool) -> Int? {
   step = (play.step + wait) % lap
   (x, heading) = pacing(step)
   for i, peg in play.night.pegs {
@@ -55,8 +55,9 @@ fn brush_height_in(play: Play, wait: Size) -> Int? {
     if needs_brush and (x - peg.x).abs() < brush_radius { return play.night.peg_height(peg, step) }
   }
 
+  if play.has_pearl or not wants_pearl { return none }
   pearl = try play.night.pearl
-  if not play.has_pearl and (x - pearl.x).abs() < brush_radius { pearl.height } else { none }
+  if (x - pearl.x).abs() < brush_radius { pearl.height } else { none }
 }
 
 // Whether she has the button down, for each tick of a night.

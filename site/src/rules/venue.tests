@@ -1,4 +1,5 @@
 // These try how long her breaths are, at each kind of venue.
+import ./night { lap }
 import ./show { Show }
 import ./understudy { wants_to_rise }
 
@@ -115,4 +116,62 @@ test "two clatters on tour 12's night 6 leave her the nine seconds that her last
   // Coming back puts the yard as it began, where eight will do.
   play = Venue.tour(twelfth_tour.after(play)).start()
   expect (play.breath_number(), play.clatters, play.length()) == (3, 2, 8 * 60)
+}
+
+// Whether a careful player wins with no more clatters, by setting off from some step of her lap.
+// They change the button six times a second at most, and leave any pearl.
+fn Play.has_a_silent_win(self) -> Bool {
+  var start = self
+  for _ in 0..lap {
+    start.tick(false)
+    if start.step % 20 != 0 { continue }
+    var play = copy start, is_down = true
+    while play.outcome() is none and play.breaths_spent == @breaths_spent {
+      play.tick(is_down)
+      if play.step % 10 == 0 { is_down = wants_to_rise(play, aim: -15, wants_pearl: false) }
+    }
+
+    if play.outcome() == :won and play.clatters == @clatters { return true }
+  }
+
+  false
+}
+
+fn Play.expect_a_fair_last_breath(self) {
+  if @outcome() is not none { return }
+  expect @breath_number() == 3 and @length() == @night.breath - @fright
+  expect @fright % 60 == 0 and @fright <= min(120 * @clatters, @most_fright)
+  expect @fright == 0 or @has_a_silent_win()
+}
+
+test "wherever two breaths have left the current, fright leaves her a way to win on her last" {
+  var start = Venue.tour(Tour { number: each(1..=12), night: each(1..=12) }).start()
+  start.breathe(54)
+  for ticks in 54..400 by 24 {
+    var play = copy start
+    play.breathe(ticks)
+    play.expect_a_fair_last_breath()
+  }
+}
+
+type Ticks = Int where 0 <= it <= 900
+
+test "it does so with any pegs out, on any tour, and when she has come back to the night" (
+  tour: Tour,
+  brushing: [Ticks; 2],
+  loud: [Bool; 2],
+) {
+  var play = Venue.tour(tour).start()
+  for breath in tour.breaths_spent..2 {
+    while play.can_hold() and play.sea.level <= 100 { play.tick(true) }
+    for _ in 0..brushing[breath] { play.tick(wants_to_rise(play) or play.sea.level < 150) }
+    while play.can_hold() and play.loud_shadows() != (if loud[breath] { 1 } else { 0 }) {
+      play.tick(true)
+    }
+
+    play = play.drained()
+    play.tick(false)
+  }
+
+  play.expect_a_fair_last_breath()
 }
