@@ -49,6 +49,7 @@ He has washed up in Norway with the skins of her twelve sisters.
 
 - On a tour, each breath is two seconds shorter for each clatter that he remembers when she draws it, from tonight or before. That can take it below twelve seconds. The six nights and "Show me how" have no fright.
 - She draws a breath when a night opens, and whenever she gets her air back in a dry yard. A clatter never takes air from the breath that she's holding. A pearl gives its two seconds back from the next night on, and leaving and coming back changes nothing.
+- On her last breath, even with one clatter, fright takes only the whole seconds that leave her a way to win silently from the yard as it lies, changing the button at most six times a second. She needn't get the pearl. The understudy looks for one as the breath is drawn, and if she finds none, fright takes nothing. Her search is quick and not complete. The breath that a night opens with has the usual fright, also on coming back, since the yard is then as it began.
 - The air bar keeps the scale of the night's full breath, and shows the air that she really has, as her ring does. What fright has taken from this breath is hatched at its right end, and a screen reader is told the seconds. Each tour's first bill says that clatters shorten her breath.
 
 **A question for the owner.** Four seconds off would leave some nights that can't be won in one breath, such as night 5 of tour 40. The brief says that every night can be won within the breath she has, so that rule has been kept: fright takes no more whole seconds than the understudy can spare. On about one night in sixteen, two clatters therefore cost three seconds, or seldom two. In tour 1 that's only night 5. One clatter always costs two. Her search is quick and not complete, so a perfect player could spare four on some of those nights. Should it be four on them all, even where she then needs a second breath, and can't win on her last?
@@ -77,7 +78,8 @@ These are **proved** of a night's rules, in site/src/rules:
 
 - **Holding raises the sea, and letting go drains it.** It also drains when her air runs out or the night is over, and she only gets air back when the yard is dry.
 - **She has three breaths,** of 12 to 18 seconds before any fright. One is spent when a sea that left the shallows has drained, so a shorter press costs no breath and makes no noise.
-- **A clatter never takes air from a breath that she's holding.** Only holding does, until the yard is dry and the button is up. She then draws a new breath, as she does when a night opens. Fright takes two seconds from it for each clatter, up to a limit that's set for the night. With no clatter she draws all of it.
+- **A clatter never takes air from a breath that she's holding.** Only holding does, until the yard is dry and the button is up. She then draws a new breath, as she does when a night opens. Fright takes two seconds from it for each clatter, up to a limit that's set for the night, though it may take less from her last. With no clatter she draws all of it.
+- **Fright takes nothing from her last breath unless the understudy has won with what's left,** from the yard as it lies, silently, changing the button at most six times a second. Her search is checked each time, by playing her presses under the night's rules. Fright takes whole seconds, and as many of the usual ones as she finds a way without. Waiting, or a press in the shallows, doesn't change that breath. That her presses win for a player who waits for the same step is only tested. A night that opens on its last breath is covered below.
 - **The air bar's two numbers are right to within 1% of a full breath:** the air that she has, and what fright took. That the bar and the ring show them is only tested.
 - **Everything rides the same water.** Each piece of clutter either floats at the one level or lies exactly on its shadow. Afloat, her hand is a fixed height above that level.
 - **A noise is always foreseeable.** From the moment that she lets go, no shadow moves. If she lets the sea drain, each thing lands on its shadow, and there's one clatter for each solid red one. A shadow is plain just when it's on straw or canvas. Any other is solid just when its thing is adrift, and is otherwise an outline. Whatever the player does, nothing clatters while no shadow is solid. How long it has been red isn't proved.
@@ -92,7 +94,7 @@ These are **proved** of every night that's made up, on any tour:
 
 - **It matches the table,** has a full breath of 12 to 18 seconds, and has at least two pegs too low to brush from the crest in still air. Its shadows stay 90 units apart at every tide.
 - **It has a pearl just on nights 3, 5, 7, 9 and 11,** out of reach from the shallows, and at least 100 units below the lowest that the wind takes any peg.
-- **Fright leaves enough air to win it from its start.** Fright's limit is two, three or four seconds, and is only under four if the understudy found no way to spare more. What's left is as much air as she needs to win in one breath, silently, with any pearl, changing the button at most six times a second. She plays with a full breath, so it's only tested that the same presses win for a frightened player. Once a breath has moved the clutter, a later one can be too short to win with.
+- **Fright leaves enough air to win it from its start.** Fright's limit is two, three or four seconds, and is only under four if the understudy found no way to spare more. What's left is as much air as she needs to win in one breath, silently, with any pearl, changing the button at most six times a second. She plays with a full breath, so it's only tested that the same presses win for a frightened player. Her second breath can still be too short to win with, once the first has moved the clutter.
 
 Some rules are **checked each time that a night is made up,** and a sketch that fails is thrown away. It's proved that every night has passed these two:
 
@@ -130,6 +132,7 @@ These are only **tested:**
 - How far the current swings each thing, and how the wind moves within its limit.
 - That the nights are fair to a person. While the current runs, each quiet moment lasts at least 0.7 seconds, and the next is less than 3.6 seconds away. None on the pier lasts a second. "Now. Breathe out" can show for less, if the last peg comes out late in one. A simulated player whose hand is a fifth of a second late wins every night from seven different starts. That covers the six nights and the first 50 tours, with no fright.
 - That no two nights of those tours have the same pegs or ground, that each has one bed, and that "Show me how" and a player on their last breath with two clatters both win each. Two clatters cost the whole four seconds on 569 of those 600. The limits on quiet moments are also tried on tour 10,000, and on others at random. No backdrop comes twice running, on whichever night a tour ends.
+- That a careful player wins with any last breath that fright has shortened, and couldn't have done with a second less where it gave way. That's from 15 tides on each night of the first twelve tours, and from others at random. It gives way on about one frightened last breath in fifty. By hand, without a GPU, the longest searches held up a frame in the dry yard for about a quarter of a second.
 - That an opening bill is painted within half a second of the press, on the nights of those 51 tours. Without a GPU, it typically takes an eighth of a second.
 - That night 1 gives two stars for leaning on the button, and three for letting go when first told, from each of the 900 steps of her lap.
 - What reaches the canvas. On all six nights, tests read pixels of the waterline, her hand, every floating thing, every shadow, every peg, and the drowned ground along the yard, and on one or two nights a drowned peg, an outline, things in front of the skin and the lighthouse's rock. On a few nights of the first tour, they read the pegs, the shadows, the pearl, the sisters and the closing picture. That's at a few moments of each night, to within a few pixels for most things and 20 units for a floating one's height.

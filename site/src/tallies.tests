@@ -1,7 +1,9 @@
 // These read the air bar on the page. How long each breath lasts is in rules/venue.tests.
 import math { tau }
 import test_tabs { BrowserTab, css, wait }
-import ./helpers { Player, breathe, clatters, come_back, ink_at, open_game, open_tour, text_of }
+import ./helpers {
+  Player, breathe, clatters, come_back, ink_at, open_game, open_tour, pegs, text_of,
+}
 import ./rules/tour { Tour }
 
 with test_tabs
@@ -100,6 +102,18 @@ test "nothing is hatched in a breath that she holds on to after a clatter" {
   expect bar(tab).1 is none
   player.land(0)
   expect bar(tab) == hatched(89, 11, 2)
+}
+
+test "a last breath is only hatched for the seconds that she has lost, until she comes back" {
+  set_time_limit(5m)
+  tour = Tour { number: 12, night: 6, best: 5 }
+  tab = open_tour(tour)
+  for time in [900ms, 2100ms] { breathe(tab, time) }
+  expect (text_of(tab, ".breath"), clatters(tab), pegs(tab)) == ("Breath 3 of 3", 2, 0)
+  expect bar(tab) == hatched(75, 25, 3)
+  come_back(tab)
+  expect (text_of(tab, ".breath"), clatters(tab)) == ("Breath 3 of 3", 2)
+  expect bar(tab) == hatched(67, 33, 4)
 }
 
 test "the understudy has no hatching, and nor has the tour after he wakes" {

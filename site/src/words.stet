@@ -81,7 +81,8 @@ pub fn memory(play: Play) -> Text {
 // What a screen reader says of the air bar while part of it is hatched.
 pub fn frightened_air(play: Play) -> Text? {
   if play.fright == 0 { return none }
-  "{play.air_percent()}%, with {play.fright / ticks_a_second} seconds lost to fright"
+  lost = (play.fright / ticks_a_second).with_noun("second", "seconds")
+  "{play.air_percent()}%, with {lost} lost to fright"
 }
 
 pub fn star_row(stars: Stars) -> Text { "★".repeat(stars) + "☆".repeat(most_stars - stars) }

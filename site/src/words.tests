@@ -145,6 +145,11 @@ test "a bill only says that he forgets a clatter when the pearl has made him" {
   expect memory(play.drained()) == words
 }
 
+test "a screen reader is told of a single second, if that's all that fright has taken" {
+  play = Play(Fairground.steam_fair.night(), clatters: 1, most_fright: 60)
+  expect frightened_air(play) == "92%, with 1 second lost to fright"
+}
+
 fn first_night_from(step: Int) -> Play {
   var play = Play(Fairground.horse_fair.night())
   for _ in 0..step { play.tick(false) }

@@ -1,6 +1,7 @@
 // One try at one night, a tick at a time.
 import ./night { Heading, Night, Peg, Step, lap, pacing }
 import ./sea { Sea, ticks_a_second }
+import ./understudy { can_win_silently }
 import ./yard { Spot, yard_width }
 
 pub const clatters_to_wake = 3
@@ -34,6 +35,8 @@ pub type Play {
   pub readonly most_fright: Size,
   // A breath is spent once the sea that it stirred has drained away.
   pub readonly breaths_spent: Int = 0,
+  // She has spent a breath, and has yet to draw the next.
+  is_winded: Bool = false,
   pub readonly clatters: Int = 0,
   pub readonly grips: List<Grip>,
   pub readonly has_pearl: Bool = false,
@@ -73,7 +76,9 @@ fn fright_from(clatters: Int, most: Size) -> Size {
 
 // She has all of a breath that's two seconds short for each clatter, within tonight's limit.
 pub spec fn Play.is_breath_fresh(self) -> Bool {
-  @fright == min(2 * 60 * @clatters, @most_fright) and @air == @night.breath - @fright
+  @fright == min(2 * 60 * @clatters, @most_fright)
+    and @air == @night.breath - @fright
+    and not @is_winded
 }
 
 pub fn Play.pegs_freed(self) -> Size { @grips.count(grip => grip == :free) }
@@ -122,6 +127,12 @@ pub fn Play.breaths_begun(self) -> Int {
 // The breath that she's on, or the one that the night ended on.
 pub fn Play.breath_number(self) -> Int {
   if @outcome() is none or @sea.is_stirred() { @breaths_spent + 1 } else { @breaths_spent }
+}
+
+fn Play.is_on_last_breath(self) -> Bool {
+  claim result == (@breaths_spent == 2 and @outcome() is none)
+
+  @breaths_spent == breaths_a_night - 1 and @outcome() is none
 }
 
 // Her air as a share of the night's full breath. It's rounded up, so it's only 0 with no air left.
@@ -226,9 +237,24 @@ pub fn Play.tick(edit self, is_pressed: Bool) {
 
   // She only gets air back with the yard dry, and then she draws a breath once the button is up.
   claim @air <= old @air or @sea.is_dry()
-  claim if @sea.level == 0 and not is_pressed { @is_breath_fresh() }
+  claim if @sea.level == 0 and not is_pressed {
+    @air == @night.breath - @fright and (@is_breath_fresh() or @is_on_last_breath())
+  }
 
-  // Until then, whatever clatters, nothing but holding takes air from the breath that she has.
+  // Fright only takes whole seconds from her last breath, and none unless she can win without them.
+  // She keeps that breath, or the one that the night opened with, however long she waits to use it.
+  claim if @sea.level == 0 and not is_pressed and @is_on_last_breath() {
+    if old @is_winded or @breaths_spent > old @breaths_spent {
+      @fright % 60 == 0 and (@fright == 0 or can_win_silently(self))
+    } else {
+      @fright == old @fright
+    }
+  }
+
+  claim @is_winded
+    == ((old @is_winded or @breaths_spent > old @breaths_spent) and (@sea.level > 0 or is_pressed))
+
+  // Until she draws one, whatever clatters, nothing but holding takes air from the breath she has.
   claim if @sea.level > 0 or is_pressed {
     @fright == old @fright and @air == old @air - (if is_holding { 1 } else { 0 })
   }
@@ -242,10 +268,15 @@ pub fn Play.tick(edit self, is_pressed: Bool) {
   claim if @outcome() is none { @step == (old @step + 1) % lap }
   claim if old @outcome() is not none { @outcome() == old @outcome() and @step == old @step }
 
-  if is_pressed and @can_hold() { @hold() } else { @breathe_out() }
+  @advance(is_pressed)
 
   // The button has to come up first, or leaning on it would spend one breath after another.
   if @sea.is_dry() and not is_pressed { @draw_breath() }
+}
+
+// All of a tick but drawing breath, which is what the understudy needs to try out a single one.
+pub fn Play.advance(edit self, is_pressed: Bool) {
+  if is_pressed and @can_hold() { @hold() } else { @breathe_out() }
 
   if @outcome() is none {
     @step = (@step + 1) % lap
@@ -270,14 +301,48 @@ fn Play.hold(edit self) {
 
 // A pearl's two seconds only come back on the next night, so this counts every clatter.
 fn Play.draw_breath(edit self) {
-  @fright = fright_from(@clatters, @most_fright)
+  if not @is_on_last_breath() {
+    @fright = fright_from(@clatters, @most_fright)
+  } else if @is_winded {
+    @fright = @last_fright()
+  }
+
   @air = @night.breath - @fright
+  @is_winded = false
+}
+
+// Tonight's limit only leaves enough to win from the start, and her breaths have moved the clutter
+// since. With no breath after this one, fright takes just the whole seconds that she can spare.
+fn Play.last_fright(self) -> Size {
+  spec usual = min(2 * 60 * @clatters, @most_fright)
+  claim result <= usual and result % 60 == 0
+  claim result == 0 or can_win_silently(@with_breath(result))
+  claim every seconds in 1..=usual / 60 {
+    if can_win_silently(@with_breath(60 * seconds)) { result >= 60 * seconds }
+  }
+
+  for seconds in reverse 1..=fright_from(@clatters, @most_fright) / ticks_a_second {
+    fright = seconds * ticks_a_second
+    if can_win_silently(@with_breath(fright)) { return fright }
+  }
+
+  0
+}
+
+// How things would stand if she drew a breath that's `fright` short.
+fn Play.with_breath(self, fright: Size) -> Play {
+  proved require fright <= min(2 * 60 * @clatters, @most_fright)
+
+  Play { ..self, air: @night.breath - fright, fright, is_winded: false }
 }
 
 fn Play.breathe_out(edit self) {
   was_stirred = @sea.is_stirred()
   @clatters += @night.yard.settle(edit @sea)
-  if was_stirred and @sea.is_dry() { @breaths_spent += 1 }
+  if was_stirred and @sea.is_dry() {
+    @breaths_spent += 1
+    @is_winded = true
+  }
 }
 
 fn Play.touches(self, peg: Peg) -> Bool {

@@ -166,7 +166,8 @@ test "whatever the player has done, letting go brings a bill or a fresh breath" 
     expect show.bill() == :result(outcome)
   } else if show.bill() is none {
     lost = min(120 * show.play.clatters, show.venue.start().most_fright)
-    expect show.play.sea.is_dry() and show.play.air == show.play.night.breath - lost
+    expect show.play.sea.is_dry() and show.play.air == show.play.night.breath - show.play.fright
+    expect show.play.fright == lost or (show.play.breath_number() == 3 and show.play.fright < lost)
   }
 }
 

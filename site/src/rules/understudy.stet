@@ -1,5 +1,6 @@
 // The understudy plays a night with the same one button. The build has her play the six fairs, and
-// her wins are the proof that each can be won. She plays each night of a tour as it's made up.
+// her wins are the proof that each can be won. She plays each night of a tour as it's made up,
+// and a frightened last breath as it's drawn.
 import ./fairground { Fairground }
 import ./night { Night, lap, pacing }
 import ./play { Play, brush_radius }
@@ -39,7 +40,9 @@ pub fn wants_to_rise(play: Play, aim: Int = 5, wants_pearl: Bool = true) -> Bool
   }
 
   for wait in 0..lap by 5 {
-    if brush_height_in(play, wait, wants_pearl) is some(height) { return play.hand().height < height + aim }
+    if brush_height_in(play, wait, wants_pearl) is some(height) {
+      return play.hand().height < height + aim
+    }
   }
 
   play.loud_shadows() > 0
@@ -136,17 +139,18 @@ pub fn can_win(night: Night) -> Bool {
 }
 
 // Her presses if she sets off from `start` at once, and only just reaches each peg. This is none
-// unless they win with less than `air`.
-fn thrifty_try(start: Play, air: Size) -> List<Bool>? {
+// unless they end the night in one breath, with less than `air`.
+fn thrifty_try(start: Play, air: Int, wants_pearl: Bool = true) -> List<Bool>? {
   var play = start, part = List<Bool>(), is_down = true
   while play.outcome() is none {
-    if play.breaths_spent > 0 or start.air - play.air >= air or part.size >= patience {
-      return none
-    }
+    is_spent = play.breaths_spent > start.breaths_spent or start.air - play.air >= air
+    if is_spent or part.size >= patience { return none }
 
     part.push(is_down)
-    play.tick(is_down)
-    if play.step % beat == 0 { is_down = wants_to_rise(play, aim: thrifty_aim) }
+    play.advance(is_down)
+    if play.step % beat == 0 {
+      is_down = wants_to_rise(play, aim: thrifty_aim, wants_pearl: wants_pearl)
+    }
   }
 
   part
@@ -169,6 +173,28 @@ pub fn thrifty_part(night: Night, wanted: Size) -> List<Bool> {
   }
 
   best
+}
+
+// Whether `part` wins from `start` with no more clatters, and without hurrying. It draws no breath,
+// so it only has the air that she has at `start`.
+fn wins_silently(start: Play, part: [Bool]) -> Bool {
+  var play = start
+  for is_down in part { play.advance(is_down) }
+  play.outcome() == :won and play.clatters == start.clatters and is_unhurried(part)
+}
+
+// Whether she finds such presses for the breath that she has just drawn, by setting off from one
+// step after another. The clutter lies still while she waits, and she leaves any pearl.
+pub fn can_win_silently(play: Play) -> Bool {
+  var start = play
+  for _ in 0..lap {
+    start.advance(false)
+    if start.step % (2 * beat) != 0 { continue }
+    part = thrifty_try(start, start.air + 1, wants_pearl: false) else continue
+    if wins_silently(start, part) { return true }
+  }
+
+  false
 }
 
 const wins_every_night: Bool = Fairground.all.all(fairground => {

@@ -111,7 +111,7 @@ test "two clatters on tour 12's night 6 leave her the nine seconds that her last
   play.breathe(54)
   play.breathe(126)
   expect (play.night.breath, play.breath_number(), play.clatters) == (12 * 60, 3, 2)
-  expect play.pegs_freed() == 0 and play.length() >= 9 * 60
+  expect play.pegs_freed() == 0 and play.length() == 9 * 60 and play.has_a_silent_win()
 
   // Coming back puts the yard as it began, where eight will do.
   play = Venue.tour(twelfth_tour.after(play)).start()
@@ -119,15 +119,15 @@ test "two clatters on tour 12's night 6 leave her the nine seconds that her last
 }
 
 // Whether a careful player wins with no more clatters, by setting off from some step of her lap.
-// They change the button six times a second at most, and leave any pearl.
-fn Play.has_a_silent_win(self) -> Bool {
+// They change the button six times a second at most, and leave any pearl and `spare` ticks of air.
+fn Play.has_a_silent_win(self, spare: Int = 0) -> Bool {
   var start = self
   for _ in 0..lap {
     start.tick(false)
     if start.step % 20 != 0 { continue }
     var play = copy start, is_down = true
     while play.outcome() is none and play.breaths_spent == @breaths_spent {
-      play.tick(is_down)
+      play.tick(is_down and play.air > spare)
       if play.step % 10 == 0 { is_down = wants_to_rise(play, aim: -15, wants_pearl: false) }
     }
 
@@ -142,6 +142,9 @@ fn Play.expect_a_fair_last_breath(self) {
   expect @breath_number() == 3 and @length() == @night.breath - @fright
   expect @fright % 60 == 0 and @fright <= min(120 * @clatters, @most_fright)
   expect @fright == 0 or @has_a_silent_win()
+
+  // Nor is she let off a second that she could have done without.
+  expect @fright == min(120 * @clatters, @most_fright) or not @has_a_silent_win(spare: 60)
 }
 
 test "wherever two breaths have left the current, fright leaves her a way to win on her last" {
