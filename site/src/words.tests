@@ -180,3 +180,17 @@ test "setting off at once, or after 3 or 7 seconds, leaves a whole second to do 
     play.tick(true)
   }
 }
+
+// How the first night stands this many ticks into a breath that begins 0.55 seconds after it opens.
+fn late_last_peg(ticks: Int) -> Play {
+  var play = first_night_from(33)
+  for _ in 0..ticks { play.tick(true) }
+  play
+}
+
+test "she's told to hold on when the last peg comes out a tenth of a second before a clatter" {
+  expect not late_last_peg(512).is_skin_free() and late_last_peg(513).is_skin_free()
+  expect late_last_peg(513).red_shadows() == 0 and late_last_peg(520).red_shadows() > 0
+  expect (forecast(late_last_peg(513)), advice(late_last_peg(513)))
+    == ("All will land softly", "Hold on…")
+}
