@@ -96,6 +96,16 @@ spec fn over_hard_ground(play: Play) -> Int {
   })
 }
 
+// A hand that's up to 0.3 seconds late would still leave everything on soft ground.
+spec fn leaves_time(play: Play) -> Bool {
+  every late in 0..=18 { over_hard_ground(play.held_for(late)) == 0 }
+}
+
+// Her air won't last until a moment that leaves that much time.
+spec fn is_last_chance(play: Play) -> Bool {
+  every wait in 1..=play.air { not leaves_time(play.held_for(wait)) }
+}
+
 // What would happen if she let go now.
 pub fn forecast(play: Play) -> Text {
   claim (result == "All will land softly")
@@ -121,6 +131,11 @@ pub fn advice(play: Play) -> Str {
   // Nor is she told to while anything is over hard ground, where a late hand would set it adrift.
   claim if result is "Now. Breathe out." | "Her breath is going. Let go now." {
     over_hard_ground(play) == 0
+  }
+
+  // When she's told to let go she has 0.3 seconds to do it, unless it's her last chance.
+  claim if result is "Now. Breathe out." | "Her breath is going. Let go now." {
+    leaves_time(play) or is_last_chance(play)
   }
 
   // While she still has the choice, she's told of every moment at which it would win with

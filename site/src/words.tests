@@ -162,14 +162,14 @@ test "wherever she sets off, leaning on the button wins the first night, but not
   expect (play.outcome(), play.breaths_spent, play.clatters, stars_for(play)) == (:won, 1, 2, 2)
 }
 
-test "wherever she sets off, letting go when first told earns all of the first night's stars" {
+test "wherever she sets off, letting go up to 0.3 seconds after she's told earns three stars" {
   var play = first_night_from(each(0..lap))
   while play.air > 0 and advice(play) != "Now. Breathe out." {
     expect not is_told_to_let_go(play) or stars_for(play.drained()) == 3
     play.tick(true)
   }
 
-  expect stars_for(play.drained()) == 3
+  for late in [0, 12, 18] { expect stars_for(play.held_for(late).drained()) == 3 }
 }
 
 test "setting off at once, or after 3 or 7 seconds, leaves a whole second to do as she's told" {
@@ -182,11 +182,7 @@ test "setting off at once, or after 3 or 7 seconds, leaves a whole second to do 
 }
 
 // How the first night stands this many ticks into a breath that begins 0.55 seconds after it opens.
-fn late_last_peg(ticks: Int) -> Play {
-  var play = first_night_from(33)
-  for _ in 0..ticks { play.tick(true) }
-  play
-}
+fn late_last_peg(ticks: Size) -> Play { first_night_from(33).held_for(ticks) }
 
 test "she's told to hold on when the last peg comes out a tenth of a second before a clatter" {
   expect not late_last_peg(512).is_skin_free() and late_last_peg(513).is_skin_free()

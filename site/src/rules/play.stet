@@ -292,6 +292,13 @@ pub fn Play.ticked(self, is_pressed: Bool) -> Play {
   play
 }
 
+// How things stand once the button has been down for this many more ticks.
+pub fn Play.held_for(self, ticks: Size) -> Play {
+  var play = self
+  for _ in 0..ticks { play.tick(true) }
+  play
+}
+
 fn Play.hold(edit self) {
   proved require @can_hold()
 
