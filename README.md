@@ -19,6 +19,7 @@ slow/opening_bills.mjs is run by hand, and says how.
 - A seventh ticket, "The End", is open just when all six nights have a star. It leads to the start of the last flood, and changes no stars.
 - Floating things pass in front of the skin's body, and behind its face, the pegs and her hand.
 - In a window of at least 568 by 320, either way up, the words are at least 11 pixels. None covers the yard during a breath, and the opening bill hides neither her nor a peg.
+- "Now. Breathe out" and "Let go now" only show if every shadow would stay plain through another 0.3 seconds of holding. Until then the advice is what it is while a shadow is red. The exception is a last chance: if her air won't last until a moment that allows 0.3 seconds, she's told for as long as every shadow is plain. Once she has let go with every shadow plain, she isn't told to hold on.
 - Leaning on the button wins night 1, but with a clatter or two. Letting go when told earns all three stars.
 - The middles of any two shadows stay at least 90 units apart.
 - The free seal comes down with the sea, and rests beside her. The bill covers neither of them. After any win she turns to face it.
@@ -60,6 +61,7 @@ He has washed up in Norway with the skins of her twelve sisters.
 - Things only drift once the sea is out of the shallows, which takes most of a second. A shorter press from dry ground spends no breath and makes no noise.
 - A thing lands on whatever is under its middle, which its shadow marks. A floating thing counts as over the place where it will land, though in deep water it trails behind.
 - While the skin is free and an outline shows, the advice is "Hold on", if her air will last until every shadow is plain. Letting the sea drain would win too.
+- If she lets go with the skin free, in a quiet moment that's too short to be told of, the advice is "Let the sea drain". The current stops when her air runs out, so a quiet moment that lasts until then counts as long enough.
 - In a dry yard the seal lies in front of everything but her, so it can hide a thing and its outline once the night is over.
 - Iron pegs need a brush from each side, and on the last two of the six nights the wind moves the line.
 - A win opens the next night. It earns a star, with one more for silence and one for needing only one breath. The browser keeps the stars.
@@ -113,7 +115,7 @@ These are **proved** of `Show`, the whole game that the page runs:
 - **Nothing but the player's own night moves a tour on:** not a press, a pause, the title or the understudy. Opening a saved tour brings back its clatters and spent breaths, with every peg and the pearl in place. A tab that has fallen behind never saves over later progress. That the page saves each change, and gives no stars on a tour, is only tested.
 - **Each clatter is reported once to the drawing and the sound,** on the tick that it comes. The drawing is told that a peg or the skin is free just when it is.
 
-It's **proved** of the advice in words.stet that letting the sea drain on the tick that it says "Let go now" or "Now. Breathe out" never wakes him or brings the dawn, though she can still lose on a later breath. It says neither while anything is on or over hard ground. It says the second whenever the skin is free, every shadow is plain and she could still hold. The forecast is "All will land softly" just when the night goes on, the yard is wet and every shadow is plain.
+It's **proved** of the advice in words.stet that letting the sea drain on the tick that it says "Let go now" or "Now. Breathe out" never wakes him or brings the dawn, though she can still lose on a later breath. It says neither while anything is on or over hard ground, nor if anything would be within 0.3 seconds of holding, unless it's her last chance. With the skin free and air left, it says the second at every other moment. Told that she has let go with every shadow plain, it never says "Hold on", and that the page tells it so is only tested. The forecast is "All will land softly" just when the night goes on, the yard is wet and every shadow is plain.
 
 These are **proved** of the drawing and the sound, in site/src/art and band.stet:
 
@@ -130,11 +132,11 @@ These are **proved** of the drawing and the sound, in site/src/art and band.stet
 These are only **tested:**
 
 - How far the current swings each thing, and how the wind moves within its limit.
-- That the nights are fair to a person. While the current runs, each quiet moment lasts at least 0.7 seconds, and the next is less than 3.6 seconds away. None on the pier lasts a second. "Now. Breathe out" can show for less, if the last peg comes out late in one. A simulated player whose hand is a fifth of a second late wins every night from seven different starts. That covers the six nights and the first 50 tours, with no fright.
+- That the nights are fair to a person. While the current runs, each quiet moment lasts at least 0.7 seconds, and the next is less than 3.6 seconds away. None on the pier lasts a second. A simulated player whose hand is a fifth of a second late wins every night from seven different starts. That covers the six nights and the first 50 tours, with no fright.
 - That no two nights of those tours have the same pegs or ground, that each has one bed, and that "Show me how" and a player on their last breath with two clatters both win each. Two clatters cost the whole four seconds on 569 of those 600. The limits on quiet moments are also tried on tour 10,000, and on others at random. No backdrop comes twice running, on whichever night a tour ends.
 - That a careful player wins with any last breath that fright has shortened, and couldn't have done with a second less where it gave way. That's from 15 tides on each night of the first twelve tours, and from others at random. It gives way on about one frightened last breath in fifty. By hand, without a GPU, the longest searches held up a frame in the dry yard for about a quarter of a second.
 - That an opening bill is painted within half a second of the press, on the nights of those 51 tours. Without a GPU, it typically takes an eighth of a second.
-- That night 1 gives two stars for leaning on the button, and three for letting go when first told, from each of the 900 steps of her lap.
+- That night 1 gives two stars for leaning on the button, and three for letting go when first told or 0.2 or 0.3 seconds later, from each of the 900 steps of her lap.
 - What reaches the canvas. On all six nights, tests read pixels of the waterline, her hand, every floating thing, every shadow, every peg, and the drowned ground along the yard, and on one or two nights a drowned peg, an outline, things in front of the skin and the lighthouse's rock. On a few nights of the first tour, they read the pegs, the shadows, the pearl, the sisters and the closing picture. That's at a few moments of each night, to within a few pixels for most things and 20 units for a floating one's height.
 - That on all six nights the skin swims where its pegs are out, turns to her at the last, and comes down to lie beside her, whole, wherever she stops. Its pixels are only read on the first and third. That she turns to face it is tried on the first, from all 900 starts.
 - The air bar's hatching, what a screen reader is given, and on one night that her ring agrees with the bar.

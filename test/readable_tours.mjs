@@ -36,11 +36,12 @@ await checkWords(async ({ open, run, wait, hold, click, check }) => {
   await hold(1, 3);
   await check("Her three breaths are spent, and the tour is over");
   await openTour(11, 2);
-  await hold(9.1);
+  await hold(12.6);
   await check("Let go now.Sisters 10");
   await run(() => dispatchEvent(new Event("blur")));
   await wait(0.1);
   await check("The sea is waiting");
+  await hold(0, 3);
   await hold(2, 4);
   await check("That was his third clatter");
 });

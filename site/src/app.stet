@@ -40,6 +40,7 @@ view Page() {
             <Tallies
               play={stage.show.play}
               sisters={stage.show.sisters()}
+              is_holding={stage.show.is_holding()}
               is_rehearsal={stage.show.act == :rehearsal}
             />
           }

@@ -100,6 +100,19 @@ test "the first night is won by doing what the poster says" {
   expect text_of(tab, "h2") == "Market Square"
 }
 
+test "a quiet moment that's too short says to hold on, but only until she lets go in it" {
+  set_time_limit(120s)
+  tab = open_night()
+  wait(500ms)
+  tab.key_down("space")
+  wait(8600ms)
+  expect (pegs(tab), text_of(tab, ".prompter p")) == (3, "All will land softly / Hold on…")
+  tab.key_up("space")
+  expect text_of(tab, ".prompter p") == "All will land softly / Let the sea drain."
+  wait(3600ms)
+  expect text_of(tab, ".kicker") == "★★★ 1 breath · 0 clatters"
+}
+
 test "three breaths that reach no peg bring the dawn, and the night can be tried again" {
   set_time_limit(120s)
   tab = open_night()

@@ -4,7 +4,7 @@ import ./rules/play { Play, breaths_a_night, clatters_to_wake }
 import ./rules/tour { Sisters }
 import ./words
 
-pub view Tallies(play: Play, sisters: Sisters?, is_rehearsal: Bool) {
+pub view Tallies(play: Play, sisters: Sisters?, is_holding: Bool, is_rehearsal: Bool) {
   percent = play.air_percent()
   is_warning = play.red_shadows() > 0 and not play.sea.is_dry()
 
@@ -33,7 +33,7 @@ pub view Tallies(play: Play, sisters: Sisters?, is_rehearsal: Bool) {
         if is_rehearsal {
           "The understudy is on. Press to take your turn."
         } else {
-          {words.advice(play)}
+          {words.advice(play, has_let_go: not is_holding)}
         }
       </p>
     </div>

@@ -96,16 +96,6 @@ spec fn over_hard_ground(play: Play) -> Int {
   })
 }
 
-// A hand that's up to 0.3 seconds late would still leave everything on soft ground.
-spec fn leaves_time(play: Play) -> Bool {
-  every late in 0..=18 { over_hard_ground(play.held_for(late)) == 0 }
-}
-
-// Her air won't last until a moment that leaves that much time.
-spec fn is_last_chance(play: Play) -> Bool {
-  every wait in 1..=play.air { not leaves_time(play.held_for(wait)) }
-}
-
 // What would happen if she let go now.
 pub fn forecast(play: Play) -> Text {
   claim (result == "All will land softly")
@@ -122,7 +112,7 @@ pub fn forecast(play: Play) -> Text {
   }
 }
 
-pub fn advice(play: Play) -> Str {
+pub fn advice(play: Play, has_let_go: Bool = false) -> Str {
   // Letting go when she's told to never loses the night.
   claim if result is "Now. Breathe out." | "Her breath is going. Let go now." {
     play.drained().outcome() is none | some(:won)
@@ -135,14 +125,17 @@ pub fn advice(play: Play) -> Str {
 
   // When she's told to let go she has 0.3 seconds to do it, unless it's her last chance.
   claim if result is "Now. Breathe out." | "Her breath is going. Let go now." {
-    leaves_time(play) or is_last_chance(play)
+    play.is_last_chance() or every late in 0..=18 { over_hard_ground(play.held_for(late)) == 0 }
   }
 
   // While she still has the choice, she's told of every moment at which it would win with
-  // everything on soft ground.
+  // everything on soft ground, if it leaves her that time or is her last chance.
   claim if play.can_hold() and play.is_skin_free() and over_hard_ground(play) == 0 {
-    result == "Now. Breathe out."
+    (result == "Now. Breathe out.") == (play.leaves_time() or play.is_last_chance())
   }
+
+  // Once she has let go with every shadow plain, she isn't told to think again.
+  claim if has_let_go and over_hard_ground(play) == 0 { result != "Hold on…" }
 
   if play.outcome() is not none { return "" }
   if play.sea.is_dry() {
@@ -151,13 +144,15 @@ pub fn advice(play: Play) -> Str {
 
   if play.air == 0 { return "She’s out of breath!" }
   is_quiet = play.red_shadows() == 0
+  is_time = is_quiet and (play.leaves_time() or play.is_last_chance())
   if play.is_skin_free() {
-    if is_quiet { return "Now. Breathe out." }
+    if is_time { return "Now. Breathe out." }
+    if is_quiet and has_let_go { return "Let the sea drain." }
     return if play.can_wait_for_quiet() { "Hold on…" } else { "Her breath is going…" }
   }
 
   if play.is_short_of_air() {
-    can_rest = is_quiet and play.breaths_begun() < breaths_a_night
+    can_rest = is_time and play.breaths_begun() < breaths_a_night
     return if can_rest { "Her breath is going. Let go now." } else { "Her breath is going…" }
   }
 

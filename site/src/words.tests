@@ -190,3 +190,49 @@ test "she's told to hold on when the last peg comes out a tenth of a second befo
   expect (forecast(late_last_peg(513)), advice(late_last_peg(513)))
     == ("All will land softly", "Hold on…")
 }
+
+test "she's then told 12 seconds in, and until a shadow turns red, since no later moment will come" {
+  var play = late_last_peg(513), heard = List<(Text, Int)>()
+  for tick in 513..1000 {
+    if heard.last()?.0 != advice(play) { heard.push((advice(play), tick)) }
+    play.tick(true)
+  }
+
+  expect heard == [("Hold on…", 513), ("Now. Breathe out.", 722), ("Her breath is going…", 957)]
+  expect [721, 722, 956, 957].map(ticks => late_last_peg(ticks).red_shadows() == 0)
+    == [false, true, true, false]
+}
+
+test "if she lets go in that tenth of a second, nothing tells her to hold on" {
+  var play = late_last_peg(516)
+  while not play.sea.is_dry() {
+    expect advice(play, has_let_go: true) is "Let the sea drain." | "Now. Breathe out."
+    play.tick(false)
+  }
+
+  expect stars_for(play) == 3
+}
+
+test "she's told to let go until 0.3 seconds are left, or to the end if it's her last chance" {
+  (height, told, untold) = each(
+    (210, "Now. Breathe out.", "Hold on…"),
+    (600, "Her breath is going. Let go now.", "Her breath is going…"),
+  )
+
+  // The night is played through once, to see which ticks of her breath are quiet.
+  breath = 240 + 7 * each(0..100)
+  pegs: List<Peg> = [Peg { x: 480, height }]
+  var play = Play(Night { ..each(Fairground.all).night(), pegs, breath, wind: 0 })
+  var moments = List<Play>()
+  for _ in 0..breath + 19 {
+    moments.push(play)
+    play.tick(true)
+  }
+
+  quiet = moments.map(now => now.red_shadows() == 0)
+  lasts = List.filled_by(breath + 1, tick => not quiet[tick..tick + 19].has(false))
+  for tick, now in moments[..breath] {
+    if not quiet[tick] or not (now.is_skin_free() or (height == 600 and now.air < 240)) { continue }
+    expect advice(now) == if lasts[tick] or not lasts[tick..].has(true) { told } else { untold }
+  }
+}

@@ -10,6 +10,9 @@ pub const breaths_a_night = 3
 // On a tour, each clatter takes this many ticks from every breath that she draws after it.
 pub const fright_a_clatter = 2 * ticks_a_second
 
+// A person needs this many ticks, which is 0.3 seconds, to let go when they're told to.
+const time_to_obey = 18
+
 // She floats with the water up to her chest, and her raised hand is `reach` above her feet.
 pub const selkie_draft = 76
 pub const reach = 146
@@ -20,6 +23,8 @@ pub const brush_radius = 28
 // A night goes on with this many clatters, and this many breaths spent.
 pub type SleptThrough = Int where 0 <= it < clatters_to_wake
 pub type SpentBreaths = Int where 0 <= it < breaths_a_night
+
+type TickCount = Int where it >= 0
 
 pub type Grip = tight | loosened(Heading) | free
 pub type Outcome = won | woken | dawn
@@ -163,6 +168,37 @@ pub fn Play.can_wait_for_quiet(self) -> Bool {
   false
 }
 
+// Whether every shadow will be plain once the button has been down for this many more ticks. The
+// current stops when her air is gone, so a quiet moment that lasts until then never ends.
+fn Play.is_quiet_after(self, ticks: TickCount) -> Bool {
+  claim if @outcome() is none and @sea.level > 0 { result == (@held_for(ticks).red_shadows() == 0) }
+
+  tide = @sea.tide_after(min(ticks, @air))
+  @night.yard.things.all(thing => @night.yard.surface_under(thing, tide).is_soft)
+}
+
+// After holding for `wait` ticks, a hand that's up to 0.3 seconds late leaves every shadow plain.
+pub fn Play.leaves_time(self, wait: Size = 0) -> Bool {
+  claim result == every late in 0..=18 { @is_quiet_after(wait + late) }
+
+  for late in 0..=time_to_obey {
+    if not @is_quiet_after(wait + late) { return false }
+  }
+
+  true
+}
+
+// Her air won't last until a later moment that leaves that much time.
+pub fn Play.is_last_chance(self) -> Bool {
+  claim result == every wait in 1..=@air { not @leaves_time(wait: wait) }
+
+  for wait in 1..=@air {
+    if @leaves_time(wait: wait) { return false }
+  }
+
+  true
+}
+
 pub fn Play.can_hold(self) -> Bool { @air > 0 and @outcome() is none }
 
 pub fn Play.tick(edit self, is_pressed: Bool) {
@@ -293,9 +329,28 @@ pub fn Play.ticked(self, is_pressed: Bool) -> Play {
 }
 
 // How things stand once the button has been down for this many more ticks.
-pub fn Play.held_for(self, ticks: Size) -> Play {
+pub fn Play.held_for(self, ticks: TickCount) -> Play {
+  claim identical(result.night, @night)
+  claim if @outcome() is none and @sea.level > 0 {
+    result.sea.tide == @sea.tide_after(min(ticks, @air))
+      and result.air == max(@air - ticks, 0)
+      and (ticks > @air
+        or (result.sea.level == min(@sea.level + 2 * ticks, 400) and result.clatters == @clatters))
+  }
+
   var play = self
-  for _ in 0..ticks { play.tick(true) }
+  for tick in 0..ticks {
+    invariant identical(play.night, @night)
+    invariant if @outcome() is none and @sea.level > 0 {
+      play.sea.tide == @sea.tide_after(min(tick, @air))
+        and play.air == max(@air - tick, 0)
+        and (tick > @air
+          or (play.sea.level == min(@sea.level + 2 * tick, 400) and play.clatters == @clatters))
+    }
+
+    play.tick(true)
+  }
+
   play
 }
 

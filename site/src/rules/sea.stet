@@ -47,6 +47,12 @@ pub fn Sea.rise(edit self) {
   }
 }
 
+// Where the current will have got to once the sea has risen for this many more ticks.
+pub fn Sea.tide_after(self, ticks: Size) -> Tide {
+  in_the_shallows = max(shallows - @level, 0) / rise_speed
+  (@tide + max(ticks - in_the_shallows, 0)) % tide_cycle
+}
+
 pub fn Sea.drain(edit self) {
   claim @level < old @level or @level == 0
   claim @tide == old @tide
