@@ -120,6 +120,21 @@ test "leaving a night puts its pegs back, and keeps its clatters and its finishe
   expect tab.stored(:local, "progress") == six_wins
 }
 
+test "a bill that she comes back to on her last breath says that she has one left" {
+  set_time_limit(120s)
+  tab = open_tour(Tour { night: 2, best: 1 })
+  expect text_of(tab, "h2 + p")
+    == "He has moved on up the coast. She has three fresh breaths, but the third clatter of the tour will wake him."
+  for _ in 0..2 {
+    hold(tab, 900ms)
+    wait(1s)
+  }
+
+  come_back(tab)
+  expect text_of(tab, ".breath, h2 + p")
+    == "Breath 3 of 3 / He has moved on up the coast. She has one breath left, but the third clatter of the tour will wake him."
+}
+
 test "the twelfth win has a closing picture of all twelve, and the next tour can end at dawn" {
   set_time_limit(10m)
   last_night = Tour { night: 12, best: 11 }
