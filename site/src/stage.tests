@@ -135,6 +135,27 @@ test "a bill that she comes back to on her last breath says that she has one lef
     == "Breath 3 of 3 / He has moved on up the coast. She has one breath left, but the third clatter of the tour will wake him."
 }
 
+test "on any night of a tour, a bill that counts her breaths agrees with the tally" {
+  set_time_limit(5m)
+  tab = open_tour(Tour {})
+  var counted = List<Int>()
+  for night in 1..=12 {
+    for spent, left in ["three fresh breaths", "two breaths left", "one breath left"] {
+      tab.store(:local, "tour", json.encode(Tour { night, breaths_spent: spent }))
+      wait(200ms)
+      expect standing(tab) == ("Breath {spent + 1} of 3 / Tour 1 · Night {night} of 12", 0)
+
+      // The first night's only says that clatters shorten it.
+      lesson = text_of(tab, "h2 + p")
+      if not lesson.replace("her breath.", "").contains("breath") { continue }
+      expect lesson.contains("She has {left},")
+      counted.push(night)
+    }
+  }
+
+  expect counted == [2, 2, 2, 6, 6, 6, 8, 8, 8]
+}
+
 test "the twelfth win has a closing picture of all twelve, and the next tour can end at dawn" {
   set_time_limit(10m)
   last_night = Tour { night: 12, best: 11 }
