@@ -42,7 +42,7 @@ He has washed up in Norway with the skins of her twelve sisters.
 - She has three fresh breaths each night, but clatters carry over.
 - Nights 3, 5, 7, 9 and 11 have a pearl, at least 100 units below the lowest peg and out of reach from the shallows. One brush takes it, and nothing but her may hide it. Winning that night with it makes him forget one clatter, if he has any.
 - Waking him, dawn or the twelfth win ends a tour. The bill gives the sisters freed and the best, and a press begins the next. The twelfth win has a closing picture.
-- The browser keeps the tour, night, clatters, spent breaths and best. Leaving a night comes back to its opening bill, with its yard, pegs and pearl as they began. An unfinished breath isn't spent. "Show me how" plays from a clean slate, and fetches the pearl.
+- The browser keeps the tour, night, clatters, spent breaths and best. Leaving a night comes back to its opening bill, with its yard, pegs and pearl as they began. An unfinished breath isn't spent, and once one is, a bill that counts her breaths says how many are left. "Show me how" plays from a clean slate, and fetches the pearl.
 - Within a tour, sisters only go up by the player's own wins, one for each night, and clatters only go down by a pearl. Tours give no stars and change none.
 - The sisters freed in this tour swim below the waterline, behind everything that matters to play, and the tallies count them.
 
@@ -140,7 +140,7 @@ These are only **tested:**
 - What reaches the canvas. On all six nights, tests read pixels of the waterline, her hand, every floating thing, every shadow, every peg, and the drowned ground along the yard, and on one or two nights a drowned peg, an outline, things in front of the skin and the lighthouse's rock. On a few nights of the first tour, they read the pegs, the shadows, the pearl, the sisters and the closing picture. That's at a few moments of each night, to within a few pixels for most things and 20 units for a floating one's height.
 - That on all six nights the skin swims where its pegs are out, turns to her at the last, and comes down to lie beside her, whole, wherever she stops. Its pixels are only read on the first and third. That she turns to face it is tried on the first, from all 900 starts.
 - The air bar's hatching, what a screen reader is given, and on one night that her ring agrees with the bar.
-- The tallies and the bills, that the forecast is what letting go would cost or else counts the outlines, that a quiet moment follows "Hold on", and that a night's bill goes up whatever was pressed before.
+- The tallies and the bills, that each of a tour's opening bills agrees with the tally of breaths, that the forecast is what letting go would cost or else counts the outlines, that a quiet moment follows "Hold on", and that a night's bill goes up whatever was pressed before.
 - The keys, the pointer, noticing that the player has left, fast and stalled frames, saving, two tabs at once, windows from 320 by 240 up, a canvas that the browser wipes, and both ways to the ending.
 - The size of the words, and what they cover, on 30 screens in 113 shapes of window. That's with the fonts of the machine that runs the test, and a phone has others.
 

@@ -72,7 +72,7 @@ view Opening(venue: Venue) {
       heading="Her Sister {sister(tour.night)}"
       prompt={prompt}
     >
-      {tour_lesson(tour.night)}
+      {tour_lesson(tour.night, tour.breaths_spent)}
     </Notice>
   }
 }

@@ -1,7 +1,7 @@
 // The story, and the prompts along the foot of the poster.
 import ./rules/fairground { Fairground }
 import ./rules/made_night { NightNumber }
-import ./rules/play { Play, breaths_a_night }
+import ./rules/play { Play, SpentBreaths, breaths_a_night }
 import ./rules/progress { Stars, most_stars }
 import ./rules/sea { ticks_a_second }
 
@@ -55,13 +55,21 @@ const sisters = [
 
 pub fn sister(night: NightNumber) -> Str { sisters[night - 1] }
 
-pub table tour_lesson(night: NightNumber) -> Str {
-  1                      => "He has washed up in Norway with the skins of her twelve sisters. He remembers clatters from night to night, and they shorten her breath."
-  2 or 6 or 8            => "He has moved on up the coast. She has three fresh breaths, but the third clatter of the tour will wake him."
-  3 or 5 or 7 or 9 or 11 => "A pearl hangs low, at the end of her walk. Brush it and win the night, and he’ll forget one clatter."
-  4                      => "He has found an iron peg. Brush it going, and again coming back."
-  10                     => "He has unpacked everything he owns. The quiet moments are short, but they always come round."
-  12                     => "The youngest is the last on the line. Eleven are waiting in the water."
+table breaths_left(spent: SpentBreaths) -> Str {
+  0 => "three fresh breaths"
+  1 => "two breaths left"
+  2 => "one breath left"
+}
+
+pub fn tour_lesson(night: NightNumber, spent: SpentBreaths) -> Text {
+  match night {
+    1 => "He has washed up in Norway with the skins of her twelve sisters. He remembers clatters from night to night, and they shorten her breath."
+    2 | 6 | 8 => "He has moved on up the coast. She has {breaths_left(spent)}, but the third clatter of the tour will wake him."
+    3 | 5 | 7 | 9 | 11 => "A pearl hangs low, at the end of her walk. Brush it and win the night, and he’ll forget one clatter."
+    4 => "He has found an iron peg. Brush it going, and again coming back."
+    10 => "He has unpacked everything he owns. The quiet moments are short, but they always come round."
+    12 => "The youngest is the last on the line. Eleven are waiting in the water."
+  }
 }
 
 // What a win on a tour leaves him with.
