@@ -170,6 +170,29 @@ test "leaving the page in the middle of a breath drops nothing" {
   expect (text_of(tab, "h2"), air(tab)) == ("", "80")
 }
 
+// She's paused in the shallows, in the middle of the yard, and at the crest.
+test "the pause's bill says how to go on, and covers neither the yard nor the tallies" {
+  set_time_limit(5m)
+  tab = open_night()
+  wait(5700ms)
+  tab.key_down("space")
+  wait(each(500ms, 1750ms, 3500ms))
+  tab.hide()
+  tab.show()
+  for (width, height) in [(1280, 800), (568, 320), (320, 568)] {
+    tab.resize(width, height)
+    wait(500ms)
+    expect tab.is_visible("Interval") and tab.is_visible("Hold to rise, or tap to let it drain")
+    (paper, bill) = (tab.bounding_box(css("canvas")), tab.bounding_box(css(".bill")))
+
+    // The yard runs from 112 to 742 of the poster's 850.
+    (top, bottom) =
+      ((bill.y - paper.y) / paper.height, (bill.y + bill.height - paper.y) / paper.height)
+    expect not bill.overlaps(paper) or bottom * 850.0 <= 112.0 or top * 850.0 >= 742.0
+    expect not bill.overlaps(tab.bounding_box(css(".foot")))
+  }
+}
+
 test "a second of holding uses a second of air, however fast the screen is" {
   set_time_limit(120s)
   tab = open_game(frame_rate: each(30, 60, 144))
