@@ -74,6 +74,12 @@ function measure() {
     new DOMRect(canvas.x, canvas.y + from * unit, canvas.width, (to - from) * unit);
   const covers = (selector, part) => boxes(selector).some((paper) => overlaps(paper, part));
   if (covers(".foot:not(.gone), button", band(112, 742))) faults.push("words cover the yard");
+
+  // The forecast only speaks of landing during a breath, which a paused one still is.
+  const forecast = document.querySelector(".forecast").textContent;
+  const isInBreath = /will land|will clatter|over hard ground/.test(forecast);
+  if (isInBreath && covers(".bill", band(112, 742))) faults.push("a bill covers a breath");
+
   const bill = ".notices:not(.low, .lowest) .bill";
   if (covers(bill, band(112, 365))) faults.push("the bill hides a peg");
   if (covers(bill, band(605, 742))) faults.push("the bill hides her");
