@@ -65,6 +65,10 @@ canvas {
 .notices { position: absolute; inset: auto 21% 30%; }
 .notices.low { bottom: 15%; }
 .notices.lowest { bottom: 3%; }
+
+/* A paused breath is still a breath, so its bill goes over the title and leaves the yard clear. */
+.notices.high { inset: 1.2% 9% auto; }
+
 .foot { position: absolute; inset: 89.4% 8.5% auto; }
 .foot.gone { visibility: hidden; }
 

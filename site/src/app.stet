@@ -47,6 +47,7 @@ view Page() {
         </div>
         <div
           class="notices"
+          class.high={stage.show.bill() == :paused}
           class.low={stage.show.bill() is some(:title | :farewell)}
           class.lowest={@is_reunion}
           role="status"

@@ -38,6 +38,20 @@ h2 {
   .prompt { padding-inline: 1.3em; }
 }
 
+/* On the poster, a strip is set in two columns, to fit above the picture. */
+@container (aspect-ratio >= 0.85) and (width >= 680px) and (height >= 492px) {
+  .strip {
+    display: grid;
+    grid: auto auto / auto-flow auto;
+    place-items: center;
+    justify-content: space-evenly;
+    padding: 0.55em 0.8em 0.65em;
+    rotate: -0.3deg;
+  }
+
+  .strip h2, .strip .prompt { margin: 0; }
+}
+
 /* This is the slip beside the poster. */
 @container ((width < 680px) or (height < 492px)) and (aspect-ratio >= 1.25) {
   .bill { padding-inline: 0.9em; }

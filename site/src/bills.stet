@@ -22,6 +22,7 @@ pub view PastedBill(bill: Bill, show: Show) {
       kicker="Paused"
       heading="Interval"
       prompt="Hold to rise, or tap to let it drain"
+      is_strip={true}
     >
       "The sea is waiting where you left it."
     </Notice>
@@ -123,8 +124,8 @@ view TourResult(outcome: Outcome, tour: Tour, play: Play) {
   }
 }
 
-view Notice(kicker: Str, heading: Str, prompt: Str, children: view()) {
-  <section class="bill">
+view Notice(kicker: Str, heading: Str, prompt: Str, is_strip: Bool = false, children: view()) {
+  <section class="bill" class.strip={is_strip}>
     <p class="kicker">{kicker}</p>
     <h2>{heading}</h2>
     <p>children()</p>

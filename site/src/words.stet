@@ -67,7 +67,8 @@ pub fn tour_lesson(night: NightNumber, spent: SpentBreaths) -> Text {
     2 | 6 | 8 => "He has moved on up the coast. She has {breaths_left(spent)}, but the third clatter of the tour will wake him."
     3 | 5 | 7 | 9 | 11 => "A pearl hangs low, at the end of her walk. Brush it and win the night, and he’ll forget one clatter."
     4 => "He has found an iron peg. Brush it going, and again coming back."
-    10 => "He has unpacked everything he owns. The quiet moments are short, but they always come round."
+    10 =>
+      "He has unpacked everything he owns. The quiet moments are short, but they always come round."
     12 => "The youngest is the last on the line. Eleven are waiting in the water."
   }
 }
