@@ -100,6 +100,31 @@ function measure() {
   return faults;
 }
 
+// This runs in the page too. It takes down any bill, and pastes it up again a step at a time.
+function measurePasting() {
+  const bill = document.querySelector(".bill");
+  const faults = new Set();
+  const poster = () => JSON.stringify(document.querySelector("canvas").getBoundingClientRect());
+  if (bill) bill.style.display = "none";
+  const bare = poster();
+  const look = () => {
+    const { clientWidth, clientHeight } = document.documentElement;
+    if (clientWidth < innerWidth || clientHeight < innerHeight) faults.add("there's a scrollbar");
+    if (poster() !== bare) faults.add("the bill moves or resizes the poster");
+  };
+
+  look();
+  if (!bill) return [...faults];
+  bill.style.display = "";
+  const [pasting] = bill.getAnimations();
+  for (const share of [0, 0.25, 0.5, 0.75, 1]) {
+    pasting.currentTime = share * pasting.effect.getTiming().duration;
+    look();
+  }
+
+  return [...faults];
+}
+
 // `play` is given the game's controls, and calls `check` with some words of each screen to measure.
 export const checkWords = (play) => withSite((site) => checkSite(site, play));
 
@@ -128,7 +153,8 @@ async function checkSite({ ask, open, run }, play) {
     for (const { width, height } of windows) {
       const device = { deviceScaleFactor: 1, mobile: false, dontSetVisibleSize: true };
       await ask("Emulation.setDeviceMetricsOverride", { width, height, ...device });
-      for (const fault of await run(measure)) faults.push(`${words}, ${width}x${height}: ${fault}`);
+      const found = [...(await run(measurePasting)), ...(await run(measure))];
+      for (const fault of found) faults.push(`${words}, ${width}x${height}: ${fault}`);
     }
   };
 
