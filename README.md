@@ -18,7 +18,7 @@ slow/opening_bills.mjs is run by hand, and says how.
 - A shadow is plain on straw or canvas. On hard ground it's solid red while its thing is adrift, and otherwise a hollow red outline, in a dry yard too. While an outline shows, the poster never promises a soft landing or says that it's time to let go. If the yard is wet and nothing is solid red, the forecast counts the outlines.
 - A seventh ticket, "The End", is open just when all six nights have a star. It leads to the start of the last flood, and changes no stars.
 - Floating things pass in front of the skin's body, and behind its face, the pegs and her hand.
-- In a window of at least 568 by 320, either way up, the words are at least 11 pixels. None covers the yard or the tallies during a breath, even a paused one, though the pause's bill may cover the poster's title. The opening bill hides neither her nor a peg.
+- In a window of at least 568 by 320, either way up, the words are at least 11 pixels. None covers the yard or the tallies during a breath, even a paused one, though the pause's bill may cover the poster's title. The opening bill hides neither her nor a peg. No bill brings a scrollbar or resizes the poster, even for a frame.
 - "Now. Breathe out" and "Let go now" only show if every shadow would stay plain through another 0.3 seconds of holding. Until then the advice is what it is while a shadow is red. The exception is a last chance: if her air won't last until a moment that allows 0.3 seconds, she's told for as long as every shadow is plain. Once she has let go with every shadow plain, she isn't told to hold on.
 - Leaning on the button wins night 1, but with a clatter or two. Letting go when told earns all three stars.
 - The middles of any two shadows stay at least 90 units apart.
@@ -142,7 +142,7 @@ These are only **tested:**
 - The air bar's hatching, what a screen reader is given, and on one night that her ring agrees with the bar.
 - The tallies and the bills, that each of a tour's opening bills agrees with the tally of breaths, that the forecast is what letting go would cost or else counts the outlines, that a quiet moment follows "Hold on", and that a night's bill goes up whatever was pressed before.
 - The keys, the pointer, noticing that the player has left, fast and stalled frames, saving, two tabs at once, windows from 320 by 240 up, a canvas that the browser wipes, and both ways to the ending.
-- The size of the words, and what they cover, on 30 screens in 113 shapes of window. That's with the fonts of the machine that runs the test, and a phone has others.
+- The size of the words, what they cover, and that no bill brings a scrollbar or moves the poster as it goes up, on 30 screens in 113 shapes of window. That's with the fonts of the machine that runs the test, and a phone has others.
 
 The rest of the drawing has only been looked at. The sound's code runs in the tests, but nobody has listened to it.
 

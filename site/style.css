@@ -31,9 +31,10 @@ main {
   height: 100dvh;
 }
 
-/* All of the wall is the button. */
+/* All of the wall is the button. A bill is oversized as it goes up, and mustn't scroll the page. */
 #wall {
   container-type: size;
+  overflow: clip;
   display: grid;
   place-items: center;
   outline: none;
