@@ -4,7 +4,7 @@ A one-button game, drawn as a peeling circus poster. A captive selkie holds her 
 
 **Hold** Space, the mouse or a finger, and the sea rises. **Let go,** and it drains. Brush every peg loose with her hand, and then let go while all the shadows lie on straw or canvas. A solid red shadow will clatter, a red outline turns solid once the sea is out of the shallows, and three clatters wake the showman. "Show me how" has an understudy play the night for you.
 
-It's written in Stet, whose pages are experimental, and has only been tried in Chromium. It needs Node 22.15 or later, and its tests need Chromium.
+It's written in Stet, whose pages are experimental, and has only been tried in Chromium. It needs Node 22.15 or later, and its tests need Chromium. High contrast (`forced-colors`) isn't supported, and the air bar has no hatching there.
 
     stet run --watch       # serves it, and prints the address
     stet prove             # proves the claims
@@ -50,10 +50,10 @@ He has washed up in Norway with the skins of her twelve sisters.
 
 - On a tour, each breath is two seconds shorter for each clatter that he remembers when she draws it, from tonight or before. That can take it below twelve seconds. The six nights and "Show me how" have no fright.
 - She draws a breath when a night opens, and whenever she gets her air back in a dry yard. A clatter never takes air from the breath that she's holding. A pearl gives its two seconds back from the next night on, and leaving and coming back changes nothing.
+- Four seconds off would leave some nights that can't be won in one breath, such as night 5 of tour 40, so fright takes no more whole seconds than the understudy can spare from the night's start. On about one night in sixteen, two clatters therefore cost three seconds, or seldom two. In tour 1 that's only night 5. That limit is never under two seconds.
 - On her last breath, even with one clatter, fright takes only the whole seconds that leave her a way to win silently from the yard as it lies, changing the button at most six times a second. She needn't get the pearl. The understudy looks for one as the breath is drawn, and if she finds none, fright takes nothing. Her search is quick and not complete. The breath that a night opens with has the usual fright, also on coming back, since the yard is then as it began.
+- A slow hand may now and then lose when she's frightened, and that's as hard as it's meant to be.
 - The air bar keeps the scale of the night's full breath, and shows the air that she really has, as her ring does. What fright has taken from this breath is hatched at its right end, and a screen reader is told the seconds. Each tour's first bill says that clatters shorten her breath.
-
-**A question for the owner.** Four seconds off would leave some nights that can't be won in one breath, such as night 5 of tour 40. The brief says that every night can be won within the breath she has, so that rule has been kept: fright takes no more whole seconds than the understudy can spare. On about one night in sixteen, two clatters therefore cost three seconds, or seldom two. In tour 1 that's only night 5. One clatter always costs two. Her search is quick and not complete, so a perfect player could spare four on some of those nights. Should it be four on them all, even where she then needs a second breath, and can't win on her last?
 
 ## Where the brief was silent
 
