@@ -277,11 +277,15 @@ pub fn Play.tick(edit self, is_pressed: Bool) {
     @air == @night.breath - @fright and (@is_breath_fresh() or @is_on_last_breath())
   }
 
-  // Fright only takes whole seconds from her last breath, and none unless she can win without them.
+  // Fright takes from her last breath just the whole seconds that she finds a way to win without.
   // She keeps that breath, or the one that the night opened with, however long she waits to use it.
   claim if @sea.level == 0 and not is_pressed and @is_on_last_breath() {
     if old @is_winded or @breaths_spent > old @breaths_spent {
-      @fright % 60 == 0 and (@fright == 0 or can_win_silently(self))
+      @fright % 60 == 0
+        and (@fright == 0 or can_win_silently(self))
+        and every seconds in 1..=min(2 * @clatters, @most_fright / 60) {
+          if can_win_silently(@with_breath(60 * seconds)) { @fright >= 60 * seconds }
+        }
     } else {
       @fright == old @fright
     }
