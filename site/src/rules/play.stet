@@ -344,7 +344,6 @@ pub fn Play.held_for(self, ticks: TickCount) -> Play {
 
   var play = self
   for tick in 0..ticks {
-    invariant identical(play.night, @night)
     invariant if @outcome() is none and @sea.level > 0 {
       play.sea.tide == @sea.tide_after(min(tick, @air))
         and play.air == max(@air - tick, 0)
@@ -472,7 +471,6 @@ pub fn Play.drained(self) -> Play {
     invariant play.clatters + play.loud_shadows() == @clatters + @loud_shadows()
     invariant play.sea.tide == @sea.tide
     invariant play.breaths_begun() == @breaths_begun()
-    invariant if @is_skin_free() { play.is_skin_free() }
 
     play.tick(false)
   }
