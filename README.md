@@ -42,7 +42,7 @@ He has washed up in Norway with the skins of her twelve sisters.
 - She has three fresh breaths each night, but clatters carry over.
 - Nights 3, 5, 7, 9 and 11 have a pearl, at least 100 units below the lowest peg and out of reach from the shallows. One brush takes it, and nothing but her may hide it. Winning that night with it makes him forget one clatter, if he has any.
 - Waking him, dawn or the twelfth win ends a tour. The bill gives the sisters freed and the best, and a press begins the next. The twelfth win has a closing picture.
-- The browser keeps the tour, night, clatters, spent breaths and best. Leaving a night comes back to its opening bill, with its yard, pegs and pearl as they began. An unfinished breath isn't spent, and once one is, a bill that counts her breaths says how many are left. "Show me how" plays from a clean slate, and fetches the pearl.
+- The browser keeps the tour, night, clatters, spent breaths and best. Leaving a night comes back to its opening bill, with its yard, pegs and pearl as they began. An unfinished breath isn't spent. Once she has spent one, a bill that counts her breaths says how many are left. "Show me how" plays from a clean slate, and fetches the pearl.
 - Within a tour, sisters only go up by the player's own wins, one for each night, and clatters only go down by a pearl. Tours give no stars and change none.
 - The sisters freed in this tour swim below the waterline, behind everything that matters to play, and the tallies count them.
 
@@ -81,7 +81,7 @@ These are **proved** of a night's rules, in site/src/rules:
 - **Holding raises the sea, and letting go drains it.** It also drains when her air runs out or the night is over, and she only gets air back when the yard is dry.
 - **She has three breaths,** of 12 to 18 seconds before any fright. One is spent when a sea that left the shallows has drained, so a shorter press costs no breath and makes no noise.
 - **A clatter never takes air from a breath that she's holding.** Only holding does, until the yard is dry and the button is up. She then draws a new breath, as she does when a night opens. Fright takes two seconds from it for each clatter, up to a limit that's set for the night, though it may take less from her last. With no clatter she draws all of it.
-- **Fright takes nothing from her last breath unless the understudy has won with what's left,** from the yard as it lies, silently, changing the button at most six times a second. Her search is checked each time, by playing her presses under the night's rules. Fright takes whole seconds, and as many of the usual ones as she finds a way without. Waiting, or a press in the shallows, doesn't change that breath. That her presses win for a player who waits for the same step is only tested. A night that opens on its last breath is covered below.
+- **Fright takes nothing from her last breath unless the understudy has won with what's left,** from the yard as it lies, silently, changing the button at most six times a second. That win is checked each time, by playing her presses under the night's rules. Fright takes as many of its usual whole seconds as she finds a way to win without. Waiting, or a press in the shallows, doesn't change how many. That her presses win for a player who waits for the same step is only tested. A night that opens on its last breath is covered below.
 - **The air bar's two numbers are right to within 1% of a full breath:** the air that she has, and what fright took. That the bar and the ring show them is only tested.
 - **Everything rides the same water.** Each piece of clutter either floats at the one level or lies exactly on its shadow. Afloat, her hand is a fixed height above that level.
 - **A noise is always foreseeable.** From the moment that she lets go, no shadow moves. If she lets the sea drain, each thing lands on its shadow, and there's one clatter for each solid red one. A shadow is plain just when it's on straw or canvas. Any other is solid just when its thing is adrift, and is otherwise an outline. Whatever the player does, nothing clatters while no shadow is solid. How long it has been red isn't proved.
@@ -115,7 +115,7 @@ These are **proved** of `Show`, the whole game that the page runs:
 - **Nothing but the player's own night moves a tour on:** not a press, a pause, the title or the understudy. Opening a saved tour brings back its clatters and spent breaths, with every peg and the pearl in place. A tab that has fallen behind never saves over later progress. That the page saves each change, and gives no stars on a tour, is only tested.
 - **Each clatter is reported once to the drawing and the sound,** on the tick that it comes. The drawing is told that a peg or the skin is free just when it is.
 
-It's **proved** of the advice in words.stet that letting the sea drain on the tick that it says "Let go now" or "Now. Breathe out" never wakes him or brings the dawn, though she can still lose on a later breath. It says neither while anything is on or over hard ground, nor if anything would be within 0.3 seconds of holding, unless it's her last chance. With the skin free and air left, it says the second at every other moment. Told that she has let go with every shadow plain, it never says "Hold on", and that the page tells it so is only tested. The forecast is "All will land softly" just when the night goes on, the yard is wet and every shadow is plain.
+It's **proved** of the advice in words.stet that letting the sea drain on the tick that it says "Let go now" or "Now. Breathe out" never wakes him or brings the dawn, though she can still lose on a later breath. It says neither while anything is on or over hard ground. Unless it's her last chance, it says neither if 0.3 more seconds of holding would take anything there. It says the second whenever those rules allow, the skin is free and she could still hold. It never says "Hold on" once she has let go with every shadow plain, though it's only tested that the page tells it when she has. The forecast is "All will land softly" just when the night goes on, the yard is wet and every shadow is plain.
 
 These are **proved** of the drawing and the sound, in site/src/art and band.stet:
 
