@@ -1,7 +1,8 @@
 import test_tabs { BrowserTab, TestColor, becomes_true, css, wait }
-import ./helpers { breathe, clatters, hold, ink_at, open_game, pegs, text_of }
+import ./helpers { breathe, clatters, hold, ink_at, open_game, open_tour, pegs, text_of }
 import ./rules/fairground { Fairground }
 import ./rules/play { Play }
+import ./rules/tour { Tour }
 import ./rules/understudy { Understudy }
 
 with test_tabs
@@ -134,6 +135,16 @@ test "a key that's held on from the title doesn't start the night" {
   expect (text_of(tab, "h2"), air(tab)) == ("The Horse Fair", "100")
 }
 
+test "neither the right button nor Enter is the game's button" {
+  tab = open_night()
+  tab.right_click(css("canvas"))
+  tab.key_down("enter")
+  wait(1s)
+  expect (text_of(tab, "h2"), air(tab)) == ("The Horse Fair", "100")
+  tab.key_up("enter")
+  expect (text_of(tab, "h2"), air(tab)) == ("The Horse Fair", "100")
+}
+
 test "the mouse holds her breath too, and she lets go only when everything is up" {
   tab = open_night()
   tab.point_at(css("canvas"), 100.0, 100.0)
@@ -155,12 +166,17 @@ test "a touch that the browser cancels lets go" {
   expect text_of(tab, ".breath") == "Breath 2 of 3"
 }
 
+// Leaves the page, and comes back to it.
+fn look_away(tab: BrowserTab) {
+  tab.hide()
+  tab.show()
+}
+
 test "leaving the page in the middle of a breath drops nothing" {
   tab = open_night()
   tab.key_down("space")
   wait(2700ms)
-  tab.hide()
-  tab.show()
+  look_away(tab)
   tab.key_up("space")
   wait(3s)
   expect (text_of(tab, "h2"), air(tab), clatters(tab)) == ("Interval", "85", 0)
@@ -170,6 +186,50 @@ test "leaving the page in the middle of a breath drops nothing" {
   expect (text_of(tab, "h2"), air(tab)) == ("", "80")
 }
 
+test "leaving the page between breaths pauses nothing, and nor does leaving the understudy" {
+  set_time_limit(120s)
+  tab = open_night()
+  breathe(tab, 1s)
+  look_away(tab)
+  expect (text_of(tab, "h2"), text_of(tab, ".breath")) == ("", "Breath 2 of 3")
+  hold(tab, 900ms)
+  expect air(tab) == "95"
+
+  tab.click("Show me how")
+  wait(6s)
+  look_away(tab)
+  expect text_of(tab, "h2") == ""
+  expect becomes_true(10s, () => tab.is_visible("It Can Be Done"))
+}
+
+test "leaving the page lets go of the last flood, though the key is still down" {
+  set_time_limit(120s)
+  tab = open_tour(Tour {})
+  tab.click("The End")
+  tab.key_down("space")
+  wait(3s)
+  look_away(tab)
+  wait(1s)
+  expect text_of(tab, "h2") == ""
+  wait(700ms)
+  expect text_of(tab, "h2") == "High Water"
+}
+
+test "a pause in a quiet moment that's too short says to let the sea drain, and a tap then wins" {
+  set_time_limit(120s)
+  tab = open_game(frame_rate: 20)
+  tab.press("space")
+  wait(550ms)
+  tab.key_down("space")
+  wait(8600ms)
+  expect text_of(tab, ".advice") == "Hold on…"
+  look_away(tab)
+  tab.key_up("space")
+  expect text_of(tab, ".prompter p, h2") == "All will land softly / Let the sea drain. / Interval"
+  breathe(tab, 200ms)
+  expect text_of(tab, ".kicker") == "★★★ 1 breath · 0 clatters"
+}
+
 // She's paused in the shallows, in the middle of the yard, and at the crest.
 test "the pause's bill says how to go on, and covers neither the yard nor the tallies" {
   set_time_limit(5m)
@@ -177,8 +237,7 @@ test "the pause's bill says how to go on, and covers neither the yard nor the ta
   wait(5700ms)
   tab.key_down("space")
   wait(each(500ms, 1750ms, 3500ms))
-  tab.hide()
-  tab.show()
+  look_away(tab)
   for (width, height) in [(1280, 800), (568, 320), (320, 568)] {
     tab.resize(width, height)
     wait(500ms)

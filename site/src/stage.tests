@@ -120,6 +120,20 @@ test "leaving a night puts its pegs back, and keeps its clatters and its finishe
   expect tab.stored(:local, "progress") == six_wins
 }
 
+test "once a tour's night is won, the understudy plays the coming one, and frees nobody" {
+  set_time_limit(10m)
+  tab = open_tour(third_night)
+  var player = Player(tab, third_night)
+  player.finish()
+  expect (text_of(tab, "h2"), pegs(tab)) == ("Dagny Is Free", 4)
+  tab.click("Show me how")
+  expect (tab.count(css("[aria-label^=Pegs] .pip")), text_of(tab, ".kin")) == (5, "Sisters 3")
+  expect becomes_true(40s, () => tab.is_visible("It Can Be Done"))
+  expect (pegs(tab), text_of(tab, ".kin")) == (5, "Sisters 3")
+  tab.press("space")
+  expect text_of(tab, ".kicker, .sisters") == "Tour 1 · Night 4 of 12 / Her Sisters Best 3"
+}
+
 test "a bill that she comes back to on her last breath says that she has one left" {
   set_time_limit(120s)
   tab = open_tour(Tour { night: 2, best: 1 })

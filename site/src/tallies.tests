@@ -116,6 +116,29 @@ test "a last breath is only hatched for the seconds that she has lost, until she
   expect bar(tab) == hatched(67, 33, 4)
 }
 
+test "a last breath that's let off a second stays so through a wait and a tap, but not a reload" {
+  set_time_limit(5m)
+  tab = open_tour(Tour { number: 6, night: 4, best: 3 })
+  for time in [900ms, 3s] { breathe(tab, time) }
+  kept = ("Breath 3 of 3", 1, some(Text("92%, with 1 second lost to fright")))
+  expect (text_of(tab, ".breath"), clatters(tab), bar(tab).2) == kept
+  wait(20s)
+  breathe(tab, 500ms)
+  expect (text_of(tab, ".breath"), clatters(tab), bar(tab).2) == kept
+  come_back(tab)
+  expect bar(tab).2 == "84%, with 2 seconds lost to fright"
+}
+
+test "a last breath with two clatters has 11 of its 12 seconds, and 9 after a reload" {
+  set_time_limit(5m)
+  tab = open_tour(Tour { number: 4, night: 8, best: 7 })
+  for time in [900ms, 2700ms] { breathe(tab, time) }
+  expect (text_of(tab, ".breath"), clatters(tab)) == ("Breath 3 of 3", 2)
+  expect bar(tab).2 == "92%, with 1 second lost to fright"
+  come_back(tab)
+  expect bar(tab) == hatched(75, 25, 3)
+}
+
 test "the understudy has no hatching, and nor has the tour after he wakes" {
   set_time_limit(5m)
   tour = Tour { night: 12, clatters: 2, best: 11 }

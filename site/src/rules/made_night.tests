@@ -82,6 +82,20 @@ test "the same tour and night always give the same fairground" {
   expect (later.breath, later.wind, later.pearl) == (1020, 27, Spot { x: 152, height: 222 })
 }
 
+test "the pegs, things, ground and breaths of the first 600 nights add up as they always have" {
+  set_time_limit(120s)
+  nights = List.filled_by(600, i => make_night(i / 12 + 1, i % 12 + 1))
+  pegs = nights.flat_map(night => night.pegs)
+  things = nights.flat_map(night => night.yard.things)
+  patches = nights.flat_map(night => night.yard.patches)
+  expect (pegs.size, pegs.sum(peg => Int(peg.height))) == (3_300, 1_396_578)
+  expect (things.size, things.sum(thing => Int(thing.phase))) == (2_850, 1_061_038)
+  expect (patches.size, patches.sum(patch => patch.to - patch.from)) == (3_621, 402_755)
+  expect nights.sum(night => Int(night.breath)) == 9_414 * 60
+  expect nights[..12].map(night => Int(night.breath))
+    == [13, 12, 17, 17, 13, 17, 16, 17, 18, 17, 17, 17].map(seconds => seconds * 60)
+}
+
 test "paddling in the shallows never takes a pearl" {
   var play = Play(make_night(each(1..=10), each(3, 5, 7, 9, 11)))
   for _ in 0..lap { play.tick(play.sea.level <= 98) }

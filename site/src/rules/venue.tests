@@ -118,6 +118,16 @@ test "two clatters on tour 12's night 6 leave her the nine seconds that her last
   expect (play.breath_number(), play.clatters, play.length()) == (3, 2, 8 * 60)
 }
 
+test "on tour 4's night 8, her last breath is let off two seconds, but not once she comes back" {
+  tour = Tour { number: 4, night: 8, best: 7 }
+  var play = Venue.tour(tour).start()
+  play.breathe(54)
+  play.breathe(162)
+  expect (play.night.breath, play.breath_number(), play.clatters) == (12 * 60, 3, 2)
+  expect play.length() == 11 * 60
+  expect Venue.tour(tour.after(play)).start().length() == 9 * 60
+}
+
 // Whether a careful player wins with no more clatters, by setting off from some step of her lap.
 // They change the button six times a second at most, and leave any pearl and `spare` ticks of air.
 fn Play.has_a_silent_win(self, spare: Int = 0) -> Bool {
