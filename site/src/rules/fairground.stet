@@ -1,4 +1,4 @@
-// The six fairgrounds between the horse fair and the sea. understudy.stet proves that each can be
+// The six fairgrounds between the horse fair and the sea. six_nights.stet proves that each can be
 // won, so a change here that makes one unfair fails `stet prove`.
 import ./night { Height, Night, Peg }
 import ./sea { ticks_a_second, tide_cycle }

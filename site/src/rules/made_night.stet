@@ -4,7 +4,7 @@ import ./fairground { Fairground }
 import ./made_yard { Crowd, is_well_laid, make_yard }
 import ./night { Night, Peg }
 import ./sea { ticks_a_second }
-import ./understudy { can_win }
+import ./search { can_win }
 import ./yard { Spot, Yard, yard_width }
 
 pub const nights_a_tour = 12

@@ -1,7 +1,7 @@
 // One try at one night, a tick at a time.
 import ./night { Heading, Night, Peg, Step, lap, pacing }
 import ./sea { Sea, ticks_a_second }
-import ./understudy { can_win_silently }
+import ./search { can_win_silently }
 import ./yard { Spot, yard_width }
 
 pub const clatters_to_wake = 3

@@ -1,7 +1,8 @@
 import ./fairground { Fairground }
-import ./tour { Tour }
 import ./night { Night }
-import ./understudy { thrifty_part, wants_to_rise }
+import ./search { thrifty_part }
+import ./tour { Tour }
+import ./understudy { wants_to_rise }
 import ./yard { Shadow, Spot }
 
 fn Show.wait(edit self, ticks: Int) -> List<Cue> {

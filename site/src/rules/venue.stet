@@ -3,9 +3,10 @@ import ./fairground { Fairground }
 import ./made_night { backdrop, make_night }
 import ./night { Night }
 import ./play { Play, brush_radius, clatters_to_wake, fright_a_clatter, reach }
+import ./replay { air_used, wins }
 import ./sea { ticks_a_second }
+import ./search { can_win, thrifty_part }
 import ./tour { Tour }
-import ./understudy { air_used, can_win, thrifty_part, wins }
 
 pub type Venue = fair(Fairground) | tour(Tour)
 
