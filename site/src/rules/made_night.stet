@@ -4,7 +4,7 @@ import ./fairground { Fairground }
 import ./made_yard { Crowd, is_well_laid, make_yard }
 import ./night { Night, Peg }
 import ./sea { ticks_a_second }
-import ./search { can_win }
+import ./search { finds_win_with_air_to_spare }
 import ./yard { Spot, Yard, yard_width }
 
 pub const nights_a_tour = 12
@@ -51,13 +51,13 @@ pub fn make_night(tour: TourNumber, night: NightNumber) -> Night {
       and every peg in result.pegs { pearl.height <= peg.height - result.wind - 100 }
   }
 
-  claim can_win(result)
+  claim finds_win_with_air_to_spare(result)
 
   leg = Leg.all[(night - 1) / 3]
   var rng = random.stream(tour, night)
   loop {
     sketch = sketch_night(edit rng, leg, has_pearl(night))
-    if can_win(sketch) { return sketch }
+    if finds_win_with_air_to_spare(sketch) { return sketch }
   }
 }
 

@@ -1,7 +1,7 @@
 // One try at one night, a tick at a time.
 import ./night { Heading, Night, Peg, Step, lap, pacing }
 import ./sea { Sea, ticks_a_second }
-import ./search { can_win_silently }
+import ./search { finds_win_from_here }
 import ./yard { Spot, yard_width }
 
 pub const clatters_to_wake = 3
@@ -282,9 +282,9 @@ pub fn Play.tick(edit self, is_pressed: Bool) {
   claim if @sea.level == 0 and not is_pressed and @is_on_last_breath() {
     if old @is_winded or @breaths_spent > old @breaths_spent {
       @fright % 60 == 0
-        and (@fright == 0 or can_win_silently(self))
+        and (@fright == 0 or finds_win_from_here(self))
         and every seconds in 1..=min(2 * @clatters, @most_fright / 60) {
-          if can_win_silently(@with_breath(60 * seconds)) { @fright >= 60 * seconds }
+          if finds_win_from_here(@with_breath(60 * seconds)) { @fright >= 60 * seconds }
         }
     } else {
       @fright == old @fright
@@ -381,14 +381,14 @@ fn Play.draw_breath(edit self) {
 fn Play.last_fright(self) -> Size {
   spec usual = min(2 * 60 * @clatters, @most_fright)
   claim result <= usual and result % 60 == 0
-  claim result == 0 or can_win_silently(@with_breath(result))
+  claim result == 0 or finds_win_from_here(@with_breath(result))
   claim every seconds in 1..=usual / 60 {
-    if can_win_silently(@with_breath(60 * seconds)) { result >= 60 * seconds }
+    if finds_win_from_here(@with_breath(60 * seconds)) { result >= 60 * seconds }
   }
 
   for seconds in reverse 1..=fright_from(@clatters, @most_fright) / ticks_a_second {
     fright = seconds * ticks_a_second
-    if can_win_silently(@with_breath(fright)) { return fright }
+    if finds_win_from_here(@with_breath(fright)) { return fright }
   }
 
   0

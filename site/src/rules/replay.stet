@@ -4,6 +4,7 @@ import ./night { Night }
 import ./play { Play }
 import ./sea { ticks_a_second }
 
+// Whether the night was won in one breath, with no clatter.
 pub fn is_flawless(play: Play) -> Bool {
   play.outcome() == :won and play.breaths_spent == 1 and play.clatters == 0
 }
@@ -29,17 +30,18 @@ pub fn played(night: Night, part: [Bool]) -> Play {
   play
 }
 
-// Whether `part` wins in one breath, silently, with any pearl and without hurrying.
-pub fn wins(night: Night, part: [Bool]) -> Bool {
+// Whether `part` wins from the night's start in one breath, silently, with any pearl and without
+// hurrying.
+pub fn wins_from_start_with_pearl(night: Night, part: [Bool]) -> Bool {
   end = played(night, part)
   is_flawless(end) and end.has_pearl == (night.pearl is not none) and is_unhurried(part)
 }
 
 pub fn air_used(part: [Bool]) -> Size { part.count(is_down => is_down) }
 
-// Whether `part` wins from `start` with no more clatters, and without hurrying. It draws no breath,
-// so it only has the air that she has at `start`.
-pub fn wins_silently(start: Play, part: [Bool]) -> Bool {
+// Whether `part` wins from `start` with no more clatters and without hurrying, pearl or no pearl.
+// It draws no breath, so it only has the air that she has at `start`.
+pub fn wins_from_here(start: Play, part: [Bool]) -> Bool {
   var play = start
   for is_down in part { play.advance(is_down) }
   play.outcome() == :won and play.clatters == start.clatters and is_unhurried(part)

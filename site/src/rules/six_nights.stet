@@ -2,7 +2,7 @@
 // them. The game doesn't use any of this.
 import ./fairground { Fairground }
 import ./play { Play }
-import ./replay { is_flawless, is_unhurried }
+import ./replay { air_used, is_flawless, is_unhurried }
 import ./search { part_for, patience, thrifty_part }
 import ./show { Show }
 import ./venue { Venue }
@@ -35,8 +35,8 @@ const wins_every_night: Bool = Fairground.all.all(fairground => {
   is_flawless(copied(:fair(fairground))) and is_flawless(rehearsed(:fair(fairground)))
 })
 
-const has_air_to_spare: Bool = Fairground.all.all(fairground => {
-  part_for(fairground.night()).count(is_down => is_down) < fairground.night().breath
+const fits_in_one_breath: Bool = Fairground.all.all(fairground => {
+  air_used(part_for(fairground.night())) < fairground.night().breath
 })
 
 const never_hurries: Bool =
@@ -46,5 +46,5 @@ const never_hurries: Bool =
 claim wins_every_night
 
 // Those presses add up to less than one breath's air, and change at most six times a second.
-claim has_air_to_spare
+claim fits_in_one_breath
 claim never_hurries

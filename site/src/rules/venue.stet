@@ -3,9 +3,9 @@ import ./fairground { Fairground }
 import ./made_night { backdrop, make_night }
 import ./night { Night }
 import ./play { Play, brush_radius, clatters_to_wake, fright_a_clatter, reach }
-import ./replay { air_used, wins }
+import ./replay { air_used, wins_from_start_with_pearl }
 import ./sea { ticks_a_second }
-import ./search { can_win, thrifty_part }
+import ./search { finds_win_with_air_to_spare, thrifty_part }
 import ./tour { Tour }
 
 pub type Venue = fair(Fairground) | tour(Tour)
@@ -37,7 +37,8 @@ pub fn Venue.start(self) -> Play {
   // However frightened she is, any breath that she draws is long enough to win the night in.
   claim if self is :tour(_) {
     part = thrifty_part(result.night, 4 * 60)
-    wins(result.night, part) and air_used(part) <= result.night.breath - result.most_fright
+    wins_from_start_with_pearl(result.night, part)
+      and air_used(part) <= result.night.breath - result.most_fright
   }
 
   night = @night()
@@ -53,7 +54,7 @@ pub fn Venue.start(self) -> Play {
 // Every night can be won within the breath she has, so fright only takes the whole seconds that the
 // understudy can do without.
 fn most_fright(night: Night) -> Size {
-  proved require can_win(night)
+  proved require finds_win_with_air_to_spare(night)
 
   spec needed = air_used(thrifty_part(night, 4 * 60))
   claim result is 120 | 180 | 240
