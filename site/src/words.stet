@@ -1,5 +1,6 @@
 // The story, and the prompts along the foot of the poster.
 import ./rules/fairground { Fairground }
+import ./rules/lookahead { can_wait_for_quiet, is_last_chance, leaves_time }
 import ./rules/made_night { NightNumber }
 import ./rules/play { Play, SpentBreaths, breaths_a_night }
 import ./rules/progress { Stars, most_stars }
@@ -134,13 +135,13 @@ pub fn advice(play: Play, has_let_go: Bool = false) -> Str {
 
   // When she's told to let go she has 0.3 seconds to do it, unless it's her last chance.
   claim if result is "Now. Breathe out." | "Her breath is going. Let go now." {
-    play.is_last_chance() or every late in 0..=18 { over_hard_ground(play.held_for(late)) == 0 }
+    is_last_chance(play) or every late in 0..=18 { over_hard_ground(play.held_for(late)) == 0 }
   }
 
   // While she still has the choice, she's told of every moment at which it would win with
   // everything on soft ground, if it leaves her that time or is her last chance.
   claim if play.can_hold() and play.is_skin_free() and over_hard_ground(play) == 0 {
-    (result == "Now. Breathe out.") == (play.leaves_time() or play.is_last_chance())
+    (result == "Now. Breathe out.") == (leaves_time(play) or is_last_chance(play))
   }
 
   // Once she has let go with every shadow plain, she isn't told to think again.
@@ -153,11 +154,11 @@ pub fn advice(play: Play, has_let_go: Bool = false) -> Str {
 
   if play.air == 0 { return "She’s out of breath!" }
   is_quiet = play.red_shadows() == 0
-  is_time = is_quiet and (play.leaves_time() or play.is_last_chance())
+  is_time = is_quiet and (leaves_time(play) or is_last_chance(play))
   if play.is_skin_free() {
     if is_time { return "Now. Breathe out." }
     if is_quiet and has_let_go { return "Let the sea drain." }
-    return if play.can_wait_for_quiet() { "Hold on…" } else { "Her breath is going…" }
+    return if can_wait_for_quiet(play) { "Hold on…" } else { "Her breath is going…" }
   }
 
   if play.is_short_of_air() {

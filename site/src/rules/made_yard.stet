@@ -40,17 +40,13 @@ pub fn make_yard(edit rng: Rng, count: Crowd, longest_quiet: Int) -> Yard {
   }
 }
 
-fn is_quiet(yard: Yard, tide: Int) -> Bool {
-  yard.things.all(thing => yard.surface_under(thing, tide.floor_mod(tide_cycle)).is_soft)
-}
-
 // A sketch can have quiet moments that nobody planned, and planned ones that run on.
 fn keeps_time(yard: Yard, longest_quiet: Int) -> Bool {
   claim if result {
     every thing in yard.things { yard.surface_under(thing, 0).is_soft }
   }
 
-  quiet = List.filled_by(tide_cycle, tide => is_quiet(yard, tide))
+  quiet = List.filled_by(tide_cycle, tide => yard.is_quiet_at(tide))
   var turns = List<Int>()
   for tide in 1..=tide_cycle {
     if quiet[tide % tide_cycle] != quiet[tide - 1] { turns.push(tide) }

@@ -10,9 +10,6 @@ pub const breaths_a_night = 3
 // On a tour, each clatter takes this many ticks from every breath that she draws after it.
 pub const fright_a_clatter = 2 * ticks_a_second
 
-// A person needs this many ticks, which is 0.3 seconds, to let go when they're told to.
-const time_to_obey = 18
-
 // She floats with the water up to her chest, and her raised hand is `reach` above her feet.
 pub const selkie_draft = 76
 pub const reach = 146
@@ -24,7 +21,7 @@ pub const brush_radius = 28
 pub type SleptThrough = Int where 0 <= it < clatters_to_wake
 pub type SpentBreaths = Int where 0 <= it < breaths_a_night
 
-type TickCount = Int where it >= 0
+pub type TickCount = Int where it >= 0
 
 pub type Grip = tight | loosened(Heading) | free
 pub type Outcome = won | woken | dawn
@@ -156,48 +153,6 @@ pub fn Play.fright_percent(self) -> Int {
 
 // The warning comes early enough for a quiet moment to come round in every fairground.
 pub fn Play.is_short_of_air(self) -> Bool { @air < 4 * ticks_a_second }
-
-// Whether holding on would bring a moment with no red shadow before her air is gone.
-pub fn Play.can_wait_for_quiet(self) -> Bool {
-  var sea = copy @sea
-  for _ in 0..@air {
-    sea.rise()
-    if @night.yard.red_shadows(sea) == 0 { return true }
-  }
-
-  false
-}
-
-// Whether every shadow will be plain once the button has been down for this many more ticks. The
-// current stops when her air is gone, so a quiet moment that lasts until then never ends.
-fn Play.is_quiet_after(self, ticks: TickCount) -> Bool {
-  claim if @outcome() is none and @sea.level > 0 { result == (@held_for(ticks).red_shadows() == 0) }
-
-  tide = @sea.tide_after(min(ticks, @air))
-  @night.yard.things.all(thing => @night.yard.surface_under(thing, tide).is_soft)
-}
-
-// After holding for `wait` ticks, a hand that's up to 0.3 seconds late leaves every shadow plain.
-pub fn Play.leaves_time(self, wait: Size = 0) -> Bool {
-  claim result == every late in 0..=18 { @is_quiet_after(wait + late) }
-
-  for late in 0..=time_to_obey {
-    if not @is_quiet_after(wait + late) { return false }
-  }
-
-  true
-}
-
-// Her air won't last until a later moment that leaves that much time.
-pub fn Play.is_last_chance(self) -> Bool {
-  claim result == every wait in 1..=@air { not @leaves_time(wait: wait) }
-
-  for wait in 1..=@air {
-    if @leaves_time(wait: wait) { return false }
-  }
-
-  true
-}
 
 pub fn Play.can_hold(self) -> Bool { @air > 0 and @outcome() is none }
 

@@ -61,6 +61,11 @@ pub fn Yard.surface_under(self, thing: Thing, tide: Tide) -> Surface {
   @surface_at(thing.x_at(tide))
 }
 
+// Whether everything is over straw or canvas at this tide, which makes it a quiet moment.
+pub fn Yard.is_quiet_at(self, tide: Tide) -> Bool {
+  @things.all(thing => @surface_under(thing, tide).is_soft)
+}
+
 // Whether the current has moved a thing that has yet to land. One that's only lifted in the
 // shallows goes back where it was without a sound, so a slip of the finger costs nothing.
 pub fn Yard.is_adrift(self, thing: Thing, sea: Sea) -> Bool {
