@@ -5,6 +5,7 @@ import ./rules/made_night { NightNumber }
 import ./rules/play { Play, SpentBreaths, breaths_a_night }
 import ./rules/progress { Stars, most_stars }
 import ./rules/sea { ticks_a_second }
+import ./rules/what_if { drained, held_for }
 
 pub data Story { name: Text, distance: Text, lesson: Text, afterward: Text }
 
@@ -125,7 +126,7 @@ pub fn forecast(play: Play) -> Text {
 pub fn advice(play: Play, has_let_go: Bool = false) -> Str {
   // Letting go when she's told to never loses the night.
   claim if result is "Now. Breathe out." | "Her breath is going. Let go now." {
-    play.drained().outcome() is none | some(:won)
+    drained(play).outcome() is none | some(:won)
   }
 
   // Nor is she told to while anything is over hard ground, where a late hand would set it adrift.
@@ -135,7 +136,7 @@ pub fn advice(play: Play, has_let_go: Bool = false) -> Str {
 
   // When she's told to let go she has 0.3 seconds to do it, unless it's her last chance.
   claim if result is "Now. Breathe out." | "Her breath is going. Let go now." {
-    is_last_chance(play) or every late in 0..=18 { over_hard_ground(play.held_for(late)) == 0 }
+    is_last_chance(play) or every late in 0..=18 { over_hard_ground(held_for(play, late)) == 0 }
   }
 
   // While she still has the choice, she's told of every moment at which it would win with

@@ -1,6 +1,7 @@
 import ./rules/night { Night, Peg, lap }
 import ./rules/progress { stars_for }
 import ./rules/understudy { Understudy }
+import ./rules/what_if { drained, held_for }
 import ./rules/yard { Spot }
 
 fn is_told_to_let_go(play: Play) -> Bool {
@@ -10,7 +11,7 @@ fn is_told_to_let_go(play: Play) -> Bool {
 fn after_a_wasted_breath(before: Play) -> Play {
   var play = copy before
   while not play.sea.is_stirred() { play.tick(true) }
-  play.drained()
+  drained(play)
 }
 
 test "the advice warns her before her air runs out, and then asks for the button to come up" {
@@ -31,7 +32,7 @@ test "the forecast is what letting go would cost, and she's only told to when th
   var play = Play(each(Fairground.all).night())
   while play.air > 20 {
     for _ in 0..20 { play.tick(true) }
-    cost = play.drained().clatters
+    cost = drained(play).clatters
     expect forecast(play) == if cost == 0 { "All will land softly" } else { "{cost} will clatter" }
     expect cost == 0 or not is_told_to_let_go(play)
   }
@@ -46,7 +47,7 @@ test "on her last breath, she isn't told to let go just short of the last peg" {
   while play.air > 700 { play.tick(play.sea.level < 300) }
   while play.air > 0 and not is_told_to_let_go(play) { play.tick(true) }
 
-  expect play.drained().outcome() == :won
+  expect drained(play).outcome() == :won
 }
 
 test "she isn't told to hold on for a quiet moment that she hasn't the air to reach" {
@@ -59,9 +60,9 @@ test "she isn't told to hold on for a quiet moment that she hasn't the air to re
   }
 
   while play.loud_shadows() == 0 { play.tick(true) }
-  expect play.drained().outcome() == :won
+  expect drained(play).outcome() == :won
   while advice(play) == "Hold on…" { play.tick(true) }
-  expect play.drained().outcome() == :won
+  expect drained(play).outcome() == :won
 }
 
 type Air = Int where 60 <= it <= 1080
@@ -86,7 +87,7 @@ test "however little air is left, letting go when told never loses, and holding 
     if advice(play) == "Hold on…" { is_owed_a_quiet_moment = true }
     if play.red_shadows() == 0 { is_owed_a_quiet_moment = false }
     if is_told_to_let_go(play) and advice(play) != heard {
-      expect play.drained().outcome() is none | some(:won)
+      expect drained(play).outcome() is none | some(:won)
     }
   }
 
@@ -107,7 +108,7 @@ test "she isn't told to breathe out in the shallows, just before two things woul
     play.tick(true)
   }
 
-  expect play.drained().outcome() == :woken
+  expect drained(play).outcome() == :woken
 }
 
 test "the lull after a clatter isn't a quiet moment, to let go in or to hold on for" {
@@ -142,7 +143,7 @@ test "a bill only says that he forgets a clatter when the pearl has made him" {
   night = Night { ..Fairground.horse_fair.night(), pearl: Spot { x: 300, height } }
   var play = Play(night, clatters: clatters)
   for _ in 0..780 { play.tick(true) }
-  expect memory(play.drained()) == words
+  expect memory(drained(play)) == words
 }
 
 test "a screen reader is told of a single second, if that's all that fright has taken" {
@@ -165,24 +166,24 @@ test "wherever she sets off, leaning on the button wins the first night, but not
 test "wherever she sets off, letting go up to 0.3 seconds after she's told earns three stars" {
   var play = first_night_from(each(0..lap))
   while play.air > 0 and advice(play) != "Now. Breathe out." {
-    expect not is_told_to_let_go(play) or stars_for(play.drained()) == 3
+    expect not is_told_to_let_go(play) or stars_for(drained(play)) == 3
     play.tick(true)
   }
 
-  for late in [0, 12, 18] { expect stars_for(play.held_for(late).drained()) == 3 }
+  for late in [0, 12, 18] { expect stars_for(drained(held_for(play, late))) == 3 }
 }
 
 test "setting off at once, or after 3 or 7 seconds, leaves a whole second to do as she's told" {
   var play = first_night_from(each(0, 180, 420))
   while play.air > 0 and advice(play) != "Now. Breathe out." { play.tick(true) }
   for _ in 0..=60 {
-    expect stars_for(play.drained()) == 3
+    expect stars_for(drained(play)) == 3
     play.tick(true)
   }
 }
 
 // How the first night stands this many ticks into a breath that begins 0.55 seconds after it opens.
-fn late_last_peg(ticks: Size) -> Play { first_night_from(33).held_for(ticks) }
+fn late_last_peg(ticks: Size) -> Play { held_for(first_night_from(33), ticks) }
 
 test "she's told to hold on when the last peg comes out a tenth of a second before a clatter" {
   expect not late_last_peg(512).is_skin_free() and late_last_peg(513).is_skin_free()

@@ -1,6 +1,7 @@
 // Looks ahead for a quiet moment, in which every shadow is plain, so that the advice can say when
 // to let go.
-import ./play { Play, TickCount }
+import ./play { Play }
+import ./what_if { TickCount, held_for }
 
 // A person needs this many ticks, which is 0.3 seconds, to let go when they're told to.
 const time_to_obey = 18
@@ -9,7 +10,7 @@ const time_to_obey = 18
 // current stops when her air is gone, so a quiet moment that lasts until then never ends.
 fn is_quiet_after(play: Play, ticks: TickCount) -> Bool {
   claim if play.outcome() is none and play.sea.level > 0 {
-    result == (play.held_for(ticks).red_shadows() == 0)
+    result == (held_for(play, ticks).red_shadows() == 0)
   }
 
   play.night.yard.is_quiet_at(play.sea.tide_after(min(ticks, play.air)))

@@ -21,8 +21,6 @@ pub const brush_radius = 28
 pub type SleptThrough = Int where 0 <= it < clatters_to_wake
 pub type SpentBreaths = Int where 0 <= it < breaths_a_night
 
-pub type TickCount = Int where it >= 0
-
 pub type Grip = tight | loosened(Heading) | free
 pub type Outcome = won | woken | dawn
 
@@ -280,38 +278,6 @@ pub fn Play.advance(edit self, is_pressed: Bool) {
   }
 }
 
-// How things stand a tick later. This is for claims, which can't call `tick` since it edits.
-pub fn Play.ticked(self, is_pressed: Bool) -> Play {
-  var play = self
-  play.tick(is_pressed)
-  play
-}
-
-// How things stand once the button has been down for this many more ticks.
-pub fn Play.held_for(self, ticks: TickCount) -> Play {
-  claim identical(result.night, @night)
-  claim if @outcome() is none and @sea.level > 0 {
-    result.sea.tide == @sea.tide_after(min(ticks, @air))
-      and result.air == max(@air - ticks, 0)
-      and (ticks > @air
-        or (result.sea.level == min(@sea.level + 2 * ticks, 400) and result.clatters == @clatters))
-  }
-
-  var play = self
-  for tick in 0..ticks {
-    invariant if @outcome() is none and @sea.level > 0 {
-      play.sea.tide == @sea.tide_after(min(tick, @air))
-        and play.air == max(@air - tick, 0)
-        and (tick > @air
-          or (play.sea.level == min(@sea.level + 2 * tick, 400) and play.clatters == @clatters))
-    }
-
-    play.tick(true)
-  }
-
-  play
-}
-
 fn Play.hold(edit self) {
   proved require @can_hold()
 
@@ -408,27 +374,4 @@ fn brushed(grip: Grip, peg: Peg, heading: Heading) -> Grip {
     :loosened(way) if way == heading => grip
     else => :free
   }
-}
-
-// How things stand once she has let go and the whole sea has drained.
-pub fn Play.drained(self) -> Play {
-  claim terminates
-  claim result.sea.is_dry()
-  claim result.clatters == @clatters + @loud_shadows()
-  claim result.breaths_spent == @breaths_begun()
-  claim if @is_skin_free() { result.is_skin_free() }
-  claim every thing in @night.yard.things {
-    @night.yard.spot(thing, result.sea) == @night.yard.shadow(thing, @sea).spot
-  }
-
-  var play = self
-  while not play.sea.is_dry() {
-    invariant play.clatters + play.loud_shadows() == @clatters + @loud_shadows()
-    invariant play.sea.tide == @sea.tide
-    invariant play.breaths_begun() == @breaths_begun()
-
-    play.tick(false)
-  }
-
-  play
 }

@@ -1,4 +1,5 @@
 import ./fairground { Fairground }
+import ./what_if { drained }
 import ./yard { Patch, Thing, Yard }
 
 // At the crest her hand is 470 high. If she holds from the start, she's there from tick 200, and
@@ -18,7 +19,7 @@ fn Play.press_for(edit self, ticks: Int) {
 
 fn Play.breathe(edit self, ticks: Int) {
   @press_for(ticks)
-  self = @drained()
+  self = drained(self)
 }
 
 test "walking under a peg doesn't free it, and a lap later the night is as it began" {
@@ -33,7 +34,7 @@ test "a peg comes free as her hand reaches it, and the night is won when the yar
   expect play.pegs_freed() == 0
   play.press_for(1)
   expect play.pegs_freed() == 1 and play.outcome() is none
-  expect play.drained().outcome() == :won
+  expect drained(play).outcome() == :won
 }
 
 test "she floats clean over a peg that hangs low" {
@@ -197,7 +198,7 @@ test "letting go too soon can be put right by holding again before anything land
   for _ in 0..100 { play.tick(false) }
   expect play.loud_shadows() == 1
   play.press_for(200)
-  expect play.drained().clatters == 0
+  expect drained(play).clatters == 0
 }
 
 type Ticks = Int where 0 <= it <= 400

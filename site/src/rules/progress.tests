@@ -1,8 +1,10 @@
+import ./what_if { drained }
+
 fn first_night_after(breaths: [Int]) -> Play {
   var play = Play(Fairground.horse_fair.night())
   for ticks in breaths {
     for _ in 0..ticks { play.tick(true) }
-    play = play.drained()
+    play = drained(play)
   }
 
   play

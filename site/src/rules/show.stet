@@ -7,6 +7,7 @@ import ./sea { ticks_a_second }
 import ./tour { Sisters, Tour }
 import ./understudy { Understudy }
 import ./venue { Venue }
+import ./what_if { ticked }
 
 // The button does nothing for this many seconds after a night ends, so that someone who's still
 // tapping sees how it ended.
@@ -299,7 +300,7 @@ pub fn Show.tick(edit self) -> List<Cue> {
 
   // A night moves on by just one `Play.tick`, so all that's claimed there holds of the game.
   claim if old @act is :waiting | :playing | :rehearsal {
-    identical(@play, (old @play).ticked(@is_pressed)) and result == cues_between(old @play, @play)
+    identical(@play, ticked(old @play, @is_pressed)) and result == cues_between(old @play, @play)
   } else {
     identical(@play, old @play) and result.is_empty()
   }

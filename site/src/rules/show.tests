@@ -3,6 +3,7 @@ import ./night { Night }
 import ./search { thrifty_part }
 import ./tour { Tour }
 import ./understudy { wants_to_rise }
+import ./what_if { drained }
 import ./yard { Shadow, Spot }
 
 fn Show.wait(edit self, ticks: Int) -> List<Cue> {
@@ -204,7 +205,7 @@ test "wherever a breath is interrupted, a tap lands everything on the shadows th
   _ = show.wait(30 + 2 * held)
   if sunk > 0 { show.release() }
   _ = show.wait(sunk)
-  foreseen = show.play.drained()
+  foreseen = drained(show.play)
 
   show.interrupt()
   _ = show.wait(away)

@@ -2,6 +2,7 @@
 import ./night { lap }
 import ./show { Show }
 import ./understudy { wants_to_rise }
+import ./what_if { drained }
 
 // Floats below the pegs until letting go will make just this many clatters.
 fn Play.float_until(edit self, loud: Int) {
@@ -13,7 +14,7 @@ fn Play.float_until(edit self, loud: Int) {
 
 fn Play.land(edit self, loud: Int) {
   @float_until(loud)
-  self = @drained()
+  self = drained(self)
 }
 
 fn Play.brush_until(edit self, is_done: fn(Play) -> Bool) {
@@ -101,7 +102,7 @@ test "few nights of the first 50 tours spare her any fright" {
 
 fn Play.breathe(edit self, ticks: Int) {
   for _ in 0..ticks { @tick(true) }
-  self = @drained()
+  self = drained(self)
 }
 
 const twelfth_tour = Tour { number: 12, night: 6, best: 5 }
@@ -182,7 +183,7 @@ test "it does so with any pegs out, on any tour, and when she has come back to t
       play.tick(true)
     }
 
-    play = play.drained()
+    play = drained(play)
     play.tick(false)
   }
 
