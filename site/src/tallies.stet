@@ -1,11 +1,12 @@
 // The foot of the poster, which has her breath, the forecast, and the counts of pegs and clatters.
 // On a tour it counts her sisters too.
+import ./air_bar { air_percent, fright_percent }
 import ./rules/play { Play, breaths_a_night, clatters_to_wake }
 import ./rules/tour { Sisters }
 import ./words
 
 pub view Tallies(play: Play, sisters: Sisters?, is_holding: Bool, is_rehearsal: Bool) {
-  percent = play.air_percent()
+  percent = air_percent(play)
   is_warning = play.red_shadows() > 0 and not play.sea.is_dry()
 
   <div class="tallies">
@@ -21,7 +22,7 @@ pub view Tallies(play: Play, sisters: Sisters?, is_holding: Bool, is_rehearsal: 
       >
         <div style.width="{percent}%"></div>
         if play.fright > 0 {
-          <span class="fright" style.width="{play.fright_percent()}%"></span>
+          <span class="fright" style.width="{fright_percent(play)}%"></span>
         }
       </div>
     </div>

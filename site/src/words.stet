@@ -1,4 +1,5 @@
 // The story, and the prompts along the foot of the poster.
+import ./air_bar { air_percent }
 import ./rules/fairground { Fairground }
 import ./rules/lookahead { can_wait_for_quiet, is_last_chance, leaves_time }
 import ./rules/made_night { NightNumber }
@@ -93,7 +94,7 @@ pub fn memory(play: Play) -> Text {
 pub fn frightened_air(play: Play) -> Text? {
   if play.fright == 0 { return none }
   lost = (play.fright / ticks_a_second).with_noun("second", "seconds")
-  "{play.air_percent()}%, with {lost} lost to fright"
+  "{air_percent(play)}%, with {lost} lost to fright"
 }
 
 pub fn star_row(stars: Stars) -> Text { "★".repeat(stars) + "☆".repeat(most_stars - stars) }

@@ -135,20 +135,6 @@ fn Play.is_on_last_breath(self) -> Bool {
   @breaths_spent == breaths_a_night - 1 and @outcome() is none
 }
 
-// Her air as a share of the night's full breath. It's rounded up, so it's only 0 with no air left.
-pub fn Play.air_percent(self) -> Int {
-  claim 0 <= result * @night.breath - 100 * @air < @night.breath
-
-  (100 * @air).ceil_div(@night.breath)
-}
-
-// The share that fright took. It's rounded down, so a fresh breath fills just the rest.
-pub fn Play.fright_percent(self) -> Int {
-  claim 0 <= 100 * @fright - result * @night.breath < @night.breath
-
-  100 * @fright / @night.breath
-}
-
 // The warning comes early enough for a quiet moment to come round in every fairground.
 pub fn Play.is_short_of_air(self) -> Bool { @air < 4 * ticks_a_second }
 
