@@ -1,5 +1,6 @@
 import json
 import test_tabs { BrowserTab, TestColor, css, open_blank_tab, wait }
+import ./rules/fright { tick_with_fright }
 import ./rules/play { Play }
 import ./rules/tour { Tour }
 import ./rules/understudy { wants_to_rise }
@@ -67,7 +68,7 @@ pub fn Player.frame(edit self, is_down: Bool) {
   if is_down and not @is_down { @tab.key_down("space") }
   if @is_down and not is_down { @tab.key_up("space") }
   @is_down = is_down
-  for _ in 0..6 { @play.tick(is_down) }
+  for _ in 0..6 { tick_with_fright(edit @play, is_down) }
   wait(100ms)
 }
 

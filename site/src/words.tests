@@ -1,3 +1,4 @@
+import ./rules/fright { start_with_fright }
 import ./rules/night { Night, Peg, lap }
 import ./rules/progress { stars_for }
 import ./rules/understudy { Understudy }
@@ -147,7 +148,7 @@ test "a bill only says that he forgets a clatter when the pearl has made him" {
 }
 
 test "a screen reader is told of a single second, if that's all that fright has taken" {
-  play = Play(Fairground.steam_fair.night(), clatters: 1, most_fright: 60)
+  play = start_with_fright(Fairground.steam_fair.night(), clatters: 1, most_fright: 60)
   expect frightened_air(play) == "92%, with 1 second lost to fright"
 }
 

@@ -2,6 +2,7 @@
 import test_tabs { BrowserTab, css, role, wait }
 import ../helpers { ink_at, open_game, open_tour }
 import ../rules/fairground { Fairground }
+import ../rules/fright { tick_with_fright }
 import ../rules/play { Play }
 import ../rules/tour { Tour }
 import ../rules/yard { Kind, Mark, Shadow, Spot }
@@ -33,7 +34,7 @@ fn Watch.float_at(edit self, level: Int) {
   if is_down { @tab.key_down("space") }
   wait(100ms)
   if is_down { @tab.key_up("space") }
-  for _ in 0..6 { @play.tick(is_down) }
+  for _ in 0..6 { tick_with_fright(edit @play, is_down) }
 }
 
 fn Watch.color(self, x: Int, height: Int) -> [Int; 3] {

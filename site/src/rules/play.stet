@@ -1,14 +1,11 @@
-// One try at one night, a tick at a time.
+// One try at one night, a tick at a time. This is all of the rules for the six nights and the
+// understudy. On a tour, fright.stet also decides how short each breath is drawn.
 import ./night { Heading, Night, Peg, Step, lap, pacing }
 import ./sea { Sea, ticks_a_second }
-import ./search { finds_win_from_here }
 import ./yard { Spot, yard_width }
 
 pub const clatters_to_wake = 3
 pub const breaths_a_night = 3
-
-// On a tour, each clatter takes this many ticks from every breath that she draws after it.
-pub const fright_a_clatter = 2 * ticks_a_second
 
 // She floats with the water up to her chest, and her raised hand is `reach` above her feet.
 pub const selkie_draft = 76
@@ -36,7 +33,7 @@ pub type Play {
   // A breath is spent once the sea that it stirred has drained away.
   pub readonly breaths_spent: Int = 0,
   // She has spent a breath, and has yet to draw the next.
-  is_winded: Bool = false,
+  pub readonly is_winded: Bool = false,
   pub readonly clatters: Int = 0,
   pub readonly grips: List<Grip>,
   pub readonly has_pearl: Bool = false,
@@ -50,7 +47,8 @@ pub type Play {
   claim 0 <= @breaths_spent <= breaths_a_night
   claim if @breaths_spent == breaths_a_night { @sea.is_dry() }
 
-// On a tour, a night can begin with clatters made and breaths spent, and clatters frighten her.
+// On a tour, a night can begin with clatters made and breaths spent. She has a full breath until
+// `start_with_fright` shortens it.
 pub fn Play.new(
   night: Night,
   clatters: SleptThrough = 0,
@@ -59,26 +57,15 @@ pub fn Play.new(
 ) -> Play {
   proved require most_fright <= night.breath
 
-  claim result.sea.level == 0 and result.most_fright == most_fright and result.is_breath_fresh()
+  claim result.sea.level == 0 and result.most_fright == most_fright
+  claim result.air == night.breath and result.fright == 0 and not result.is_winded
   claim result.clatters == clatters
     and result.breaths_spent == breaths_spent
     and not result.has_pearl
   claim every grip in result.grips { grip == :tight }
 
   grips = List.filled(night.pegs.size, Grip.tight)
-  fright = fright_from(clatters, most_fright)
-  Play { night, air: night.breath - fright, fright, most_fright, breaths_spent, clatters, grips }
-}
-
-fn fright_from(clatters: Int, most: Size) -> Size {
-  if clatters > most / fright_a_clatter { most } else { clatters * fright_a_clatter }
-}
-
-// She has all of a breath that's two seconds short for each clatter, within tonight's limit.
-pub spec fn Play.is_breath_fresh(self) -> Bool {
-  @fright == min(2 * 60 * @clatters, @most_fright)
-    and @air == @night.breath - @fright
-    and not @is_winded
+  Play { night, air: night.breath, fright: 0, most_fright, breaths_spent, clatters, grips }
 }
 
 pub fn Play.pegs_freed(self) -> Size { @grips.count(grip => grip == :free) }
@@ -129,7 +116,7 @@ pub fn Play.breath_number(self) -> Int {
   if @outcome() is none or @sea.is_stirred() { @breaths_spent + 1 } else { @breaths_spent }
 }
 
-fn Play.is_on_last_breath(self) -> Bool {
+pub fn Play.is_on_last_breath(self) -> Bool {
   claim result == (@breaths_spent == 2 and @outcome() is none)
 
   @breaths_spent == breaths_a_night - 1 and @outcome() is none
@@ -144,6 +131,7 @@ pub fn Play.tick(edit self, is_pressed: Bool) {
   spec is_holding = is_pressed and old @air > 0 and old @outcome() is none
   spec yard = old @night.yard
   claim identical(@night, old @night) and @most_fright == old @most_fright
+  claim @fright == old @fright
 
   // A held breath raises the sea, uses air and makes no noise. Otherwise the sea drains.
   claim if is_holding {
@@ -212,30 +200,13 @@ pub fn Play.tick(edit self, is_pressed: Bool) {
 
   // She only gets air back with the yard dry, and then she draws a breath once the button is up.
   claim @air <= old @air or @sea.is_dry()
-  claim if @sea.level == 0 and not is_pressed {
-    @air == @night.breath - @fright and (@is_breath_fresh() or @is_on_last_breath())
-  }
-
-  // Fright takes from her last breath just the whole seconds that she finds a way to win without.
-  // She keeps that breath, or the one that the night opened with, however long she waits to use it.
-  claim if @sea.level == 0 and not is_pressed and @is_on_last_breath() {
-    if old @is_winded or @breaths_spent > old @breaths_spent {
-      @fright % 60 == 0
-        and (@fright == 0 or finds_win_from_here(self))
-        and every seconds in 1..=min(2 * @clatters, @most_fright / 60) {
-          if finds_win_from_here(@with_breath(60 * seconds)) { @fright >= 60 * seconds }
-        }
-    } else {
-      @fright == old @fright
-    }
-  }
-
+  claim if @sea.level == 0 and not is_pressed { @air == @night.breath - @fright }
   claim @is_winded
     == ((old @is_winded or @breaths_spent > old @breaths_spent) and (@sea.level > 0 or is_pressed))
 
   // Until she draws one, whatever clatters, nothing but holding takes air from the breath she has.
   claim if @sea.level > 0 or is_pressed {
-    @fright == old @fright and @air == old @air - (if is_holding { 1 } else { 0 })
+    @air == old @air - (if is_holding { 1 } else { 0 })
   }
 
   // A breath counts from when the sea leaves the shallows, and is spent when the yard is dry again.
@@ -248,9 +219,7 @@ pub fn Play.tick(edit self, is_pressed: Bool) {
   claim if old @outcome() is not none { @outcome() == old @outcome() and @step == old @step }
 
   @advance(is_pressed)
-
-  // The button has to come up first, or leaning on it would spend one breath after another.
-  if @sea.is_dry() and not is_pressed { @draw_breath() }
+  if @can_draw_breath(is_pressed) { @draw_breath(@fright) }
 }
 
 // All of a tick but drawing breath, which is what the understudy needs to try out a single one.
@@ -264,48 +233,23 @@ pub fn Play.advance(edit self, is_pressed: Bool) {
   }
 }
 
+// The button has to come up first, or leaning on it would spend one breath after another.
+pub fn Play.can_draw_breath(self, is_pressed: Bool) -> Bool { @sea.is_dry() and not is_pressed }
+
+// Gives her all of a breath that's `fright` short.
+pub fn Play.draw_breath(edit self, fright: Size) {
+  proved require @sea.is_dry() and fright <= min(2 * 60 * @clatters, @most_fright)
+
+  @air = @night.breath - fright
+  @fright = fright
+  @is_winded = false
+}
+
 fn Play.hold(edit self) {
   proved require @can_hold()
 
   @air -= 1
   @sea.rise()
-}
-
-// A pearl's two seconds only come back on the next night, so this counts every clatter.
-fn Play.draw_breath(edit self) {
-  if not @is_on_last_breath() {
-    @fright = fright_from(@clatters, @most_fright)
-  } else if @is_winded {
-    @fright = @last_fright()
-  }
-
-  @air = @night.breath - @fright
-  @is_winded = false
-}
-
-// Tonight's limit only leaves enough to win from the start, and her breaths have moved the clutter
-// since. With no breath after this one, fright takes just the whole seconds that she can spare.
-fn Play.last_fright(self) -> Size {
-  spec usual = min(2 * 60 * @clatters, @most_fright)
-  claim result <= usual and result % 60 == 0
-  claim result == 0 or finds_win_from_here(@with_breath(result))
-  claim every seconds in 1..=usual / 60 {
-    if finds_win_from_here(@with_breath(60 * seconds)) { result >= 60 * seconds }
-  }
-
-  for seconds in reverse 1..=fright_from(@clatters, @most_fright) / ticks_a_second {
-    fright = seconds * ticks_a_second
-    if finds_win_from_here(@with_breath(fright)) { return fright }
-  }
-
-  0
-}
-
-// How things would stand if she drew a breath that's `fright` short.
-fn Play.with_breath(self, fright: Size) -> Play {
-  proved require fright <= min(2 * 60 * @clatters, @most_fright)
-
-  Play { ..self, air: @night.breath - fright, fright, is_winded: false }
 }
 
 fn Play.breathe_out(edit self) {

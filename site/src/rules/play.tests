@@ -1,4 +1,5 @@
 import ./fairground { Fairground }
+import ./fright { start_with_fright, tick_with_fright }
 import ./what_if { drained }
 import ./yard { Patch, Thing, Yard }
 
@@ -14,7 +15,7 @@ fn night_with(padded: Int, pegs: List<Peg> = [high_peg]) -> Night {
 }
 
 fn Play.press_for(edit self, ticks: Int) {
-  for _ in 0..ticks { @tick(true) }
+  for _ in 0..ticks { tick_with_fright(edit self, true) }
 }
 
 fn Play.breathe(edit self, ticks: Int) {
@@ -128,7 +129,7 @@ test "each clatter takes two seconds from the breaths that she draws after it, i
 
   // She brings a clatter, so that the shortest of these isn't her last breath.
   brought = each(0, 1)
-  var play = Play(night_with(2), clatters: brought, most_fright: most_fright)
+  var play = start_with_fright(night_with(2), clatters: brought, most_fright: most_fright)
   for breath in breaths[brought..brought + 2] {
     expect (play.air, play.fright) == (breath, 1200 - breath)
     play.breathe(60)
@@ -143,7 +144,7 @@ test "on her last breath, fright takes just the whole seconds that she can win w
     each((2, 9, 5), (2, 8, 4), (2, 7, 4), (2, 5, 4), (1, 7, 5), (1, 5, 4), (1, 4, 4), (0, 7, 7))
   pearl = each(none, some(Spot { x: 300, height: 600 }))
   night = Night { ..night_with(3), breath: breath * 60, pearl }
-  var play = Play(night, clatters: clatters, breaths_spent: 1, most_fright: 240)
+  var play = start_with_fright(night, clatters: clatters, breaths_spent: 1, most_fright: 240)
   expect play.air == (breath - 2 * clatters) * 60
   play.breathe(51)
 
@@ -156,11 +157,14 @@ test "on her last breath, fright takes just the whole seconds that she can win w
 
 test "if no presses can win in silence, her last breath is whole, once the button is up" {
   // One drum always clatters. She could dip for the lower peg, but floats over it.
-  var play = Play(night_with(2, pegs: [Peg { x: 400, height: each(400, 600) }]), most_fright: 240)
+  var play = start_with_fright(
+    night_with(2, pegs: [Peg { x: 400, height: each(400, 600) }]),
+    most_fright: 240,
+  )
   play.breathe(60)
   play.press_for(1500)
   expect (play.breath_number(), play.clatters, play.air, play.fright) == (3, 2, 0, 120)
-  play.tick(false)
+  tick_with_fright(edit play, false)
   expect (play.air, play.fright) == (1200, 0)
 
   // The breath that she draws once the night is over is like any other.
@@ -169,15 +173,16 @@ test "if no presses can win in silence, her last breath is whole, once the butto
 }
 
 test "a breath that ran out isn't drawn again, or shortened, until the button is up" {
-  var play = Play(night_with(2, pegs: [Peg { x: 400, height: 600 }]), most_fright: 240)
+  var play = start_with_fright(night_with(2, pegs: [Peg { x: 400, height: 600 }]), most_fright: 240)
   play.press_for(1500)
   expect play.sea.is_dry() and (play.clatters, play.air, play.fright) == (1, 0, 0)
-  play.tick(false)
+  tick_with_fright(edit play, false)
   expect (play.air, play.fright) == (1080, 120)
 }
 
 test "more clatters than wake him leave her no less air than two" {
-  var play = Play(Night { ..night_with(0), breath: 480 }, clatters: 2, most_fright: 240)
+  var play =
+    start_with_fright(Night { ..night_with(0), breath: 480 }, clatters: 2, most_fright: 240)
   play.breathe(60)
   expect (play.outcome(), play.clatters, play.air) == (:woken, 5, 240)
 }

@@ -1,5 +1,6 @@
 // The whole game, as a value: which night is on, and what the one button does just now.
 import ./cue { Cue, cues_between, is_clatter }
+import ./fright { has_usual_breath, tick_with_fright }
 import ./made_night { nights_a_tour }
 import ./play { Outcome, Play, brush_radius, reach }
 import ./progress { Progress }
@@ -68,7 +69,7 @@ pub type Show {
   claim if @act == :waiting {
     not @is_pressed
       and @play.sea.level == 0
-      and @play.is_breath_fresh()
+      and has_usual_breath(@play)
       and (@play.clatters, @play.breaths_spent) == match @venue {
         :fair(_) => (0, 0)
         :tour(tour) => (Int(tour.clatters), Int(tour.breaths_spent))
@@ -298,7 +299,7 @@ pub fn Show.tick(edit self) -> List<Cue> {
   claim @venue == old @venue
   claim @is_pressed == old @is_pressed or @act == :rehearsal
 
-  // A night moves on by just one `Play.tick`, so all that's claimed there holds of the game.
+  // A night moves on by just one `tick_with_fright`, so all that's claimed there holds of the game.
   claim if old @act is :waiting | :playing | :rehearsal {
     identical(@play, ticked(old @play, @is_pressed)) and result == cues_between(old @play, @play)
   } else {
@@ -352,7 +353,7 @@ fn Show.tick_night(edit self, is_pressed: Bool) -> List<Cue> {
 
   before = copy @play
   @is_pressed = is_pressed
-  @play.tick(is_pressed)
+  tick_with_fright(edit @play, is_pressed)
   cues = cues_between(before, @play)
   for cue in cues { @history.push((cue, @age)) }
   prove cues_in(@history) == cues_in(old @history) + cues

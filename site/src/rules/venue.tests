@@ -1,4 +1,5 @@
 // These try how long her breaths are, at each kind of venue.
+import ./fright { tick_with_fright }
 import ./night { lap }
 import ./show { Show }
 import ./understudy { wants_to_rise }
@@ -8,7 +9,7 @@ import ./what_if { drained }
 fn Play.float_until(edit self, loud: Int) {
   while @sea.level <= 100 or @loud_shadows() != loud {
     expect @can_hold()
-    @tick(@sea.level < 240)
+    tick_with_fright(edit self, @sea.level < 240)
   }
 }
 
@@ -20,7 +21,7 @@ fn Play.land(edit self, loud: Int) {
 fn Play.brush_until(edit self, is_done: fn(Play) -> Bool) {
   while not is_done(self) {
     expect @can_hold()
-    @tick(wants_to_rise(self))
+    tick_with_fright(edit self, wants_to_rise(self))
   }
 }
 
@@ -28,7 +29,7 @@ fn Play.brush_until(edit self, is_done: fn(Play) -> Bool) {
 fn Play.length(self) -> Int {
   var play = self, ticks = 0
   while play.can_hold() {
-    play.tick(true)
+    tick_with_fright(edit play, true)
     ticks += 1
   }
 
@@ -61,7 +62,11 @@ test "a pearl gives two seconds back, but only from the next night on" {
 test "without the pearl, the next night's breath is just as short" {
   tour = Tour { night: 3, clatters: 2, best: 2 }
   var play = Venue.tour(tour).start()
-  play = Play(Night { ..play.night, pearl: none }, clatters: 2, most_fright: play.most_fright)
+  play = start_with_fright(
+    Night { ..play.night, pearl: none },
+    clatters: 2,
+    most_fright: play.most_fright,
+  )
   play.brush_until(now => now.is_skin_free())
   play.land(0)
   expect tour.after(play).night == 4 and Venue.tour(tour.after(play)).start().length() == 13 * 60
@@ -71,7 +76,7 @@ test "a clatter takes nothing from a breath that she holds on to, and two second
   var play = Venue.tour(Tour { night: 9, best: 8 }).start()
   play.float_until(1)
   held = 18 * 60 - play.air
-  while play.clatters == 0 { play.tick(false) }
+  while play.clatters == 0 { tick_with_fright(edit play, false) }
   expect not play.sea.is_dry() and held + play.length() == 18 * 60
   play.land(0)
   expect (play.clatters, play.breath_number(), play.length()) == (1, 2, 16 * 60)
@@ -101,7 +106,7 @@ test "few nights of the first 50 tours spare her any fright" {
 }
 
 fn Play.breathe(edit self, ticks: Int) {
-  for _ in 0..ticks { @tick(true) }
+  for _ in 0..ticks { tick_with_fright(edit self, true) }
   self = drained(self)
 }
 
@@ -134,11 +139,11 @@ test "on tour 4's night 8, her last breath is let off two seconds, but not once 
 fn Play.has_a_silent_win(self, spare: Int = 0) -> Bool {
   var start = self
   for _ in 0..lap {
-    start.tick(false)
+    tick_with_fright(edit start, false)
     if start.step % 20 != 0 { continue }
     var play = copy start, is_down = true
     while play.outcome() is none and play.breaths_spent == @breaths_spent {
-      play.tick(is_down and play.air > spare)
+      tick_with_fright(edit play, is_down and play.air > spare)
       if play.step % 10 == 0 { is_down = wants_to_rise(play, aim: -15, wants_pearl: false) }
     }
 
@@ -177,14 +182,17 @@ test "it does so with any pegs out, on any tour, and when she has come back to t
 ) {
   var play = Venue.tour(tour).start()
   for breath in tour.breaths_spent..2 {
-    while play.can_hold() and play.sea.level <= 100 { play.tick(true) }
-    for _ in 0..brushing[breath] { play.tick(wants_to_rise(play) or play.sea.level < 150) }
+    while play.can_hold() and play.sea.level <= 100 { tick_with_fright(edit play, true) }
+    for _ in 0..brushing[breath] {
+      tick_with_fright(edit play, wants_to_rise(play) or play.sea.level < 150)
+    }
+
     while play.can_hold() and play.loud_shadows() != (if loud[breath] { 1 } else { 0 }) {
-      play.tick(true)
+      tick_with_fright(edit play, true)
     }
 
     play = drained(play)
-    play.tick(false)
+    tick_with_fright(edit play, false)
   }
 
   play.expect_a_fair_last_breath()

@@ -1,6 +1,7 @@
 // How a night would stand later on, found by playing it a tick at a time. These are only for
 // claims, which can't call a function that edits, and for tests. The game mustn't use them, since
 // they're what its own looking ahead is checked against.
+import ./fright { tick_with_fright }
 import ./play { Play }
 
 pub type TickCount = Int where it >= 0
@@ -8,7 +9,7 @@ pub type TickCount = Int where it >= 0
 // How things stand a tick later.
 pub fn ticked(play: Play, is_pressed: Bool) -> Play {
   var later = play
-  later.tick(is_pressed)
+  tick_with_fright(edit later, is_pressed)
   later
 }
 
@@ -33,7 +34,7 @@ pub fn held_for(play: Play, ticks: TickCount) -> Play {
             and later.clatters == play.clatters))
     }
 
-    later.tick(true)
+    tick_with_fright(edit later, true)
   }
 
   later
@@ -56,7 +57,7 @@ pub fn drained(play: Play) -> Play {
     invariant later.sea.tide == play.sea.tide
     invariant later.breaths_begun() == play.breaths_begun()
 
-    later.tick(false)
+    tick_with_fright(edit later, false)
   }
 
   later
