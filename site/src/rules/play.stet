@@ -184,14 +184,16 @@ pub fn Play.tick(edit self, is_pressed: Bool) {
 
   // A peg only shifts if her hand is at it, and then it's always brushed.
   claim every i, peg in @night.pegs { @grips[i] == (old @grips)[i] or @touches(peg) }
-  claim every i, peg in @night.pegs {
-    @grips[i] == (old @grips)[i] or peg.height - @night.wind <= @hand().height + 28
-  }
-
   claim if @outcome() is none {
     every i, peg in @night.pegs {
       if @touches(peg) { @grips[i] == brushed((old @grips)[i], peg, @heading()) }
     }
+  }
+
+  // This is weaker, but doesn't share `touches` or the wind's wave with the code. Whatever those
+  // do, she has to rise to within the wind's reach of a peg, so waiting on foot can't free one.
+  claim every i, peg in @night.pegs {
+    @grips[i] == (old @grips)[i] or peg.height - @night.wind <= @hand().height + 28
   }
 
   // One brush takes the pearl, and she keeps it.
@@ -201,6 +203,8 @@ pub fn Play.tick(edit self, is_pressed: Bool) {
   // She only gets air back with the yard dry, and then she draws a breath once the button is up.
   claim @air <= old @air or @sea.is_dry()
   claim if @sea.level == 0 and not is_pressed { @air == @night.breath - @fright }
+
+  // She's winded from when a breath is spent until she draws the next.
   claim @is_winded
     == ((old @is_winded or @breaths_spent > old @breaths_spent) and (@sea.level > 0 or is_pressed))
 
