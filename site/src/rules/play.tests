@@ -1,27 +1,8 @@
 import ./fairground { Fairground }
 import ./fright { start_with_fright, tick_with_fright }
+import ./helpers { Playable, high_peg, night_with }
 import ./what_if { drained }
 import ./yard { Patch, Thing, Yard }
-
-// At the crest her hand is 470 high. If she holds from the start, she's there from tick 200, and
-// comes back past x = 400 at tick 350.
-const high_peg = Peg { x: 400, height: 470 }
-
-// A night with three drums, the first `padded` of which are always over straw.
-fn night_with(padded: Int, pegs: List<Peg> = [high_peg]) -> Night {
-  drums = [200, 600, 1000].map(x => Thing { kind: :drum, home: x, swing: 90, beats: 1, phase: 0 })
-  straw = Patch { from: 0, to: 400 * padded, surface: :straw }
-  Night { yard: Yard { patches: [straw], things: drums }, pegs, breath: 1200 }
-}
-
-fn Play.press_for(edit self, ticks: Int) {
-  for _ in 0..ticks { tick_with_fright(edit self, true) }
-}
-
-fn Play.breathe(edit self, ticks: Int) {
-  @press_for(ticks)
-  self = drained(self)
-}
 
 test "walking under a peg doesn't free it, and a lap later the night is as it began" {
   var play = Play(night_with(3))

@@ -1,12 +1,8 @@
-import ./what_if { drained }
+import ./helpers { Playable }
 
 fn first_night_after(breaths: [Int]) -> Play {
   var play = Play(Fairground.horse_fair.night())
-  for ticks in breaths {
-    for _ in 0..ticks { play.tick(true) }
-    play = drained(play)
-  }
-
+  for ticks in breaths { play.breathe(ticks) }
   play
 }
 

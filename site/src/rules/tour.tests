@@ -1,5 +1,5 @@
+import ./helpers { Playable }
 import ./night { Night, Peg }
-import ./what_if { drained }
 import ./yard { Patch, Spot, Thing, Yard }
 
 // Plays one breath in a yard with `loud` drums on bare ground. Holding takes the pearl after 286
@@ -14,8 +14,8 @@ fn Tour.breathe(self, ticks: Int, loud: Size = 0, has_pearl: Bool = false) -> To
   }
 
   var play = Play(night, clatters: @clatters, breaths_spent: @breaths_spent)
-  for _ in 0..ticks { play.tick(true) }
-  @after(drained(play))
+  play.breathe(ticks)
+  @after(play)
 }
 
 test "a win frees a sister and gives three fresh breaths, but he remembers the clatters" {

@@ -1,29 +1,10 @@
 // These try how long her breaths are, at each kind of venue.
 import ./fright { tick_with_fright }
+import ./helpers { Playable }
 import ./night { lap }
 import ./show { Show }
 import ./understudy { wants_to_rise }
 import ./what_if { drained }
-
-// Floats below the pegs until letting go will make just this many clatters.
-fn Play.float_until(edit self, loud: Int) {
-  while @sea.level <= 100 or @loud_shadows() != loud {
-    expect @can_hold()
-    tick_with_fright(edit self, @sea.level < 240)
-  }
-}
-
-fn Play.land(edit self, loud: Int) {
-  @float_until(loud)
-  self = drained(self)
-}
-
-fn Play.brush_until(edit self, is_done: fn(Play) -> Bool) {
-  while not is_done(self) {
-    expect @can_hold()
-    tick_with_fright(edit self, wants_to_rise(self))
-  }
-}
 
 // How many ticks she can hold for before her air is gone.
 fn Play.length(self) -> Int {
@@ -103,11 +84,6 @@ test "few nights of the first 50 tours spare her any fright" {
   set_time_limit(120s)
   limits = List.filled_by(600, i => most_fright(make_night(i / 12 + 1, i % 12 + 1)))
   expect [4, 3, 2].map(seconds => limits.count(limit => limit == seconds * 60)) == [569, 27, 4]
-}
-
-fn Play.breathe(edit self, ticks: Int) {
-  for _ in 0..ticks { tick_with_fright(edit self, true) }
-  self = drained(self)
 }
 
 const twelfth_tour = Tour { number: 12, night: 6, best: 5 }
