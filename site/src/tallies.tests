@@ -1,4 +1,4 @@
-// These read the air bar on the page. How long each breath lasts is in rules/venue.tests.
+// These read the air bar on the page. How long each breath lasts is in rules/fright.tests.
 import math { tau }
 import test_tabs { BrowserTab, css, wait }
 import ./helpers {

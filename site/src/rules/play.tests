@@ -1,5 +1,4 @@
 import ./fairground { Fairground }
-import ./fright { start_with_fright, tick_with_fright }
 import ./helpers { Playable, high_peg, night_with }
 import ./what_if { drained }
 import ./yard { Patch, Thing, Yard }
@@ -103,69 +102,6 @@ test "letting go while she's afloat saves air, but gives none back" {
   for _ in 0..20 { play.tick(false) }
   play.press_for(10)
   expect (play.air, play.sea.level, play.breaths_spent) == (1090, 160, 0)
-}
-
-test "each clatter takes two seconds from the breaths that she draws after it, if she can fear" {
-  (most_fright, breaths) = each((240, [1200, 1080, 960]), (180, [1200, 1080, 1020]), (0, [1200; 3]))
-
-  // She brings a clatter, so that the shortest of these isn't her last breath.
-  brought = each(0, 1)
-  var play = start_with_fright(night_with(2), clatters: brought, most_fright: most_fright)
-  for breath in breaths[brought..brought + 2] {
-    expect (play.air, play.fright) == (breath, 1200 - breath)
-    play.breathe(60)
-  }
-
-  expect play.outcome() == if brought == 1 { some(Outcome.woken) } else { none }
-}
-
-// Her hand is in reach of the high peg after 186 ticks, so four seconds will do and three won't.
-test "on her last breath, fright takes just the whole seconds that she can win without" {
-  (clatters, breath, left) =
-    each((2, 9, 5), (2, 8, 4), (2, 7, 4), (2, 5, 4), (1, 7, 5), (1, 5, 4), (1, 4, 4), (0, 7, 7))
-  pearl = each(none, some(Spot { x: 300, height: 600 }))
-  night = Night { ..night_with(3), breath: breath * 60, pearl }
-  var play = start_with_fright(night, clatters: clatters, breaths_spent: 1, most_fright: 240)
-  expect play.air == (breath - 2 * clatters) * 60
-  play.breathe(51)
-
-  // Neither waiting nor a tap in the shallows changes it.
-  for _ in 0..2 {
-    expect (play.breath_number(), play.air, play.fright) == (3, left * 60, (breath - left) * 60)
-    play.breathe(50)
-  }
-}
-
-test "if no presses can win in silence, her last breath is whole, once the button is up" {
-  // One drum always clatters. She could dip for the lower peg, but floats over it.
-  var play = start_with_fright(
-    night_with(2, pegs: [Peg { x: 400, height: each(400, 600) }]),
-    most_fright: 240,
-  )
-  play.breathe(60)
-  play.press_for(1500)
-  expect (play.breath_number(), play.clatters, play.air, play.fright) == (3, 2, 0, 120)
-  tick_with_fright(edit play, false)
-  expect (play.air, play.fright) == (1200, 0)
-
-  // The breath that she draws once the night is over is like any other.
-  play.breathe(60)
-  expect (play.outcome(), play.air, play.fright) == (:woken, 960, 240)
-}
-
-test "a breath that ran out isn't drawn again, or shortened, until the button is up" {
-  var play = start_with_fright(night_with(2, pegs: [Peg { x: 400, height: 600 }]), most_fright: 240)
-  play.press_for(1500)
-  expect play.sea.is_dry() and (play.clatters, play.air, play.fright) == (1, 0, 0)
-  tick_with_fright(edit play, false)
-  expect (play.air, play.fright) == (1080, 120)
-}
-
-test "more clatters than wake him leave her no less air than two" {
-  var play =
-    start_with_fright(Night { ..night_with(0), breath: 480 }, clatters: 2, most_fright: 240)
-  play.breathe(60)
-  expect (play.outcome(), play.clatters, play.air) == (:woken, 5, 240)
 }
 
 test "taps spend no breath, and dawn comes after the third real one" {
