@@ -1,9 +1,10 @@
 import test_tabs { BrowserTab, TestColor, becomes_true, css, wait }
-import ./helpers { breathe, clatters, hold, ink_at, open_game, open_tour, pegs, text_of }
+import ./helpers {
+  Player, breathe, clatters, hold, ink_at, open_game, open_tour, pegs, progress_with, text_of,
+}
 import ./rules/fairground { Fairground }
-import ./rules/play { Play }
 import ./rules/tour { Tour }
-import ./rules/understudy { Understudy }
+import ./rules/understudy { Understudy, beat }
 
 with test_tabs
 
@@ -338,27 +339,15 @@ fn is_silver(tab: BrowserTab, x: F64) -> Bool {
   [255.0, 265.0, 275.0, 285.0].any(y => ink_at(tab, x, y).b > 188)
 }
 
-// Makes the understudy's presses on the space bar. She only changes her mind between these frames.
+// Makes the understudy's presses on the space bar. She only changes her mind between these moves.
 fn win(tab: BrowserTab, fairground: Fairground) {
-  var play = Play(fairground.night()), player = Understudy(), is_down = false
-  while play.outcome() is none {
-    if player.presses(play) != is_down {
-      is_down = not is_down
-      if is_down { tab.key_down("space") } else { tab.key_up("space") }
-    }
-
-    for _ in 0..10 { play.tick(is_down) }
-    wait(1s / 6)
-  }
+  var player = Player(tab, :fair(fairground), ticks_a_move: beat), understudy = Understudy()
+  while player.play.outcome() is none { player.move(understudy.presses(player.play)) }
 }
 
 fn open_pier() -> BrowserTab {
   tab = open_game(frame_rate: 12)
-  tab.store(
-    :local,
-    "progress",
-    `{"best":{"horse_fair":1,"market":1,"menagerie":1,"steam_fair":1,"moor":1}}`,
-  )
+  tab.store(:local, "progress", progress_with([1, 1, 1, 1, 1]))
   tab.click("Night 6, 0 of 3 stars")
   tab
 }
@@ -394,8 +383,8 @@ test "The End is locked while any one night has no star" {
   tab = open_game()
   for missing in Fairground.all {
     for stars in [0, 1] {
-      best = Fairground.all.map(it => "\"{it.name}\":{if it == missing { stars } else { 3 }}")
-      tab.store(:local, "progress", `{"best":{` + best.join(",") + "}}")
+      best = Fairground.all.map(it => if it == missing { stars } else { 3 })
+      tab.store(:local, "progress", progress_with(best))
       expect tab.is_disabled("The End") == (stars == 0)
     }
   }

@@ -1,9 +1,9 @@
 import json
 import test_tabs { BrowserTab, TestColor, css, open_blank_tab, wait }
-import ./rules/fright { tick_with_fright }
+import ./rules/fairground { Fairground }
 import ./rules/play { Play }
+import ./rules/playable { Playable }
 import ./rules/tour { Tour }
-import ./rules/understudy { wants_to_rise }
 import ./rules/venue { Venue }
 
 // A small window, and few frames, keep the tests quick.
@@ -16,8 +16,22 @@ pub fn open_game(frame_rate: Int = 10) -> BrowserTab {
   tab
 }
 
-pub const six_wins =
-  `{"best":{"horse_fair":3,"market":2,"menagerie":1,"steam_fair":1,"moor":2,"pier":1}}`
+// The saved progress with these stars, from the first night on. Any later night is left out.
+pub fn progress_with(stars: [Int]) -> Text {
+  best = List.filled_by(stars.size, i => "\"{Fairground.all[i].name}\":{stars[i]}")
+  `{"best":{` + best.join(",") + "}}"
+}
+
+const six_stars = [3, 2, 1, 1, 2, 1]
+pub const six_wins: Text = progress_with(six_stars)
+
+// Comes to the opening bill of one of the six nights, by way of its ticket.
+pub fn open_fair(fairground: Fairground) -> BrowserTab {
+  tab = open_game()
+  tab.store(:local, "progress", six_wins)
+  tab.click("Night {Int(fairground) + 1}, {six_stars[Int(fairground)]} of 3 stars")
+  tab
+}
 
 // Comes to the opening bill of a saved tour, by way of the title.
 pub fn open_tour(tour: Tour) -> BrowserTab {
@@ -56,44 +70,33 @@ pub fn text_of(tab: BrowserTab, selector: Str) -> Text { tab.texts(css(selector)
 pub fn pegs(tab: BrowserTab) -> Int { tab.count(css("[aria-label^=Pegs] .filled")) }
 pub fn clatters(tab: BrowserTab) -> Int { tab.count(css("[aria-label^=Clatters] .filled")) }
 
-// Someone at a tour's opening bill, who plays the same night by the rules to know when to press.
-pub data Player { tab: BrowserTab, play: Play, is_down: Bool = false }
+// Someone at an opening bill, who plays the same night by the rules to know when to press. A move
+// has to last a whole number of the tab's frames, and is one frame at `open_game`'s usual rate.
+pub data Player { tab: BrowserTab, play: Play, ticks_a_move: Int, is_down: Bool = false }
 
-pub fn Player.new(tab: BrowserTab, tour: Tour) -> Player {
-  Player { tab, play: Venue.tour(tour).start() }
+pub fn Player.new(tab: BrowserTab, venue: Venue, ticks_a_move: Int = 6) -> Player {
+  Player { tab, play: venue.start(), ticks_a_move }
 }
 
-// Plays one frame, of six ticks.
-pub fn Player.frame(edit self, is_down: Bool) {
-  if is_down and not @is_down { @tab.key_down("space") }
-  if @is_down and not is_down { @tab.key_up("space") }
-  @is_down = is_down
-  for _ in 0..6 { tick_with_fright(edit @play, is_down) }
-  wait(100ms)
+pub Player is Playable {
+  fn now(self) -> read Play { @play }
+
+  fn move(edit self, is_down: Bool) {
+    if is_down and not @is_down { @tab.key_down("space") }
+    if @is_down and not is_down { @tab.key_up("space") }
+    @is_down = is_down
+    for _ in 0..@ticks_a_move { @play.move(is_down) }
+    wait(1s * @ticks_a_move / 60)
+  }
+
+  fn expect_forecast(self, loud: Int) {
+    expect text_of(@tab, ".forecast")
+      == if loud == 0 { "All will land softly" } else { "{loud} will clatter" }
+  }
 }
 
 pub fn Player.pace_to(edit self, step: Int) {
-  while @play.step < step { @frame(false) }
-}
-
-pub fn Player.brush_until(edit self, is_done: fn(Play) -> Bool) {
-  while not is_done(@play) { @frame(wants_to_rise(@play)) }
-}
-
-// Floats below the pegs until letting go will make just this many clatters.
-pub fn Player.float_until(edit self, loud: Int) {
-  while @play.sea.level <= 100 or @play.loud_shadows() != loud {
-    expect @play.can_hold()
-    @frame(@play.sea.level < 240)
-  }
-
-  expect text_of(@tab, ".forecast")
-    == if loud == 0 { "All will land softly" } else { "{loud} will clatter" }
-}
-
-pub fn Player.land(edit self, loud: Int) {
-  @float_until(loud)
-  while not @play.sea.is_dry() { @frame(false) }
+  while @play.step < step { @move(false) }
 }
 
 // Frees every peg, takes any pearl, lands, and waits for as long as a bill takes to go up.

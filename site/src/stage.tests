@@ -3,15 +3,17 @@ import json
 import test_tabs { BrowserTab, becomes_true, css, wait }
 import ./art/reunion { place_in_ring }
 import ./helpers {
-  Player, clatters, come_back, hold, ink_at, open_game, open_tour, pegs, six_wins, text_of,
+  Player, clatters, come_back, hold, ink_at, open_game, open_tour, pegs, progress_with, six_wins,
+  text_of,
 }
+import ./rules/playable { Playable }
 
 with test_tabs
 
 test "Her Sisters opens with the sixth star, and the title then leads there" {
   set_time_limit(120s)
   tab = open_game()
-  tab.store(:local, "progress", six_wins.replace(`,"pier":1`, ""))
+  tab.store(:local, "progress", progress_with([3, 2, 1, 1, 2]))
   come_back(tab)
   expect tab.is_disabled(css(".sisters")) and text_of(tab, "h2") == "The End of the Pier"
 
@@ -45,7 +47,7 @@ fn standing(tab: BrowserTab) -> (Text, Int) { (text_of(tab, ".breath, .kicker"),
 test "he remembers a clatter, and waking him leads to the next tour by a press or a reload" {
   set_time_limit(5m)
   tab = open_tour(Tour {})
-  var player = Player(tab, Tour {})
+  var player = Player(tab, :tour(Tour {}))
   player.land(1)
 
   // Setting off at once would take more than the 11 seconds that she now has.
@@ -58,7 +60,7 @@ test "he remembers a clatter, and waking him leads to the next tour by a press o
   expect text_of(tab, ".kin") == "Sisters 1"
 
   is_at_once = each(true, false)
-  player = Player(tab, Tour { night: 2, clatters: 1 })
+  player = Player(tab, :tour(Tour { night: 2, clatters: 1 }))
   player.land(if is_at_once { 2 } else { 1 })
   if not is_at_once { player.land(1) }
   wait(1500ms)
@@ -76,7 +78,7 @@ test "with two clatters, a silent win with the pearl leaves one, and a noisy one
   )
 
   saved_game = Tour { ..third_night, clatters: 2 }
-  var player = Player(open_tour(saved_game), saved_game)
+  var player = Player(open_tour(saved_game), :tour(saved_game))
   player.finish(loud: loud)
   expect text_of(player.tab, ".bill *").starts_with(words) and clatters(player.tab) == left
 }
@@ -84,7 +86,7 @@ test "with two clatters, a silent win with the pearl leaves one, and a noisy one
 test "leaving a night puts its pegs back, and keeps its clatters and its finished breaths" {
   set_time_limit(20m)
   tab = open_tour(third_night)
-  var player = Player(tab, third_night)
+  var player = Player(tab, :tour(third_night))
   player.brush_until(play => play.has_pearl and play.pegs_freed() > 0)
   player.land(1)
   expect pegs(tab) == 1
@@ -112,7 +114,7 @@ test "leaving a night puts its pegs back, and keeps its clatters and its finishe
   expect standing(tab) == kept and pegs(tab) == 0
 
   // The win and its pearl are saved before the press that goes on.
-  player = Player(tab, Tour { ..third_night, clatters: 1, breaths_spent: 1 })
+  player = Player(tab, :tour(Tour { ..third_night, clatters: 1, breaths_spent: 1 }))
   player.finish()
   come_back(tab)
   expect standing(tab) == ("Breath 1 of 3 / Tour 1 · Night 4 of 12", 0)
@@ -123,7 +125,7 @@ test "leaving a night puts its pegs back, and keeps its clatters and its finishe
 test "once a tour's night is won, the understudy plays the coming one, and frees nobody" {
   set_time_limit(10m)
   tab = open_tour(third_night)
-  var player = Player(tab, third_night)
+  var player = Player(tab, :tour(third_night))
   player.finish()
   expect (text_of(tab, "h2"), pegs(tab)) == ("Dagny Is Free", 4)
   tab.click("Show me how")
@@ -174,7 +176,7 @@ test "the twelfth win has a closing picture of all twelve, and the next tour can
   set_time_limit(10m)
   last_night = Tour { night: 12, best: 11 }
   tab = open_tour(last_night)
-  var player = Player(tab, last_night)
+  var player = Player(tab, :tour(last_night))
   player.finish()
 
   // A press doesn't cut it short.
@@ -195,7 +197,7 @@ test "the twelfth win has a closing picture of all twelve, and the next tour can
 
   tab.press("space")
   expect standing(tab) == ("Breath 1 of 3 / Tour 2 · Night 1 of 12", 0)
-  player = Player(tab, Tour { number: 2 })
+  player = Player(tab, :tour(Tour { number: 2 }))
   for _ in 0..3 { player.land(0) }
   wait(1500ms)
   expect text_of(tab, ".kicker, h2, .sisters")
@@ -207,7 +209,7 @@ test "a ticket or the understudy can't undo a clatter, even if the browser could
   set_time_limit(120s)
   tab = open_tour(Tour {})
   tab.set_storage_full(true)
-  var player = Player(tab, Tour {})
+  var player = Player(tab, :tour(Tour {}))
   player.land(1)
   kept = ("Breath 2 of 3 / Tour 1 · Night 1 of 12", 1)
   tab.press_in("Show me how", "space")
@@ -223,7 +225,7 @@ test "two tabs that play at once share one tour, and the first to land is the on
   other = open_tour(Tour {})
   tab = open_tour(Tour {})
   other.key_down("space")
-  var player = Player(tab, Tour {})
+  var player = Player(tab, :tour(Tour {}))
   player.land(1)
   other.key_up("space")
   wait(3s)
@@ -235,7 +237,7 @@ test "a tab that hasn't heard of another's clatters doesn't save over them" {
   set_time_limit(120s)
   tab = open_tour(Tour {})
   tab.store(:local, "tour", json.encode(Tour { clatters: 2 }), is_heard: false)
-  var player = Player(tab, Tour {})
+  var player = Player(tab, :tour(Tour {}))
   player.finish()
   for _ in 0..2 {
     expect standing(tab) == ("Breath 1 of 3 / Tour 1 · Night 1 of 12", 2)

@@ -4,6 +4,7 @@ import test_tabs { BrowserTab, css, wait }
 import ./helpers {
   Player, breathe, clatters, come_back, ink_at, open_game, open_tour, pegs, text_of,
 }
+import ./rules/playable { Playable }
 import ./rules/tour { Tour }
 
 with test_tabs
@@ -29,7 +30,7 @@ test "a tour's first bill warns of fright, and each clatter hatches two more of 
   tab = open_tour(Tour {})
   expect text_of(tab, ".bill").contains("clatters from night to night, and they shorten her breath")
   expect bar(tab) == unhatched(100)
-  var player = Player(tab, Tour {})
+  var player = Player(tab, :tour(Tour {}))
   player.land(1)
   expect bar(tab) == hatched(85, 15, 2)
   player.land(1)
@@ -41,8 +42,8 @@ test "the hatching stays at the right end while she uses air, and her ring shows
   tour = Tour { night: 3, clatters: 2, best: 2 }
   tab = open_tour(tour)
   expect bar(tab) == hatched(77, 23, 4)
-  var player = Player(tab, tour)
-  for _ in 0..20 { player.frame(true) }
+  var player = Player(tab, :tour(tour))
+  player.press_for(20)
 
   // She has 11 seconds of the night's 17.
   expect bar(tab) == hatched(65, 23, 4)
@@ -63,7 +64,7 @@ test "a pearl takes no hatching away until the next night" {
   set_time_limit(5m)
   tour = Tour { night: 3, clatters: 2, best: 2 }
   tab = open_tour(tour)
-  var player = Player(tab, tour)
+  var player = Player(tab, :tour(tour))
   player.finish()
   expect clatters(tab) == 1 and bar(tab) == hatched(77, 23, 4)
   tab.press("space")
@@ -74,7 +75,7 @@ test "a reload, or another ticket, comes back to the same 15 seconds of 17" {
   set_time_limit(5m)
   tour = Tour { night: 4, best: 3 }
   tab = open_tour(tour)
-  var player = Player(tab, tour)
+  var player = Player(tab, :tour(tour))
   player.land(1)
   kept = ("Breath 2 of 3", hatched(89, 11, 2))
   for _ in 0..2 {
@@ -92,11 +93,11 @@ test "nothing is hatched in a breath that she holds on to after a clatter" {
   set_time_limit(5m)
   tour = Tour { night: 9, best: 8 }
   tab = open_tour(tour)
-  var player = Player(tab, tour)
+  var player = Player(tab, :tour(tour))
   player.float_until(1)
 
   // She has held for a second and a half of her 18.
-  while clatters(tab) == 0 { player.frame(false) }
+  while clatters(tab) == 0 { player.move(false) }
   expect not player.play.sea.is_dry() and bar(tab) == unhatched(92)
   player.float_until(0)
   expect bar(tab).1 is none
@@ -148,7 +149,7 @@ test "the understudy has no hatching, and nor has the tour after he wakes" {
   tab.press("space")
   expect text_of(tab, "h2") == "Her Sister Mette" and bar(tab) == hatched(77, 23, 4)
 
-  var player = Player(tab, tour)
+  var player = Player(tab, :tour(tour))
   player.land(1)
   wait(1500ms)
   tab.press("space")

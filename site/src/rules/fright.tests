@@ -1,9 +1,10 @@
 // These try how long her breaths are: the usual ones first, then the night's limit, and then her
 // last.
-import ./helpers { Playable, night_with }
+import ./helpers { night_with }
 import ./made_night { make_night }
 import ./night { Peg, lap }
 import ./play { Outcome }
+import ./playable { Playable }
 import ./show { Show }
 import ./tour { Tour }
 import ./understudy { wants_to_rise }

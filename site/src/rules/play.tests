@@ -1,5 +1,6 @@
 import ./fairground { Fairground }
-import ./helpers { Playable, high_peg, night_with }
+import ./helpers { high_peg, night_with }
+import ./playable { Playable }
 import ./what_if { drained }
 import ./yard { Patch, Thing, Yard }
 

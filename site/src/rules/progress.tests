@@ -1,4 +1,4 @@
-import ./helpers { Playable }
+import ./playable { Playable }
 
 fn first_night_after(breaths: [Int]) -> Play {
   var play = Play(Fairground.horse_fair.night())

@@ -1,5 +1,5 @@
-import ./helpers { Playable }
 import ./night { Night, Peg }
+import ./playable { Playable }
 import ./yard { Patch, Spot, Thing, Yard }
 
 // Plays one breath in a yard with `loud` drums on bare ground. Holding takes the pearl after 286
