@@ -5,11 +5,7 @@
 //     stet build && SITE=site/tmp/site slow/opening_bills.mjs
 import assert from "node:assert/strict";
 import { withSite } from "../test/chromium.mjs";
-
-function winSixNights() {
-  const best = { horse_fair: 1, market: 1, menagerie: 1, steam_fair: 1, moor: 1, pier: 1 };
-  localStorage.progress = JSON.stringify({ best });
-}
+import { winSixNights } from "../test/stepped_game.mjs";
 
 // This runs in the page.
 async function timeOpening(number, night) {
@@ -32,11 +28,9 @@ async function timeOpening(number, night) {
 
 const times = [];
 for (const number of [...Array.from({ length: 50 }, (_, i) => i + 1), 10_000]) {
-  await withSite(async ({ ask, open, run }) => {
-    const device = { width: 1000, height: 720, deviceScaleFactor: 1, mobile: false };
-    await ask("Emulation.setDeviceMetricsOverride", device);
-    await ask("Page.enable");
-    await ask("Page.addScriptToEvaluateOnNewDocument", { source: `(${winSixNights})()` });
+  await withSite(async ({ open, resize, run, runFirst }) => {
+    await resize(1000, 720);
+    await runFirst(winSixNights);
     await open();
     for (let night = 1; night <= 12; night++) {
       const time = await run(timeOpening, number, night);

@@ -7,8 +7,8 @@ import { createServer } from "node:http";
 import { tmpdir } from "node:os";
 import { extname, join } from "node:path";
 
-// `visit` is given `ask`, which sends the tab a DevTools command, `open`, which loads the site, and
-// `run`, which calls a function in the page.
+// `visit` is given `open`, which loads the site, and `resize`, which sets the window's size. Its
+// `run` calls a function in the page, and `runFirst` calls one at each load, before the page runs.
 export async function withSite(visit) {
   const types = { ".html": "text/html", ".js": "text/javascript", ".css": "text/css" };
   const server = createServer(async (request, response) => {
@@ -19,7 +19,7 @@ export async function withSite(visit) {
   }).listen(0, "127.0.0.1");
   await once(server, "listening");
 
-  const profile = await mkdtemp(join(tmpdir(), "wiped-canvas-"));
+  const profile = await mkdtemp(join(tmpdir(), "sea-she-holds-in-"));
   const flags = ["--headless", "--remote-debugging-pipe", "--window-size=700,560"];
   if (process.getuid?.() === 0) flags.push("--no-sandbox"); // Chromium has none for root.
   const chromium = spawn(
@@ -50,9 +50,15 @@ export async function withSite(visit) {
     const { targetId } = await ask("Target.createTarget", { url: "about:blank" });
     const { sessionId } = await ask("Target.attachToTarget", { targetId, flatten: true });
     const askTab = (method, params) => ask(method, params, sessionId);
+    await askTab("Page.enable");
     await visit({
-      ask: askTab,
       open: () => askTab("Page.navigate", { url: `http://127.0.0.1:${server.address().port}/` }),
+      resize: (width, height, options) => {
+        const device = { width, height, deviceScaleFactor: 1, mobile: false, ...options };
+        return askTab("Emulation.setDeviceMetricsOverride", device);
+      },
+      runFirst: (code) =>
+        askTab("Page.addScriptToEvaluateOnNewDocument", { source: `(${code})()` }),
       run: async (code, ...values) => {
         const expression = `(${code})(...${JSON.stringify(values)})`;
         const call = { expression, awaitPromise: true, returnByValue: true };

@@ -1,8 +1,8 @@
 #!/usr/bin/env node
 // Measures the words of a tour, with the longest numbers that it's likely to show.
-import { checkWords } from "./word_checks.mjs";
+import { checkLayouts } from "./layout_checks.mjs";
 
-await checkWords(async ({ open, run, wait, hold, click, check }) => {
+await checkLayouts(async ({ open, run, wait, hold, click, pause, check }) => {
   const openTour = async (night, clatters, breaths_spent = 0) => {
     const tour = { number: 10_000, night, clatters, breaths_spent, best: 12 };
     await run((text) => (localStorage.tour = text), JSON.stringify(tour));
@@ -38,8 +38,7 @@ await checkWords(async ({ open, run, wait, hold, click, check }) => {
   await openTour(11, 2);
   await hold(12.6);
   await check("Let go now.Sisters 10");
-  await run(() => dispatchEvent(new Event("blur")));
-  await wait(0.1);
+  await pause();
   await check("The sea is waiting");
   await hold(0, 3);
   await hold(2, 4);

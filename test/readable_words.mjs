@@ -1,8 +1,8 @@
 #!/usr/bin/env node
 // Measures the words of the title, the six nights and the ending.
-import { checkWords } from "./word_checks.mjs";
+import { checkLayouts } from "./layout_checks.mjs";
 
-await checkWords(async ({ run, wait, hold, click, check }) => {
+await checkLayouts(async ({ wait, hold, click, pause, check }) => {
   await check("The Living Seal-Woman!");
   for (const night of ["1", "2", "3", "4", "5", "6"]) {
     await click(night);
@@ -19,8 +19,7 @@ await checkWords(async ({ run, wait, hold, click, check }) => {
   await click("2");
   await hold(11.8);
   await check("Her breath is going. Let go now.");
-  await run(() => dispatchEvent(new Event("blur")));
-  await wait(0.1);
+  await pause();
   await check("Interval");
 
   await click("1");

@@ -1,6 +1,8 @@
 #!/usr/bin/env node
 // Watches the title and the first opening bill go up, frame by frame, in a desktop browser whose
-// scrollbars take up room.
+// scrollbars take up room. It sees the frames that are really painted, but only of two bills, and
+// can miss a fault that falls between frames. pastingIsSteady, in layout_checks.mjs, steps through
+// every bill's animation in many more windows, but never sees a real frame.
 import assert from "node:assert/strict";
 import { withSite } from "./chromium.mjs";
 
@@ -42,13 +44,11 @@ async function openFirstNight() {
 
 const windows = [[568, 320], [640, 360], [320, 568], [700, 1000], [800, 1000], [850, 1100]];
 
-await withSite(async ({ ask, open, run }) => {
-  await ask("Page.enable");
-  await ask("Page.addScriptToEvaluateOnNewDocument", { source: `(${watch})()` });
+await withSite(async ({ open, resize, run, runFirst }) => {
+  await runFirst(watch);
   const faults = [];
   for (const [width, height] of windows) {
-    const device = { width, height, deviceScaleFactor: 1, mobile: false };
-    await ask("Emulation.setDeviceMetricsOverride", device);
+    await resize(width, height);
     await open();
     const { frames, scrollbar } = await run(openFirstNight);
     assert(scrollbar > 0, "this browser's scrollbars take up no room");
