@@ -2,6 +2,13 @@
 // Measures the words of a tour, with the longest numbers that it's likely to show.
 import { checkLayouts } from "./layout_checks.mjs";
 
+// These presses win nights 11 and 12 of tour 10,000 in silence: the first with two clatters and its
+// pearl, and the second with the one that he then remembers. They're tenths of a second, with the
+// button up and down in turn. A test in site/src/rules/understudy.tests makes them, and prints the
+// new ones if they change.
+const winNight11 = [0, 28, 12, 24, 8, 12, 4, 4, 4, 4, 4, 8, 4, 4, 4, 8, 4, 8, 4, 4, 4, 8, 4, 16];
+const winNight12 = [12, 28, 4, 8, 4, 8, 4, 4, 4, 4, 4, 8, 4, 4, 4, 8, 4, 4, 4, 8, 4, 8];
+
 await checkLayouts(async ({ open, run, wait, hold, click, pause, check }) => {
   const openTour = async (night, clatters, breaths_spent = 0) => {
     const tour = { number: 10_000, night, clatters, breaths_spent, best: 12 };
@@ -11,7 +18,6 @@ await checkLayouts(async ({ open, run, wait, hold, click, pause, check }) => {
     await hold(0);
   };
 
-  // These are tenths of a second, with the button up and down in turn.
   const perform = async (part) => {
     for (const [i, tenths] of part.entries()) await (i % 2 ? hold : wait)(tenths / 10);
   };
@@ -25,11 +31,13 @@ await checkLayouts(async ({ open, run, wait, hold, click, pause, check }) => {
   await wait(30);
   await check("Only you can free a sister");
   await hold(0);
-  await perform([0, 28, 12, 24, 8, 12, 4, 4, 4, 4, 4, 8, 4, 4, 4, 8, 4, 8, 4, 4, 4, 8, 4, 16, 40]);
+  await perform(winNight11);
+  await wait(4);
   await check("The pearl makes him forget one clatter");
   await hold(0);
   await check("Night 12 of 12");
-  await perform([12, 28, 4, 8, 4, 8, 4, 4, 4, 4, 4, 8, 4, 4, 4, 8, 4, 4, 4, 8, 4, 8, 90]);
+  await perform(winNight12);
+  await wait(9);
   await check("All Her Sisters");
 
   await openTour(11, 2, 2);

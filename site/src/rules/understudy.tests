@@ -3,8 +3,11 @@ import ./fairground { Fairground }
 import ./made_night { make_night }
 import ./night { Night }
 import ./play { Outcome }
+import ./playable { Playable }
 import ./replay { is_flawless }
 import ./search { patience }
+import ./tour { Tour }
+import ./venue { Venue }
 import ./yard { Spot }
 
 test "the understudy dips for a pearl, which is cued once" {
@@ -45,4 +48,30 @@ test "a careful player whose hand is a fifth of a second late wins, whenever she
 test "that player also wins every night of the first 50 tours" {
   night = make_night(each(1..=50), each(1..=12))
   for start in starts { expect played_late(night, start) == :won }
+}
+
+// Her presses in tenths of a second, with the button up and down in turn, if she only changes her
+// mind every 0.4 seconds. They have to win in silence, with any pearl.
+fn tenths_to_win(tour: Tour) -> List<Int> {
+  var play = Venue.tour(tour).start(), tenths: List<Int> = [0], was_down = false
+  while play.outcome() is none {
+    is_down = wants_to_rise(play)
+    if is_down != was_down { tenths.push(0) }
+    was_down = is_down
+    tenths[tenths.size - 1] += 4
+    for _ in 0..24 { play.move(is_down) }
+  }
+
+  expect (play.outcome(), play.clatters) == (:won, tour.clatters)
+  expect play.has_pearl == (play.night.pearl is not none)
+
+  // The last is only the sea draining.
+  tenths[..tenths.size - 1]
+}
+
+test "these are the presses that test/readable_tours.mjs wins with" {
+  expect tenths_to_win(Tour { number: 10_000, night: 11, clatters: 2 })
+    == [0, 28, 12, 24, 8, 12, 4, 4, 4, 4, 4, 8, 4, 4, 4, 8, 4, 8, 4, 4, 4, 8, 4, 16]
+  expect tenths_to_win(Tour { number: 10_000, night: 12, clatters: 1 })
+    == [12, 28, 4, 8, 4, 8, 4, 4, 4, 4, 4, 8, 4, 4, 4, 8, 4, 4, 4, 8, 4, 8]
 }
