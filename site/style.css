@@ -62,13 +62,12 @@ canvas {
   aspect-ratio: 1200 / 850;
 }
 
-/* A bill covers neither the pegs nor her. The first and last sit lower, under what's afloat. */
-.notices { position: absolute; inset: auto 21% 30%; }
-.notices.low { bottom: 15%; }
-.notices.lowest { bottom: 3%; }
-
-/* A paused breath is still a breath, so its bill goes over the title and leaves the yard clear. */
-.notices.high { inset: 1.2% 9% auto; }
+/* bills.stet chooses one of these places for each bill. */
+.notices { position: absolute; inset-inline: 21%; }
+.notices.under_pegs { bottom: 30%; }
+.notices.under_clutter { bottom: 15%; }
+.notices.under_sisters { bottom: 3%; }
+.notices.over_title { inset: 1.2% 9% auto; }
 
 .foot { position: absolute; inset: 89.4% 8.5% auto; }
 .foot.gone { visibility: hidden; }

@@ -103,10 +103,12 @@ function* yardIsClear() {
 
 function* billHidesNobody() {
   // No peg's ring hangs below 365, and neither she nor the seal stands above 605.
-  const bill = ".notices:not(.low, .lowest) .bill";
+  const bill = ".notices:not(.under_clutter, .under_sisters) .bill";
   if (covers(bill, onPoster({ bottom: 365 }))) yield "the bill hides a peg";
   if (covers(bill, onPoster({ top: 605 }))) yield "the bill hides her";
-  if (covers(".lowest .bill", onPoster({ top: 0, bottom: 600 }))) yield "the bill hides a sister";
+
+  const ring = onPoster({ top: 0, bottom: 600 });
+  if (covers(".under_sisters .bill", ring)) yield "the bill hides a sister";
 
   // A pearl's ring is within 228 of one side.
   const sides = [onPoster({ right: 228 }), onPoster({ left: 972 })];

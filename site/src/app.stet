@@ -1,6 +1,6 @@
 // The Sea She Holds In. This file has the page's layout, and hears the one button.
 import browser
-import ./bills { PastedBill }
+import ./bills { Notices }
 import ./stage
 import ./tallies { Billing, Tallies }
 import ./tickets { Tickets }
@@ -45,15 +45,7 @@ view Page() {
             />
           }
         </div>
-        <div
-          class="notices"
-          class.high={stage.show.bill() == :paused}
-          class.low={stage.show.bill() is some(:title | :farewell)}
-          class.lowest={@is_reunion}
-          role="status"
-        >
-          if stage.show.bill() is some(bill) { <PastedBill bill={bill} show={stage.show}/> }
-        </div>
+        <Notices show={stage.show}/>
       </div>
     </div>
     <Tickets/>

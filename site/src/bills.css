@@ -38,9 +38,9 @@ h2 {
   .prompt { padding-inline: 1.3em; }
 }
 
-/* On the poster, a strip is set in two columns, to fit above the picture. */
+/* On the poster, a bill over the title is a strip in two columns, to fit above the picture. */
 @container (aspect-ratio >= 0.85) and (width >= 680px) and (height >= 492px) {
-  .strip {
+  .over_title .bill {
     display: grid;
     grid: auto auto / auto-flow auto;
     place-items: center;
@@ -49,7 +49,7 @@ h2 {
     rotate: -0.3deg;
   }
 
-  .strip h2, .strip .prompt { margin: 0; }
+  .over_title h2, .over_title .prompt { margin: 0; }
 }
 
 /* This is the slip beside the poster. */

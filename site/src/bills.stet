@@ -8,7 +8,28 @@ import ./rules/tour { Tour }
 import ./rules/venue { Venue }
 import ./words { memory, sister, star_row, story, tour_lesson }
 
-pub view PastedBill(bill: Bill, show: Show) {
+// Where a bill goes, while the words lie on the poster. style.css has a class for each place.
+type Place = under_pegs | over_title | under_clutter | under_sisters
+
+fn place_for(show: Show) -> Place {
+  match show.bill() {
+    // A paused breath is still a breath, so its bill leaves the yard clear.
+    some(:paused) => :over_title
+    // The first and last pictures are of what's afloat.
+    some(:title | :farewell) => :under_clutter
+    _ if show.since_reunion() is not none => :under_sisters
+    // Any other covers neither the pegs nor her.
+    else => :under_pegs
+  }
+}
+
+pub view Notices(show: Show) {
+  <div class="notices {place_for(show).name}" role="status">
+    if show.bill() is some(bill) { <PastedBill bill={bill} show={show}/> }
+  </div>
+}
+
+view PastedBill(bill: Bill, show: Show) {
   match bill {
     :title => <Notice
       kicker="Six nights only"
@@ -22,7 +43,6 @@ pub view PastedBill(bill: Bill, show: Show) {
       kicker="Paused"
       heading="Interval"
       prompt="Hold to rise, or tap to let it drain"
-      is_strip={true}
     >
       "The sea is waiting where you left it."
     </Notice>
@@ -124,8 +144,8 @@ view TourResult(outcome: Outcome, tour: Tour, play: Play) {
   }
 }
 
-view Notice(kicker: Str, heading: Str, prompt: Str, is_strip: Bool = false, children: view()) {
-  <section class="bill" class.strip={is_strip}>
+view Notice(kicker: Str, heading: Str, prompt: Str, children: view()) {
+  <section class="bill">
     <p class="kicker">{kicker}</p>
     <h2>{heading}</h2>
     <p>children()</p>
