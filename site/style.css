@@ -33,7 +33,7 @@ main {
 
 /* All of the wall is the button. A bill is oversized as it goes up, and mustn't scroll the page. */
 #wall {
-  container-type: size;
+  container: wall / size;
   overflow: clip;
   display: grid;
   place-items: center;
@@ -72,34 +72,40 @@ canvas {
 .foot { position: absolute; inset: 89.4% 8.5% auto; }
 .foot.gone { visibility: hidden; }
 
+/* This alone decides whether the words lie on the poster. bills.css and tallies.css don't repeat
+   its sizes, but ask for the container names that it gives: on-poster, slip and slip-beside. A
+   query needs a condition as well as a name, so theirs is (width > 0), which always holds. */
+.foot, .notices { container: on-poster / inline-size; }
+
 /* Where they'd be too small to read on the picture, the words move onto slips of their own. */
-@container (aspect-ratio < 0.85) or (width < 680px) or (height < 492px) {
+@container wall (aspect-ratio < 0.85) or (width < 680px) or (height < 492px) {
+  .foot, .notices { container-name: slip; }
   .foot { position: relative; inset: 0; padding: 0.6em 0.7em; background: var(--paper); }
   .notices { position: static; }
-}
 
-/* In a tall window the slips go below it, and cover its empty foot. */
-@container (aspect-ratio < 0.85) or ((width < 680px) and (aspect-ratio < 1.25)) {
-  .poster {
-    --width: min(100cqw, (100cqh - 22em) * 1200 / 754);
-    font-size: clamp(min(12px, 2.5cqh), 1.8cqh, 3.8cqw);
+  /* In a tall window the slips go below it, and cover its empty foot. */
+  @container wall (aspect-ratio < 1.25) {
+    .poster {
+      --width: min(100cqw, (100cqh - 22em) * 1200 / 754);
+      font-size: clamp(min(12px, 2.5cqh), 1.8cqh, 3.8cqw);
+    }
+
+    .foot { margin: -8% 0.6em 0; }
+    .notices { height: 12.5em; margin: 0.9em 0.6em 0; }
   }
 
-  .foot { margin: -8% 0.6em 0; }
-  .notices { height: 12.5em; margin: 0.9em 0.6em 0; }
-}
+  /* In any other they go beside it. */
+  @container wall (aspect-ratio >= 1.25) {
+    .poster {
+      --width: min(100cqw - 21.5em, 98cqh * 1200 / 850);
+      display: grid;
+      grid-template: "picture foot" auto "picture notices" 1fr / var(--width) 21.5em;
+      width: auto;
+      min-height: 24em;
+      font-size: min(4.1cqh, 1.95cqw, max(11px, 1.6cqw), 15px);
+    }
 
-/* In a wide one they go beside it. */
-@container ((width < 680px) or (height < 492px)) and (aspect-ratio >= 1.25) {
-  .poster {
-    --width: min(100cqw - 21.5em, 98cqh * 1200 / 850);
-    display: grid;
-    grid-template: "picture foot" auto "picture notices" 1fr / var(--width) 21.5em;
-    width: auto;
-    min-height: 24em;
-    font-size: min(4.1cqh, 1.95cqw, max(11px, 1.6cqw), 15px);
+    canvas { grid-area: picture; align-self: center; }
+    .foot, .notices { container-name: slip slip-beside; margin: 0.6em 0.6em 0 0.3em; }
   }
-
-  canvas { grid-area: picture; align-self: center; }
-  .foot, .notices { margin: 0.6em 0.6em 0 0.3em; }
 }

@@ -33,13 +33,13 @@ h2 {
 }
 
 /* Small print that has stopped shrinking is set closer. */
-@container (width < 943px) or (height < 682px) {
+@container wall (width < 943px) or (height < 682px) {
   .kicker, .prompt { letter-spacing: 0; }
   .prompt { padding-inline: 1.3em; }
 }
 
 /* On the poster, a bill over the title is a strip in two columns, to fit above the picture. */
-@container (aspect-ratio >= 0.85) and (width >= 680px) and (height >= 492px) {
+@container on-poster (width > 0) {
   .over_title .bill {
     display: grid;
     grid: auto auto / auto-flow auto;
@@ -52,8 +52,8 @@ h2 {
   .over_title h2, .over_title .prompt { margin: 0; }
 }
 
-/* This is the slip beside the poster. */
-@container ((width < 680px) or (height < 492px)) and (aspect-ratio >= 1.25) {
+/* A slip beside the poster is narrow. */
+@container slip-beside (width > 0) {
   .bill { padding-inline: 0.9em; }
   h2 { font-size: 1.35em; }
   .kicker, .prompt { line-height: 1.25; }

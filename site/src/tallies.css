@@ -36,14 +36,14 @@ p {
 .pip.filled { background: var(--pip); }
 
 /* Small print that has stopped shrinking is set closer. */
-@container (width < 825px) or (height < 597px) {
+@container wall (width < 825px) or (height < 597px) {
   p { letter-spacing: 0; }
   .count { gap: 0.15em; }
   .pip { width: 0.75em; height: 0.75em; }
 }
 
 /* This is a slip, below the poster or beside it. */
-@container (aspect-ratio < 0.85) or (width < 680px) or (height < 492px) {
+@container slip (width > 0) {
   .tallies { grid-template: "prompter prompter" "breath counts" / 1fr auto; gap: 0.3em 0.5em; }
   p { line-height: 1.35; }
   .forecast { font-size: 1.25em; }
