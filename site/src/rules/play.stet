@@ -244,6 +244,8 @@ pub fn Play.can_draw_breath(self, is_pressed: Bool) -> Bool { @sea.is_dry() and 
 pub fn Play.draw_breath(edit self, fright: Size) {
   proved require @sea.is_dry() and fright <= min(2 * 60 * @clatters, @most_fright)
 
+  claim identical(self, Play { ..old self, air: @night.breath - fright, fright, is_winded: false })
+
   @air = @night.breath - fright
   @fright = fright
   @is_winded = false
