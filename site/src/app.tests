@@ -79,6 +79,7 @@ test "the forecast comes true, and the third clatter wakes him" {
   expect (text_of(tab, "h2"), clatters(tab)) == ("The Horse Fair", 0)
 }
 
+// This is README.md's example.
 test "the first night is won by doing what the poster says" {
   set_time_limit(120s)
   tab = open_night()
